@@ -1,0 +1,21 @@
+# Notes
+
+## Open questions about the spec
+- **Is a stored row that nobody expected a mismatch?** We say yes: a table that's checked is checked
+  whole. To check part of one, supply just those rows.
+- **What makes a partial match the best?** We pair as many rows as possible with a row that has the
+  same field values, and then get as many cells right as possible. So where a fault can be read as
+  a wrong reference or as a wrong value, it's shown as a wrong reference.
+- **What if the budget runs out after a match has been ruled out,** while the best partial match is
+  still being sought? The question has been decided by then, so we report a mismatch, and say that
+  a closer partial match may exist.
+
+## Rules that must always hold
+1. If I'm told that my tables match, they do: with the bindings filled in, the expected rows are
+   the stored rows, one for one.
+2. Two different labels never bind to the same key in one table.
+3. A label means the same key everywhere.
+4. If I'm told that my tables don't match, no binding would make them match. So row order never
+   turns a match into a mismatch.
+5. A search that runs out of budget is reported as undecided, and never as a match or a mismatch.
+6. Every difference that I'm shown is real under the partial match, and none is left out.
