@@ -1,0 +1,58 @@
+// The tables that a caller passes in.
+
+import codec
+import json
+
+// What a stored cell holds. Values of different cases are never equal, so :int(7) isn't :text("7").
+pub type Value = null | bool(Bool) | int(Int) | text(Text) | bytes(List<u8>)
+
+// What an expected cell says: an exact value, or a label that stands for a key nobody knows yet.
+pub type Cell = label(Text) | null | bool(Bool) | int(Int) | text(Text) | bytes(List<u8>)
+
+// The rows that a table should hold, each with a cell for each of `columns`. A label in the `key`
+// column names its row, and a label in any other column refers to the row of that name.
+pub data ExpectedTable {
+  name: Text,
+  key: Text? = none,
+  columns: List<Text>,
+  rows: List<List<Cell>>,
+}
+
+// The rows that a table does hold. It may have more columns than the expected one, in any order.
+pub data ActualTable { name: Text, columns: List<Text>, rows: List<List<Value>> }
+
+pub type Side = expected | actual
+
+// Returns the exact value that the cell asks for, or none if it's a label.
+pub fn Cell.value(self) -> Value? {
+  match self {
+    :label(_) => none
+    :null => :null
+    :bool(flag) => :bool(flag)
+    :int(number) => :int(number)
+    :text(text) => :text(text)
+    :bytes(bytes) => :bytes(bytes)
+  }
+}
+
+// Returns the position of the key among the columns, if the table has a key.
+pub fn ExpectedTable.key_column(self) -> Int? { @columns.find(try @key) }
+
+pub Value is Shown {
+  fn text(self) -> Text {
+    match self {
+      :null => "null"
+      :bool(flag) => "{flag}"
+      :int(number) => "{number}"
+      :text(text) => json.quote(text)
+      :bytes(bytes) => "0x{codec.hex(bytes)}"
+    }
+  }
+}
+
+pub Cell is Shown {
+  fn text(self) -> Text {
+    if self is :label(label) { return "<{label}>" }
+    "{@value() else panic("only a label has no value")}"
+  }
+}

@@ -1,0 +1,108 @@
+// Refuses tables that can't be compared. Most of these are slips in a test, which could otherwise
+// pass without checking what its author meant.
+
+import ./tables { ActualTable, Cell, ExpectedTable, Side, Value }
+
+// A `row` is an index into the rows of the table on that side.
+pub type Fault =
+  | missing_table
+  | repeated_table(Side)
+  | missing_column(Side, Text)
+  | repeated_column(Side, Text)
+  | wrong_width(Side, Int)
+  | null_key(Side, Int)
+  | repeated_key(Side, Int)
+  | undefined_label(Text)
+
+pub data Invalid { table_name: Text, fault: Fault }
+
+pub Invalid is Shown {
+  fn text(self) -> Text {
+    problem = match @fault {
+      :missing_table => "there's no actual table of this name"
+      :repeated_table(side) => "two {side.name} tables have this name"
+      :missing_column(side, column) => "the {side.name} table has no column {column}"
+      :repeated_column(side, column) => "the {side.name} table has two columns named {column}"
+      :wrong_width(side, row) => "{side.name} row {row} doesn't have one cell for each column"
+      :null_key(side, row) => "{side.name} row {row} has a null key"
+      :repeated_key(side, row) => "{side.name} row {row} has the same key as an earlier row"
+      :undefined_label(label) => "<{label}> isn't in the key column of any expected table"
+    }
+
+    "{@table_name}: {problem}"
+  }
+}
+
+// Returns each expected table's actual rows, with just the expected columns, in their order.
+pub fn validate(expected: [ExpectedTable], actual: [ActualTable]) -> List<List<List<Value>>> {
+  var names = Set<Text>(), labels = Set<Text>()
+  for wanted in expected {
+    if not names.add(wanted.name) { refuse(wanted, :repeated_table(:expected)) }
+    check_expected(wanted)
+    key = wanted.key_column() else continue
+    for row in wanted.rows {
+      if row[key] is :label(label) { labels.add(label) }
+    }
+  }
+
+  for wanted in expected {
+    for row in wanted.rows {
+      for cell in row {
+        if cell is :label(label) and not labels.has(label) {
+          refuse(wanted, :undefined_label(label))
+        }
+      }
+    }
+  }
+
+  expected.map(wanted => actual_rows(wanted, actual))
+}
+
+fn check_expected(wanted: ExpectedTable) {
+  var columns = Set<Text>()
+  for column in wanted.columns {
+    if not columns.add(column) { refuse(wanted, :repeated_column(:expected, column)) }
+  }
+
+  if wanted.key is some(key) and not columns.has(key) {
+    refuse(wanted, :missing_column(:expected, key))
+  }
+
+  if wanted.rows.find_where(row => row.size != wanted.columns.size) is some(row) {
+    refuse(wanted, :wrong_width(:expected, row))
+  }
+
+  check_keys(wanted, :expected, wanted.rows, Cell.null)
+}
+
+fn actual_rows(wanted: ExpectedTable, actual: [ActualTable]) -> List<List<Value>> {
+  stored = actual.first_where(each => each.name == wanted.name) else refuse(wanted, :missing_table)
+  if actual.count(each => each.name == wanted.name) > 1 { refuse(wanted, :repeated_table(:actual)) }
+  if stored.rows.find_where(row => row.size != stored.columns.size) is some(row) {
+    refuse(wanted, :wrong_width(:actual, row))
+  }
+
+  positions = wanted.columns.map(column => {
+    at = stored.columns.find(column) else refuse(wanted, :missing_column(:actual, column))
+    if stored.columns[at + 1..].has(column) { refuse(wanted, :repeated_column(:actual, column)) }
+    at
+  })
+
+  rows = stored.rows.map(row => positions.map(at => row[at]))
+  check_keys(wanted, :actual, rows, Value.null)
+  rows
+}
+
+// A key has to identify one row, and a null one would make every empty reference look filled.
+fn check_keys<T: Key + Copy + Owned>(wanted: ExpectedTable, side: Side, rows: [List<T>], null: T) {
+  key = wanted.key_column() else return
+  var keys = Set<T>()
+  for at, row in rows {
+    if row[key] == null { refuse(wanted, :null_key(side, at)) }
+    if not keys.add(row[key]) { refuse(wanted, :repeated_key(side, at)) }
+  }
+}
+
+fn refuse(wanted: ExpectedTable, take fault: Fault) -> never {
+  fail Invalid { table_name: wanted.name, fault }
+}
