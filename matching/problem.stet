@@ -1,0 +1,154 @@
+// The tables in the form that the searches use. Values are numbered, each label is replaced by the
+// row that it names, and each side's rows are numbered across all tables.
+//
+// Rows are numbered in sorted order, so nothing that reads a Problem can depend on the order that
+// the caller gave them in.
+
+import ./tables { ActualTable, Cell, ExpectedTable, Value }
+import ./validation
+
+// What an expected cell asks for: a value, the key of another row, or any key for its own row.
+pub type Want = value(Int) | key_of(Int) | own_key
+
+// `position` is the row's index in the caller's table. Two rows have the same `look` if they're in
+// the same table and agree in all of its plain columns. Only such look-alikes can match.
+pub data Row<C: Owned> { table_id: Int, position: Int, look: Int, cells: List<C> }
+
+pub data Table {
+  key_column: Int?,
+  // A column is plain if no expected row has a label in it.
+  is_plain: List<Bool>,
+  // The actual row that has each key.
+  row_by_key: Map<Int, Int> = Map(),
+}
+
+pub data Problem {
+  tables: List<Table> = [],
+  expected: List<Row<Want>> = [],
+  actual: List<Row<Int>> = [],
+  // A value's number is its position here, and the same goes for looks.
+  values: Set<Value> = Set(),
+  looks: Set<List<Int>> = Set(),
+  // The expected row that each label names. If the label is a key in several tables, this is the
+  // first of those rows, and the others refer to it.
+  homes: Map<Text, Int> = Map(),
+}
+
+pub fn Problem.new(expected: [ExpectedTable], actual: [ActualTable]) -> Problem {
+  actual_rows = validation.validate(expected, actual)
+  orders = expected.map(wanted => sorted_positions(wanted.rows, is_cell_before))
+  var problem = Problem { homes: find_homes(expected, orders) }
+  for table_id, wanted in expected {
+    is_plain =
+      List.filled_by(wanted.columns.size, c => wanted.rows.all(row => row[c] is not :label(_)))
+    problem.tables.push(Table { key_column: wanted.key_column(), is_plain })
+    for position in orders[table_id] {
+      problem.add_expected(table_id, position, wanted.rows[position])
+    }
+
+    rows = actual_rows[table_id]
+    for position in sorted_positions(rows, is_value_before) {
+      problem.add_actual(table_id, position, rows[position])
+    }
+  }
+
+  problem
+}
+
+// Returns the key of an actual row, which has to be in a table that has keys.
+pub fn Problem.key(self, actual_row: Int) -> Int {
+  row = @actual[actual_row]
+  row.cells[@tables[row.table_id].key_column else panic("only a table with keys has labeled rows")]
+}
+
+// Returns the actual row that `value` refers to, in a cell that should refer to `expected_row`.
+pub fn Problem.referent(self, expected_row: Int, value: Int) -> Int? {
+  @tables[@expected[expected_row].table_id].row_by_key.get(value)
+}
+
+fn find_homes(expected: [ExpectedTable], orders: [List<Int>]) -> Map<Text, Int> {
+  var homes = Map<Text, Int>(), first_row = 0
+  for table_id, wanted in expected {
+    if wanted.key_column() is some(key) {
+      for at, position in orders[table_id] {
+        if wanted.rows[position][key] is :label(label) and not homes.has(label) {
+          homes[label] = first_row + at
+        }
+      }
+    }
+
+    first_row += wanted.rows.size
+  }
+
+  homes
+}
+
+fn Problem.add_expected(edit self, table_id: Int, position: Int, row: [Cell]) {
+  var cells = List<Want>(), look: List<Int> = [table_id]
+  for c, cell in row {
+    if cell is :label(label) {
+      home = @homes[label]
+      is_own = home == @expected.size and @tables[table_id].key_column == c
+      cells.push(if is_own { :own_key } else { :key_of(home) })
+    } else {
+      value = number(edit @values, cell.value() else panic("only a label has no value"))
+      cells.push(:value(value))
+      if @tables[table_id].is_plain[c] { look.push(value) }
+    }
+  }
+
+  @expected.push(Row { table_id, position, look: number(edit @looks, look), cells })
+}
+
+fn Problem.add_actual(edit self, table_id: Int, position: Int, row: [Value]) {
+  cells = row.map(value => number(edit @values, value))
+  var look: List<Int> = [table_id]
+  for c, value in cells {
+    if @tables[table_id].is_plain[c] { look.push(value) }
+  }
+
+  if @tables[table_id].key_column is some(key) {
+    @tables[table_id].row_by_key[cells[key]] = @actual.size
+  }
+
+  @actual.push(Row { table_id, position, look: number(edit @looks, look), cells })
+}
+
+fn number<T: Key + Copy + Owned>(edit seen: Set<T>, item: T) -> Int {
+  if seen.position(item) is some(known) { return known }
+  seen.add(item)
+  seen.size - 1
+}
+
+fn sorted_positions<T: Equal + Owned>(rows: [List<T>], is_before: fn(T, T) -> Bool) -> List<Int> {
+  rows.sorted_indexes((a, b) => {
+    c = a.common_prefix(b).size
+    c < a.size and is_before(a[c], b[c])
+  })
+}
+
+fn is_cell_before(a: Cell, b: Cell) -> Bool {
+  match (a, b) {
+    (:label(first), :label(second)) => first < second
+    else =>
+      a.value() is some(first) and (b.value() is not some(second) or is_value_before(first, second))
+  }
+}
+
+fn is_value_before(a: Value, b: Value) -> Bool {
+  match (a, b) {
+    (:bool(first), :bool(second)) => first < second
+    (:int(first), :int(second)) => first < second
+    (:text(first), :text(second)) => first < second
+    (:bytes(first), :bytes(second)) => first < second
+    else => case_rank(a) < case_rank(b)
+  }
+}
+
+table case_rank(value: Value) -> Int {
+  :null     => 0
+  :bool(_)  => 1
+  :int(_)   => 2
+  :text(_)  => 3
+  :bytes(_) => 4
+}
