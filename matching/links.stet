@@ -1,0 +1,87 @@
+// The problem as two graphs. A match is a pairing of nodes of the same color under which every
+// expected link is also an actual one.
+//
+// Each row is a node, colored by its look. An exact value in a column that also has labels is a
+// node too, with a color of its own. The expected side's nodes come first, and a side's rows come
+// before its values.
+
+import ./problem { Problem }
+
+// Each link is listed at both of its ends. `kind` tells the column, and which end this is.
+pub data Link { kind: Int, node: Int }
+
+pub data Links { expected_colors: List<Int>, actual_colors: List<Int>, by_node: List<List<Link>> }
+
+// What the expected rows of one look have in one column.
+type Targets { values: Set<Int> = Set(), table_ids: List<Int> = [] }
+
+pub fn Links.new(problem: Problem) -> Links {
+  var values = Set<Int>(), known_keys = Set<(Int, Int)>(), targets = Map<(Int, Int), Targets>()
+  for row in problem.expected {
+    layout = problem.tables[row.table_id]
+    for c, want in row.cells {
+      if layout.is_plain[c] { continue }
+
+      edit found = targets.get_or_insert((row.look, c), Targets {})
+      match want {
+        :own_key => {}
+        :key_of(home) => found.table_ids.push_unique(problem.expected[home].table_id)
+        :value(value) => {
+          found.values.add(value)
+          values.add(value)
+          if layout.key_column == c { known_keys.add((row.table_id, value)) }
+        }
+      }
+    }
+  }
+
+  // Values get the lowest colors so that narrowing starts with them. See `narrow_by_counts`.
+  value_colors = List.filled_by(values.size, at => at - values.size)
+  expected_colors = problem.expected.map(row => row.look) + value_colors
+  actual_colors = problem.actual.map(row => row.look) + value_colors
+  first_actual = expected_colors.size
+  by_node = List.filled(first_actual + actual_colors.size, List<Link>())
+  var links = Links { expected_colors, actual_colors, by_node }
+
+  for node, row in problem.expected {
+    for c, want in row.cells {
+      if want is :key_of(home) { links.add(node, c, home) }
+      if want is :value(value) and not problem.tables[row.table_id].is_plain[c] {
+        links.add(node, c, problem.expected.size + position_of(values, value))
+      }
+    }
+  }
+
+  // An actual cell doesn't say what it refers to, so it's linked to all that its look-alikes might
+  // mean by it. That's usually one thing, but key 7 may be in two tables that a column refers to.
+  for at, row in problem.actual {
+    for c, value in row.cells {
+      wanted = targets.get((row.look, c)) else continue
+      if wanted.values.has(value) {
+        links.add(
+          first_actual + at,
+          c,
+          first_actual + problem.actual.size + position_of(values, value),
+        )
+      }
+
+      for table_id in wanted.table_ids {
+        // A key that the test spells out belongs to that row, and so no label can have it.
+        if known_keys.has((table_id, value)) { continue }
+        target = problem.tables[table_id].row_by_key.get(value) else continue
+        links.add(first_actual + at, c, first_actual + target)
+      }
+    }
+  }
+
+  links
+}
+
+fn Links.add(edit self, from: Int, column: Int, to: Int) {
+  @by_node[from].push(Link { kind: 2 * column, node: to })
+  @by_node[to].push(Link { kind: 2 * column + 1, node: from })
+}
+
+fn position_of(values: Set<Int>, value: Int) -> Int {
+  values.position(value) else panic("every linked value was collected")
+}

@@ -1,0 +1,62 @@
+import ./problem { Problem }
+import ./samples { stored, wanted }
+
+fn narrowed(expected: [Str], actual: [Str]) -> Candidates? {
+  Candidates.narrowed(Links(Problem(expected.map(wanted), actual.map(stored))))
+}
+
+// Returns how many candidates each expected node has left, rows first.
+fn counts(candidates: Candidates?) -> List<Int> {
+  partition = (candidates else return []).partition
+  List.filled_by(partition.side_size, node => partition.pair_count(partition.group_of(node)))
+}
+
+test "field values narrow the candidates" {
+  found =
+    narrowed(["users id name: @a Ann, @b Bob, @c Bob"], ["users id name: 1 Bob, 2 Ann, 3 Bob"])
+  expect counts(found) == [1, 2, 2]
+}
+
+test "look-alikes are told apart by what they refer to, and by what refers to them" {
+  found = narrowed(
+    ["orders id: @a, @b", "lines id order sku: @l @a nut, @m @b bolt", "picks line: @l, @m"],
+    ["orders id: 1, 2", "lines id order sku: 1 2 nut, 2 1 bolt", "picks line: 2, 1"],
+  )
+
+  expect counts(found) == [1, 1, 1, 1, 1, 1]
+}
+
+test "look-alikes are told apart by how many rows refer to them" {
+  expected = ["orders id: @a, @b", "lines order: @a, @b, @b"]
+  expect counts(narrowed(expected, ["orders id: 1, 2", "lines order: 1, 1, 2"])) == [1, 1, 1, 2, 2]
+  expect narrowed(expected, ["orders id: 1, 2", "lines order: 1, 1, 1"]) is none
+}
+
+test "a null and a known key are told apart from labels in the same column" {
+  found = narrowed(["users id boss: 1 -, @a 1, @b @a"], ["users id boss: 7 8, 1 -, 8 1"])
+  expect counts(found) == [1, 1, 1, 1, 1]
+}
+
+test "a reference to no row is a mismatch" {
+  expect narrowed(["users id boss: @a @a"], ["users id boss: 1 2"]) is none
+}
+
+test "a column that refers to two tables is read by the row's other values" {
+  found = narrowed(
+    ["posts id: @p, @q", "photos id: @x, @y", "likes kind item: post @p, photo @x"],
+    ["posts id: 1, 2", "photos id: 1, 2", "likes kind item: post 1, photo 2"],
+  )
+
+  expect counts(found) == [1, 1, 1, 1, 1, 1]
+}
+
+test "a wrong assumption is found out, and can be taken back" {
+  // Every row has one link in and one out, so counts don't tell the loop from the ring of two.
+  var candidates = narrowed(["n id next: @a @a, @b @c, @c @b"], ["n id next: 1 2, 2 1, 3 3"])
+    else panic("they match")
+  mark = candidates.partition.mark()
+  expect not candidates.assume(0, 3)
+  candidates.undo(mark)
+  expect candidates.assume(0, 5)
+  expect counts(candidates) == [1, 2, 2]
+}

@@ -1,0 +1,30 @@
+// Small ways to write tables, for tests.
+
+import ./tables { ActualTable, Cell, ExpectedTable, Value }
+
+// Reads a table such as "users id name: @ann A, @bob B". A first column named id is the key. A cell
+// is a label if it starts with @, null if it's -, and otherwise a number or a word.
+pub fn wanted(text: Str) -> ExpectedTable {
+  (name, columns, words) = parse(text)
+  rows = words.map(row => row.map(word => cell(word)))
+  ExpectedTable { name, key: if columns.first() == "id" { "id" } else { none }, columns, rows }
+}
+
+pub fn stored(text: Str) -> ActualTable {
+  (name, columns, words) = parse(text)
+  rows = words.map(row => row.map(word => cell(word).value() else panic("a stored label")))
+  ActualTable { name, columns, rows }
+}
+
+fn parse(text: Str) -> (Text, List<Text>, List<List<Text>>) {
+  (head, body) = text.cut(':')
+  names = head.words().map(word => "{word}")
+  lines = (body else "").split(',').filter(line => not line.is_blank())
+  (names[0], copy names[1..], lines.map(line => line.words().map(word => "{word}")))
+}
+
+fn cell(word: Str) -> Cell {
+  if word.strip_prefix("@") is some(label) { return :label(label) }
+  if word.to_int() is some(number) { return :int(number) }
+  if word == "-" { :null } else { :text(word) }
+}
