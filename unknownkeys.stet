@@ -2,6 +2,11 @@
 
 pub module
 
+import ./matching/budget { Budget }
+import ./matching/problem { Problem }
+import ./matching/report
+import ./matching/rules
+import ./matching/search
 import ./matching/tables
 import ./matching/validation
 
@@ -9,6 +14,46 @@ pub type Value = tables.Value
 pub type Cell = tables.Cell
 pub type ExpectedTable = tables.ExpectedTable
 pub type ActualTable = tables.ActualTable
+pub type Bindings = rules.Bindings
+pub type Match = rules.Match
 pub type Side = tables.Side
 pub type Invalid = validation.Invalid
 pub type Fault = validation.Fault
+
+// `undecided` means that the budget ran out first, so the tables may or may not match.
+pub type Outcome = matched(Match) | mismatched | undecided
+
+pub const default_budget = 20_000_000
+
+// Looks for a key for each label that makes the expected rows the same as the actual ones.
+//
+// `budget` limits the search among look-alikes, in visits to a row or a reference. Reading and
+// narrowing are free, so with a budget of 0 it still decides whatever needs no guess.
+pub fn compare(
+  expected: [ExpectedTable],
+  actual: [ActualTable],
+  budget: Size = default_budget,
+) -> Outcome fails Invalid {
+  claim if succeeds and result is :matched(found) {
+    rules.is_match(expected, actual, found) and rules.labels_are_apart(expected, found.bindings)
+  }
+
+  problem = Problem(expected, actual)
+  var allowance = Budget(budget)
+  match search.find_match(problem, edit allowance) {
+    :found(partners) => {
+      found = report.describe_match(expected, problem, partners)
+      if not rules.confirm_match(expected, actual, found) {
+        panic("the search found a false match")
+      }
+
+      if not rules.confirm_labels_apart(expected, found.bindings) {
+        panic("two labels share a key")
+      }
+
+      :matched(found)
+    }
+    :impossible => :mismatched
+    :out_of_budget => :undecided
+  }
+}

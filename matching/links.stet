@@ -77,6 +77,9 @@ pub fn Links.new(problem: Problem) -> Links {
   links
 }
 
+// Returns the number of links that start at a node.
+pub fn Links.count_from(self, node: Int) -> Int { @by_node[node].count(link => link.kind % 2 == 0) }
+
 fn Links.add(edit self, from: Int, column: Int, to: Int) {
   @by_node[from].push(Link { kind: 2 * column, node: to })
   @by_node[to].push(Link { kind: 2 * column + 1, node: from })

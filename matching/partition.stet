@@ -100,7 +100,8 @@ pub fn Partition.mark(self) -> Mark {
 // Takes back every split since `mark`. It also restores the order within each group, so a search
 // can keep its place among a group's nodes with just an index.
 pub fn Partition.undo(edit self, mark: Mark) {
-  for Group { start, end, parent } in reverse @groups.split_off(mark.group_count) {
+  while @groups.size > mark.group_count {
+    Group { start, end, parent } = @groups.remove(@groups.size - 1)
     whole = parent else panic("every group made after a mark came from a split")
     for at in start..end {
       @group_ids[@order[at]] = whole

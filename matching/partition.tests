@@ -42,3 +42,12 @@ test "undo restores exactly what was there at each mark" (picks: List<(u8, u8, u
     expect partition == earlier
   }
 }
+
+test "one undo takes back a split of a split" {
+  before = by_color([0; 3], [0; 3])
+  var partition = copy before
+  part = partition.split(0, [0, 1, 3, 4])
+  _ = partition.split(part, [0, 3])
+  partition.undo(before.mark())
+  expect partition == before
+}

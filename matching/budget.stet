@@ -1,0 +1,9 @@
+// The work that the searches may still do. A step is one visit to a row or a reference.
+pub type Budget { pub readonly left: Size }
+
+pub fn Budget.new(steps: Size) -> Budget { Budget { left: steps } }
+
+pub fn Budget.is_spent(self) -> Bool { @left == 0 }
+
+// Work is paid for after it's done, so the last piece may cost more than was left.
+pub fn Budget.spend(edit self, steps: Size) { @left -= min(steps, @left) }

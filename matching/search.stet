@@ -1,0 +1,114 @@
+// Backtracks among the look-alikes that narrowing can't tell apart.
+
+import splitmix
+import ./budget { Budget }
+import ./links { Links }
+import ./narrowing { Candidates }
+import ./partition { Mark }
+import ./problem { Problem }
+
+// `found` has the actual row for each expected row.
+pub type Verdict = found(List<Int>) | impossible | out_of_budget
+
+// An expected node whose candidates are being tried, and the state to try each one from.
+type Choice { node: Int, tried: Int = 0, mark: Mark, next_task: Int?, task_count: Int }
+
+// A node that may still need a choice, and the task that comes after it. The tasks form a stack
+// whose popped entries stay in place, so a Choice can restore it from two numbers.
+type Task { node: Int, next: Int? }
+
+type Search {
+  candidates: Candidates,
+  choices: List<Choice> = [],
+  tasks: List<Task> = [],
+  next_task: Int? = none,
+}
+
+pub fn find_match(problem: Problem, edit budget: Budget) -> Verdict {
+  claim if result is :out_of_budget { budget.is_spent() }
+
+  candidates = Candidates.narrowed(Links(problem)) else return :impossible
+  var search = Search { candidates }
+
+  // Rows that refer to others are taken first. A guess at one settles the rows that it refers to,
+  // while a guess at those may not be tested until much later.
+  nodes = List.filled_by(problem.expected.size, node => node)
+  for node in nodes.sorted_by(node => search.candidates.links.count_from(node)) {
+    search.add_task(node)
+  }
+
+  while search.open_choice(edit budget) {
+    loop {
+      if not search.backtrack() { return :impossible }
+      if budget.is_spent() { return :out_of_budget }
+      if search.try_next_candidate(edit budget) { break }
+    }
+  }
+
+  partition = search.candidates.partition
+  :found(List.filled_by(problem.expected.size, node => {
+    partition.actual_in(partition.group_of(node))[0] - partition.side_size
+  }))
+}
+
+// Opens a choice for the next node that's unsettled, or returns false if there's none.
+fn Search.open_choice(edit self, edit budget: Budget) -> Bool {
+  while @next_task is some(at) and @candidates.partition.is_settled(@tasks[at].node) {
+    @next_task = @tasks[at].next
+    budget.spend(1)
+  }
+
+  at = @next_task else return false
+  mark = @candidates.partition.mark()
+  @choices.push(Choice { node: @tasks[at].node, mark, next_task: at, task_count: @tasks.size })
+  true
+}
+
+// Goes back to the latest choice that has a candidate left, or returns false if none has.
+fn Search.backtrack(edit self) -> Bool {
+  while @choices.last() is some(choice) {
+    @candidates.undo(choice.mark)
+    @tasks.truncate(choice.task_count)
+    @next_task = choice.next_task
+    group = @candidates.partition.group_of(choice.node)
+    if choice.tried < @candidates.partition.pair_count(group) { return true }
+    _ = @choices.pop()
+  }
+
+  false
+}
+
+fn Search.try_next_candidate(edit self, edit budget: Budget) -> Bool {
+  edit choice = @choices[@choices.size - 1]
+  node = choice.node
+  options = @candidates.partition.actual_in(@candidates.partition.group_of(node))
+
+  // If every node began with the first candidate, those that suit none would collect there.
+  first = Int(splitmix.mix(u64(node)) % u64(options.size))
+  partner = options[(first + choice.tried) % options.size]
+  choice.tried += 1
+
+  steps_before = @candidates.steps
+  settled_before = @candidates.partition.settled.size
+  is_possible = @candidates.assume(node, partner)
+  budget.spend(@candidates.steps - steps_before)
+  if is_possible { @visit_settled(settled_before) }
+  is_possible
+}
+
+// Puts the neighbors of newly settled nodes first, so that a wrong guess is found out before
+// unrelated guesses are stacked on top of it.
+fn Search.visit_settled(edit self, from: Int) {
+  for at in from..@candidates.partition.settled.size {
+    node = @candidates.partition.expected_in(@candidates.partition.settled[at])[0]
+    for end in 0..@candidates.links.by_node[node].size {
+      @add_task(@candidates.links.by_node[node][end].node)
+    }
+  }
+}
+
+fn Search.add_task(edit self, node: Int) {
+  if @candidates.partition.is_settled(node) { return }
+  @tasks.push(Task { node, next: @next_task })
+  @next_task = @tasks.size - 1
+}

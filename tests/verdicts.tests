@@ -1,0 +1,57 @@
+import random
+import unknownkeys { Outcome, compare }
+import ./model
+import ./worlds { damaged_world, matching_world, shuffled }
+
+test "the verdict is the same as trying every binding" (seed: u32) {
+  var rng = random.new(seed)
+  for _ in 0..10 {
+    world = damaged_world(edit rng, 4)
+    match compare(world.expected, world.actual) {
+      :matched(found) => {
+        expect model.fits(world.expected, world.actual, found.bindings)
+        expect model.are_apart(world.expected, found.bindings)
+      }
+      :mismatched => expect not model.has_match(world.expected, world.actual)
+      :undecided => panic("the budget is ample")
+    }
+  }
+}
+
+test "larger tables that were built to match do" (seed: u32) {
+  var rng = random.new(seed)
+  for _ in 0..10 {
+    world = matching_world(edit rng, 12)
+    expect compare(world.expected, world.actual) is :matched(_)
+  }
+}
+
+// Leaves out the positions of rows, which are all that may depend on their order.
+fn summary(outcome: Outcome) -> Text {
+  match outcome {
+    :matched(found) => "{found.bindings}"
+    :mismatched => "mismatched"
+    :undecided => "undecided"
+  }
+}
+
+test "row order changes nothing, whatever the budget" (seed: u32, budget: u8) {
+  var rng = random.new(seed)
+  for _ in 0..10 {
+    world = damaged_world(edit rng, 8)
+    other = shuffled(edit rng, world)
+    expect summary(compare(world.expected, world.actual, budget))
+      == summary(compare(other.expected, other.actual, budget))
+  }
+}
+
+test "a small budget gives the same verdict as a large one, or none" (seed: u32, budget: u8) {
+  var rng = random.new(seed)
+  for _ in 0..10 {
+    world = damaged_world(edit rng, 8)
+    outcome = compare(world.expected, world.actual, budget)
+    if outcome is not :undecided {
+      expect (outcome is :matched(_)) == (compare(world.expected, world.actual) is :matched(_))
+    }
+  }
+}

@@ -1,0 +1,91 @@
+import ./matching/samples { stored, wanted }
+
+fn outcome(expected: [Str], actual: [Str], budget: Size = default_budget) -> Outcome {
+  compare(expected.map(wanted), actual.map(stored), budget)
+}
+
+// Returns the bindings of a match as text, or else the name of the outcome.
+fn bound(expected: [Str], actual: [Str], budget: Size = default_budget) -> Text {
+  match outcome(expected, actual, budget) {
+    :matched(found) => found.bindings.map((label, key) => "{label}={key}").sorted().join(" ")
+    :mismatched => "mismatched"
+    :undecided => "undecided"
+  }
+}
+
+test "labels are bound to the generated keys, and rows to their positions" {
+  expected = ["users id name: @ann Ann, @bob Bob", "orders id user: @o @bob"]
+  actual = ["orders user id made: 7 31 today", "users id name: 7 Bob, 9 Ann"]
+  expect bound(expected, actual) == "ann=9 bob=7 o=31"
+  expect outcome(expected, actual) is :matched(found) and found.rows == [[1, 0], [0]]
+}
+
+test "nothing matches nothing" {
+  expect bound([], []) == ""
+  expect bound(["users id:"], ["users id:"]) == ""
+  expect bound(["users id:"], ["users id: 1"]) == "mismatched"
+}
+
+test "two labels can't share a key in one table, but can in two" {
+  expect bound(["users id: @a, @b"], ["users id: 1"]) == "mismatched"
+  expect bound(["users id: @a, @b", "notes user: @a, @b"], ["users id: 1, 2", "notes user: 1, 1"])
+    == "mismatched"
+  expect bound(["users id: @a", "orders id: @b"], ["users id: 1", "orders id: 1"]) == "a=1 b=1"
+}
+
+test "a label can't take a key that another row spells out" {
+  expect bound(["users id: 1, @a"], ["users id: 1, 2"]) == "a=2"
+  expect bound(["users id: 1, @a", "notes user: @a"], ["users id: 1, 2", "notes user: 1"])
+    == "mismatched"
+}
+
+test "a label means one key everywhere, even as the key of two tables" {
+  expected = ["users id name: @a Ann, @b Bob", "profiles id: @b"]
+  expect bound(expected, ["users id name: 1 Ann, 2 Bob", "profiles id: 2"]) == "a=1 b=2"
+  expect bound(expected, ["users id name: 1 Ann, 2 Bob", "profiles id: 1"]) == "mismatched"
+}
+
+test "rows without a key are counted" {
+  expect bound(["tags word: x, x, y"], ["tags word: y, x, x"]) == ""
+  expect bound(["tags word: x, x, y"], ["tags word: y, y, x"]) == "mismatched"
+}
+
+test "a number isn't the text that spells it" {
+  actual = [ActualTable { name: "t", columns: ["n"], rows: [[:text("7")]] }]
+  expect compare([wanted("t n: 7")], actual) is :mismatched
+}
+
+test "tables that can't be compared are refused" {
+  expect outcome(["notes user: @ann"], ["notes user: 1"]) fails Invalid {
+    table_name: "notes",
+    fault: :undefined_label("ann"),
+  }
+}
+
+const ring_of_four = "n id next: @a @b, @b @c, @c @d, @d @a"
+
+test "only backtracking tells one ring from two, so with no budget it's undecided" {
+  expect bound([ring_of_four], ["n id next: 1 2, 2 1, 3 4, 4 3"]) == "mismatched"
+  expect bound([ring_of_four], ["n id next: 1 2, 2 1, 3 4, 4 3"], 0) == "undecided"
+  expect outcome([ring_of_four], ["n id next: 1 3, 2 1, 3 4, 4 2"]) is :matched(_)
+  expect bound([ring_of_four], ["n id next: 1 3, 2 1, 3 4, 4 2"], 0) == "undecided"
+}
+
+test "what needs no guess is decided with no budget" {
+  expected = ["n id next: @a @b, @b -"]
+  expect bound(expected, ["n id next: 1 -, 2 1"], 0) == "a=2 b=1"
+  expect bound(expected, ["n id next: 1 -, 2 2"], 0) == "mismatched"
+}
+
+// Keys 1 to 3 are in both tables, so no count tells which rows `likes` refers to.
+test "rows that nothing refers to aren't guessed before the references are followed" {
+  expected = [
+    "posts id: @a, @b, @c, @d, @e, @f, @g, @h",
+    "photos id: @p, @q, @r, @s, @t, @u, @v, @w",
+    "likes item: @h, @h, @h, @w, @w, @v",
+  ]
+
+  keys = "1, 2, 3, 4, 5, 6, 7, 8"
+  actual = ["posts id: {keys}", "photos id: {keys}", "likes item: 1, 2, 2, 3, 3, 3"]
+  expect outcome(expected, actual.map(text => text[..]), 5_000) is :matched(_)
+}
