@@ -11,7 +11,14 @@ import ./problem { Problem }
 pub type Verdict = found(List<Int>) | impossible | out_of_budget
 
 // An expected node whose candidates are being tried, and the state to try each one from.
-type Choice { node: Int, tried: Int = 0, mark: Mark, next_task: Int?, task_count: Int }
+type Choice {
+  node: Int,
+  tried: Int = 0,
+  mark: Mark,
+  next_task: Int?,
+  task_count: Int,
+  loose_pairs: Int,
+}
 
 // A node that may still need a choice, and the task that comes after it. The tasks form a stack
 // whose popped entries stay in place, so a Choice can restore it from two numbers.
@@ -22,6 +29,8 @@ type Search {
   choices: List<Choice> = [],
   tasks: List<Task> = [],
   next_task: Int? = none,
+  // How many pairs that guesses have settled have more links on the actual side than the expected.
+  loose_pairs: Int = 0,
 }
 
 pub fn find_match(problem: Problem, edit budget: Budget) -> Verdict {
@@ -59,9 +68,32 @@ fn Search.open_choice(edit self, edit budget: Budget) -> Bool {
   }
 
   at = @next_task else return false
+  @drop_finished_choices(at)
   mark = @candidates.partition.mark()
-  @choices.push(Choice { node: @tasks[at].node, mark, next_task: at, task_count: @tasks.size })
+  @choices.push(Choice {
+    node: @tasks[at].node,
+    mark,
+    next_task: at,
+    task_count: @tasks.size,
+    loose_pairs: @loose_pairs,
+  })
+
   true
+}
+
+// Makes final the choices that could never be to blame for a later dead end. Without this, one
+// fault among n separate look-alike orders would have the search try all n! arrangements of the
+// rest.
+//
+// Once a choice's tasks are all done, the nodes settled since it have no link to an unsettled one.
+// If no pair is loose, then their partners are an exact copy of them, and have none either. Any
+// match that used those partners for other nodes could swap the two, so no match is lost.
+fn Search.drop_finished_choices(edit self, next_task: Int) {
+  while @choices.last() is some(choice)
+      and next_task < choice.task_count
+      and @loose_pairs == choice.loose_pairs {
+    _ = @choices.pop()
+  }
 }
 
 // Goes back to the latest choice that has a candidate left, or returns false if none has.
@@ -70,6 +102,7 @@ fn Search.backtrack(edit self) -> Bool {
     @candidates.undo(choice.mark)
     @tasks.truncate(choice.task_count)
     @next_task = choice.next_task
+    @loose_pairs = choice.loose_pairs
     group = @candidates.partition.group_of(choice.node)
     if choice.tried < @candidates.partition.pair_count(group) { return true }
     _ = @choices.pop()
@@ -100,10 +133,12 @@ fn Search.try_next_candidate(edit self, edit budget: Budget) -> Bool {
 // unrelated guesses are stacked on top of it.
 fn Search.visit_settled(edit self, from: Int) {
   for at in from..@candidates.partition.settled.size {
-    node = @candidates.partition.expected_in(@candidates.partition.settled[at])[0]
-    for end in 0..@candidates.links.by_node[node].size {
-      @add_task(@candidates.links.by_node[node][end].node)
-    }
+    group = @candidates.partition.settled[at]
+    node = @candidates.partition.expected_in(group)[0]
+    partner = @candidates.partition.actual_in(group)[0]
+    link_count = @candidates.links.by_node[node].size
+    if @candidates.links.by_node[partner].size != link_count { @loose_pairs += 1 }
+    for end in 0..link_count { @add_task(@candidates.links.by_node[node][end].node) }
   }
 }
 
