@@ -26,9 +26,12 @@ pub data Problem {
   tables: List<Table> = [],
   expected: List<Row<Want>> = [],
   actual: List<Row<Int>> = [],
-  // A value's number is its position here, and the same goes for looks.
+  // A value's number is its position here, and the same goes for looks. A look is a table's number,
+  // followed by the values in its plain columns.
   values: Set<Value> = Set(),
   looks: Set<List<Int>> = Set(),
+  // How many expected rows and actual rows have each look.
+  look_counts: List<(Int, Int)> = [],
   // The expected row that each label names. If the label is a key in several tables, this is the
   // first of those rows, and the others refer to it.
   homes: Map<Text, Int> = Map(),
@@ -52,8 +55,13 @@ pub fn Problem.new(expected: [ExpectedTable], actual: [ActualTable]) -> Problem 
     }
   }
 
+  problem.look_counts = List.filled(problem.looks.size, (0, 0))
+  for row in problem.expected { problem.look_counts[row.look].0 += 1 }
+  for row in problem.actual { problem.look_counts[row.look].1 += 1 }
   problem
 }
+
+pub fn Problem.table_of_look(self, look: Int) -> Int { @looks.key_at(look)[0] }
 
 // Returns the key of an actual row, which has to be in a table that has keys.
 pub fn Problem.key(self, actual_row: Int) -> Int {

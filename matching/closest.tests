@@ -1,0 +1,31 @@
+import ./samples { stored, wanted }
+
+fn closest(expected: [Str], actual: [Str], steps: Size = 10_000) -> Closest {
+  var budget = Budget(steps)
+  find_closest(Problem(expected.map(wanted), actual.map(stored)), edit budget)
+}
+
+const orders_and_lines = ["orders id: @a, @b", "lines order sku: @a w, @a x, @b y, @b z"]
+
+test "look-alikes are paired so that the fewest references are wrong" {
+  for lines in ["1 w, 1 x, 2 y, 1 z", "2 w, 2 x, 1 y, 2 z"] {
+    found = closest(orders_and_lines, ["orders id: 1, 2", "lines order sku: {lines}"])
+    expect found.pairing.wrong_count == 1 and found.is_best
+  }
+}
+
+test "a row with a wrong value is paired with the leftover that's most like it" {
+  found = closest(["users name age: Ann 30, Bob 40"], ["users name age: Al 40, Ann 31"])
+  expect found.pairing.fates == [:paired(1), :paired(0)]
+}
+
+test "leftovers with nothing in common aren't paired" {
+  found = closest(["users id name: @a Ann"], ["users id name: 1 Bob"])
+  expect found.pairing.fates == [:missing] and found.is_best
+}
+
+test "it says so if the budget ran out first" {
+  actual = ["orders id: 1, 2", "lines order sku: 1 w, 2 x, 1 y, 2 z"]
+  expect not closest(orders_and_lines, actual, 0).is_best
+  expect closest(orders_and_lines, actual).is_best
+}
