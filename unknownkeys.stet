@@ -3,6 +3,8 @@
 pub module
 
 import ./matching/budget { Budget }
+import ./matching/closest
+import ./matching/differences
 import ./matching/problem { Problem }
 import ./matching/report
 import ./matching/rules
@@ -16,12 +18,18 @@ pub type ExpectedTable = tables.ExpectedTable
 pub type ActualTable = tables.ActualTable
 pub type Bindings = rules.Bindings
 pub type Match = rules.Match
+pub type PartialMatch = differences.PartialMatch
+pub type Place = differences.Place
+pub type Miswired = differences.Miswired
+pub type WrongValue = differences.WrongValue
+pub type MissingRow = differences.MissingRow
+pub type UnexpectedRow = differences.UnexpectedRow
 pub type Side = tables.Side
 pub type Invalid = validation.Invalid
 pub type Fault = validation.Fault
 
 // `undecided` means that the budget ran out first, so the tables may or may not match.
-pub type Outcome = matched(Match) | mismatched | undecided
+pub type Outcome = matched(Match) | mismatched(PartialMatch) | undecided
 
 pub const default_budget = 20_000_000
 
@@ -36,6 +44,10 @@ pub fn compare(
 ) -> Outcome fails Invalid {
   claim if succeeds and result is :matched(found) {
     rules.is_match(expected, actual, found) and rules.labels_are_apart(expected, found.bindings)
+  }
+
+  claim if succeeds and result is :mismatched(partial) {
+    rules.labels_are_apart(expected, partial.bindings)
   }
 
   problem = Problem(expected, actual)
@@ -53,7 +65,15 @@ pub fn compare(
 
       :matched(found)
     }
-    :impossible => :mismatched
+    :impossible => {
+      partial =
+        report.describe_mismatch(expected, problem, closest.find_closest(problem, edit allowance))
+      if not rules.confirm_labels_apart(expected, partial.bindings) {
+        panic("two labels share a key")
+      }
+
+      :mismatched(partial)
+    }
     :out_of_budget => :undecided
   }
 }

@@ -8,7 +8,7 @@ fn outcome(expected: [Str], actual: [Str], budget: Size = default_budget) -> Out
 fn bound(expected: [Str], actual: [Str], budget: Size = default_budget) -> Text {
   match outcome(expected, actual, budget) {
     :matched(found) => found.bindings.map((label, key) => "{label}={key}").sorted().join(" ")
-    :mismatched => "mismatched"
+    :mismatched(_) => "mismatched"
     :undecided => "undecided"
   }
 }
@@ -52,7 +52,7 @@ test "rows without a key are counted" {
 
 test "a number isn't the text that spells it" {
   actual = [ActualTable { name: "t", columns: ["n"], rows: [[:text("7")]] }]
-  expect compare([wanted("t n: 7")], actual) is :mismatched
+  expect compare([wanted("t n: 7")], actual) is :mismatched(_)
 }
 
 test "tables that can't be compared are refused" {
@@ -88,4 +88,48 @@ test "rows that nothing refers to aren't guessed before the references are follo
   keys = "1, 2, 3, 4, 5, 6, 7, 8"
   actual = ["posts id: {keys}", "photos id: {keys}", "likes item: 1, 2, 2, 3, 3, 3"]
   expect outcome(expected, actual.map(text => text[..]), 5_000) is :matched(_)
+}
+
+fn differences(expected: [Str], actual: [Str]) -> Text {
+  :mismatched(partial) = outcome(expected, actual) else panic("it should be a mismatch")
+  "{partial}"
+}
+
+test "a miswired reference is shown with both labels" {
+  expected = ["users id name: @ann Ann, @bob Bob", "orders id user total: @o @ann 5, @p @bob 6"]
+  actual = ["users id name: 7 Bob, 9 Ann", "orders id user total: 1 7 6, 2 7 5"]
+  expect differences(expected, actual)
+    == "orders <o> (actual row 1): user should refer to <ann> = 9, but is <bob> = 7"
+}
+
+test "swapped references are shown as references, even if two wrong names would be fewer" {
+  expected = ["users id name: @ann Ann, @bob Bob", "notes user n: @ann 1, @ann 2, @bob 3"]
+  actual = ["users id name: 1 Ann, 2 Bob", "notes user n: 2 1, 2 2, 1 3"]
+  :mismatched(partial) = outcome(expected, actual) else panic("it should be a mismatch")
+  expect partial.miswired.map(each => each.label) == ["ann", "ann", "bob"]
+  expect partial.wrong_values.is_empty()
+}
+
+test "a wrong value doesn't spoil the references to its row" {
+  expected = ["users id name: @ann Ann", "notes user: @ann, @ann"]
+  expect differences(expected, ["users id name: 4 Anne", "notes user: 4, 4"])
+    == `users <ann> (actual row 0): name should be "Ann", but is "Anne"`
+}
+
+test "missing and unexpected rows are shown, with the references that they leave dangling" {
+  expected = ["users id name: @ann Ann", "notes user: @ann"]
+  expect differences(expected, ["users id name:", "notes user: 4"]).lines() == [
+    "notes row 0 (actual row 0): user should refer to <ann>, which is missing, but is 4",
+    `users: expected row 0 is missing: [<ann>, "Ann"]`,
+  ]
+
+  expect differences(expected, ["users id name: 4 Ann", "notes user: -, 4"])
+    == "notes: actual row 0 wasn't expected: [null]"
+}
+
+test "even a partial match doesn't give two labels of one table the same key" {
+  expected = ["users id: @a", "profiles id bio: @a x, @b y"]
+  actual = ["users id: 1", "profiles id bio: 1 y, 2 x"]
+  :mismatched(partial) = outcome(expected, actual) else panic("it should be a mismatch")
+  expect partial.bindings == Map.of_pairs([("b", Value.int(1))])
 }

@@ -1,8 +1,11 @@
 // Puts a pairing of numbered rows back into the caller's terms.
 
+import ./closest { Closest }
+import ./differences { MissingRow, Miswired, PartialMatch, Place, UnexpectedRow, WrongValue }
+import ./pairing { Pairing }
 import ./problem { Problem }
 import ./rules { Bindings, Match }
-import ./tables { ExpectedTable }
+import ./tables { ExpectedTable, Value }
 
 pub fn describe_match(expected: [ExpectedTable], problem: Problem, partners: [Int]) -> Match {
   var rows = expected.map(wanted => List.filled(wanted.rows.size, 0))
@@ -11,9 +14,137 @@ pub fn describe_match(expected: [ExpectedTable], problem: Problem, partners: [In
   }
 
   var bindings: Bindings = Map()
-  for label, home in problem.homes {
-    bindings[label] = problem.values.key_at(problem.key(partners[home]))
-  }
+  for label, home in problem.homes { bindings[label] = key_value(problem, partners[home]) }
 
   Match { bindings, rows }
+}
+
+pub fn describe_mismatch(
+  expected: [ExpectedTable],
+  problem: Problem,
+  closest: Closest,
+) -> PartialMatch {
+  pairing = closest.pairing
+  var partial = PartialMatch {
+    bindings: partial_bindings(problem, pairing),
+    rows: expected.map(wanted => List.filled_by(wanted.rows.size, _ => none)),
+    is_best: closest.is_best,
+  }
+
+  for at in problem.expected.sorted_indexes(
+    (a, b) => (a.table_id, a.position) < (b.table_id, b.position)
+  ) {
+    row = problem.expected[at]
+    wanted = expected[row.table_id]
+    if pairing.partner(at) is some(partner) {
+      partial.rows[row.table_id][row.position] = problem.actual[partner].position
+      add_wrong_cells(edit partial, expected, problem, pairing, at, partner)
+    } else {
+      cells = wanted.rows[row.position]
+      partial.missing_rows.push(MissingRow {
+        table_name: wanted.name,
+        expected_row: row.position,
+        cells,
+      })
+    }
+  }
+
+  for at in problem.actual.sorted_indexes(
+    (a, b) => (a.table_id, a.position) < (b.table_id, b.position)
+  ) {
+    if pairing.owners[at] is not none { continue }
+    row = problem.actual[at]
+    partial.unexpected_rows.push(UnexpectedRow {
+      table_name: expected[row.table_id].name,
+      actual_row: row.position,
+      values: row.cells.map(value => problem.values.key_at(value)),
+    })
+  }
+
+  partial
+}
+
+fn add_wrong_cells(
+  edit partial: PartialMatch,
+  expected: [ExpectedTable],
+  problem: Problem,
+  pairing: Pairing,
+  at: Int,
+  partner: Int,
+) {
+  row = problem.expected[at]
+  wanted = expected[row.table_id]
+  for c, want in row.cells {
+    if not pairing.is_wrong(problem, at, c) { continue }
+
+    place = Place {
+      table_name: wanted.name,
+      expected_row: row.position,
+      actual_row: problem.actual[partner].position,
+      row_label: label_of(expected, problem, at),
+      column: wanted.columns[c],
+    }
+
+    value = problem.actual[partner].cells[c]
+    found = problem.values.key_at(value)
+    match want {
+      :value(right) =>
+        partial.wrong_values.push(WrongValue { place, wanted: problem.values.key_at(right), found })
+      :key_of(home) => {
+        label = label_of(expected, problem, home) else panic("only a labeled row is referred to")
+        key = pairing.partner(home).map(target => key_value(problem, target))
+        found_label = if problem.referent(home, value) is some(target)
+            and pairing.owners[target] is some(owner) {
+          label_of(expected, problem, owner)
+        } else {
+          none
+        }
+
+        partial.miswired.push(Miswired { place, label, key, found, found_label })
+      }
+      :own_key => panic("any key will do for a row's own label")
+    }
+  }
+}
+
+fn partial_bindings(problem: Problem, pairing: Pairing) -> Bindings {
+  disputed = disputed_homes(problem, pairing)
+  var bindings: Bindings = Map()
+  for label, home in problem.homes {
+    if pairing.partner(home) is some(partner) and not disputed.has(home) {
+      bindings[label] = key_value(problem, partner)
+    }
+  }
+
+  bindings
+}
+
+// A label that's a key in two tables gets its key from the first. In a mismatch, another label of
+// the second table may have the same key, and then whichever doesn't have it there stays unbound.
+fn disputed_homes(problem: Problem, pairing: Pairing) -> Set<Int> {
+  var holders = Map<(Int, Int), Int>(), doubtful = List<(Int, (Int, Int))>()
+  for at, row in problem.expected {
+    c = problem.tables[row.table_id].key_column else continue
+    home = match row.cells[c] {
+      :own_key => at
+      :key_of(first) => first
+      :value(_) => continue
+    }
+
+    key = (row.table_id, problem.key(pairing.partner(home) else continue))
+    holders.increment(key)
+    if pairing.is_wrong(problem, at, c) { doubtful.push((home, key)) }
+  }
+
+  Set.of(doubtful.filter_map(((home, key)) => if holders[key] > 1 { home } else { none }))
+}
+
+fn key_value(problem: Problem, actual_row: Int) -> Value {
+  problem.values.key_at(problem.key(actual_row))
+}
+
+fn label_of(expected: [ExpectedTable], problem: Problem, at: Int) -> Text? {
+  row = problem.expected[at]
+  key = expected[row.table_id].rows[row.position][try problem.tables[row.table_id].key_column]
+  if key is :label(label) { label } else { none }
 }

@@ -59,3 +59,75 @@ pub fn fill_in(cell: Cell, bindings: Bindings) -> Value? {
     :bytes(bytes) => :bytes(bytes)
   }
 }
+
+// For each table, the actual row of each expected row.
+pub type Rows = List<List<Int?>>
+
+// A cell, as its table, row and column.
+pub type Spot = (Int, Int, Int)
+
+// Returns the cells of paired rows that don't hold what they should.
+pub fn wrong_cells(expected: [ExpectedTable], actual: [ActualTable], rows: Rows) -> List<Spot> {
+  var bindings: Bindings = Map(), seen = Set<Text>(), wrong = List<Spot>()
+  for t, wanted in expected {
+    for r, row in wanted.rows {
+      if wanted.key is not none and row[0] is :label(label) and seen.add(label) {
+        if rows[t][r] is some(partner) { bindings[label] = actual[t].rows[partner][0] }
+      }
+    }
+  }
+
+  for t, wanted in expected {
+    for r, row in wanted.rows {
+      partner = rows[t][r] else continue
+      for c, cell in row {
+        if fill_in(cell, bindings) != actual[t].rows[partner][c] { wrong.push((t, r, c)) }
+      }
+    }
+  }
+
+  wrong
+}
+
+// Returns how close a pairing is: first its rows that have the right values, and then its right
+// cells, not counting the label that first names a row.
+pub fn closeness(expected: [ExpectedTable], actual: [ActualTable], rows: Rows) -> (Int, Int) {
+  wrong = wrong_cells(expected, actual, rows)
+  var alike = 0, right = 0, seen = Set<Text>()
+  for t, wanted in expected {
+    for r, row in wanted.rows {
+      is_named_here = wanted.key is not none and row[0] is :label(label) and seen.add(label)
+      if rows[t][r] is none { continue }
+
+      columns = wrong.filter(spot => spot.0 == t and spot.1 == r).map(spot => spot.2)
+      if columns.all(c => wanted.rows.any(each => each[c] is :label(_))) { alike += 1 }
+      right += row.size - columns.size - if is_named_here { 1 } else { 0 }
+    }
+  }
+
+  (alike, right)
+}
+
+// Tries every pairing.
+pub fn best_closeness(expected: [ExpectedTable], actual: [ActualTable]) -> (Int, Int) {
+  var pairings: List<Rows> = [[]]
+  for t, wanted in expected {
+    options = table_pairings(wanted.rows.size, actual[t].rows.size)
+    pairings = pairings.flat_map(rows => options.map(option => rows + [option]))
+  }
+
+  pairings.map(rows => closeness(expected, actual, rows)).max() else panic("there's a pairing")
+}
+
+// Pairing one more row never makes it less close, so this lists only those with no room for one.
+fn table_pairings(expected_count: Int, actual_count: Int) -> List<List<Int?>> {
+  var pairings: List<List<Int?>> = [[]]
+  for _ in 0..expected_count {
+    pairings = pairings.flat_map(start => {
+      options = List.filled_by(actual_count, at => some(at)).filter(at => not start.has(at))
+      (options + [none]).map(option => start + [option])
+    })
+  }
+
+  pairings.filter(each => each.count(at => at is not none) == min(expected_count, actual_count))
+}

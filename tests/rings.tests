@@ -24,7 +24,7 @@ fn compare_rings(expected: [Int], actual: [Int]) -> Outcome {
 }
 
 test "one crossed pair among two hundred is a mismatch, and not undecided" {
-  expect compare_rings(List.filled(200, 2), List.filled(198, 2) + [4]) is :mismatched
+  expect compare_rings(List.filled(200, 2), List.filled(198, 2) + [4]) is :mismatched(_)
 }
 
 fn random_rings(edit rng: random.Rng, row_count: Int) -> List<Int> {
@@ -47,6 +47,6 @@ test "rings match exactly when their sizes do" (seed: u32) {
   expect if expected.sorted() == redrawn.sorted() {
     outcome is :matched(_)
   } else {
-    outcome is :mismatched
+    outcome is :mismatched(_)
   }
 }

@@ -12,7 +12,7 @@ test "the verdict is the same as trying every binding" (seed: u32) {
         expect model.fits(world.expected, world.actual, found.bindings)
         expect model.are_apart(world.expected, found.bindings)
       }
-      :mismatched => expect not model.has_match(world.expected, world.actual)
+      :mismatched(_) => expect not model.has_match(world.expected, world.actual)
       :undecided => panic("the budget is ample")
     }
   }
@@ -30,7 +30,11 @@ test "larger tables that were built to match do" (seed: u32) {
 fn summary(outcome: Outcome) -> Text {
   match outcome {
     :matched(found) => "{found.bindings}"
-    :mismatched => "mismatched"
+    :mismatched(partial) => {
+      miswired = partial.miswired.map(each => "{each.label} {each.found}").sorted()
+      wrong_values = partial.wrong_values.map(each => "{each.wanted} {each.found}").sorted()
+      "{partial.bindings} {miswired} {wrong_values} {partial.is_best}"
+    }
     :undecided => "undecided"
   }
 }
@@ -51,7 +55,8 @@ test "a small budget gives the same verdict as a large one, or none" (seed: u32,
     world = damaged_world(edit rng, 8)
     outcome = compare(world.expected, world.actual, budget)
     if outcome is not :undecided {
-      expect (outcome is :matched(_)) == (compare(world.expected, world.actual) is :matched(_))
+      expect (outcome is :matched(_))
+        == (compare(world.expected, world.actual, 20_000) is :matched(_))
     }
   }
 }

@@ -1,0 +1,83 @@
+// What a caller is told about a mismatch. Rows are given by their indexes in the caller's tables.
+
+import ./rules { Bindings }
+import ./tables { Cell, Value }
+
+// The closest pairing that was found, and all that's wrong with it.
+pub data PartialMatch {
+  // The labels whose rows were found.
+  bindings: Bindings,
+  // As in a Match, but none for a missing row.
+  rows: List<List<Int?>>,
+  miswired: List<Miswired> = [],
+  wrong_values: List<WrongValue> = [],
+  missing_rows: List<MissingRow> = [],
+  unexpected_rows: List<UnexpectedRow> = [],
+  // False if the budget ran out before every closer pairing was ruled out.
+  is_best: Bool,
+}
+
+// A cell of a paired row. `row_label` is the label in the expected row's key column.
+pub data Place {
+  table_name: Text,
+  expected_row: Int,
+  actual_row: Int,
+  row_label: Text?,
+  column: Text,
+}
+
+// A cell that should refer to `label`, and holds `found`. `key` is what it should hold, or none if
+// the label's row is missing. `found_label` names the row of that table whose key `found` is.
+pub data Miswired { place: Place, label: Text, key: Value?, found: Value, found_label: Text? }
+
+pub data WrongValue { place: Place, wanted: Value, found: Value }
+
+pub data MissingRow { table_name: Text, expected_row: Int, cells: List<Cell> }
+
+// `values` has just the columns that were checked.
+pub data UnexpectedRow { table_name: Text, actual_row: Int, values: List<Value> }
+
+pub PartialMatch is Shown {
+  fn text(self) -> Text {
+    var lines = @miswired.map(each => "{each}")
+    for each in @wrong_values { lines.push("{each}") }
+    for each in @missing_rows { lines.push("{each}") }
+    for each in @unexpected_rows { lines.push("{each}") }
+    if not @is_best {
+      lines.push("There's no match, but a larger budget may find a closer one.")
+    }
+
+    lines.join("\n")
+  }
+}
+
+pub Place is Shown {
+  fn text(self) -> Text {
+    row = if @row_label is some(label) { "<{label}>" } else { "row {@expected_row}" }
+    "{@table_name} {row} (actual row {@actual_row}): {@column}"
+  }
+}
+
+pub Miswired is Shown {
+  fn text(self) -> Text {
+    wanted = if @key is some(key) { "<{@label}> = {key}" } else { "<{@label}>, which is missing" }
+    found = if @found_label is some(label) { "<{label}> = {@found}" } else { "{@found}" }
+    "{@place} should refer to {wanted}, but is {found}"
+  }
+}
+
+pub WrongValue is Shown {
+  fn text(self) -> Text { "{@place} should be {@wanted}, but is {@found}" }
+}
+
+pub MissingRow is Shown {
+  fn text(self) -> Text {
+    "{@table_name}: expected row {@expected_row} is missing: {@cells}"
+  }
+}
+
+pub UnexpectedRow is Shown {
+  fn text(self) -> Text {
+    "{@table_name}: actual row {@actual_row} wasn't expected: {@values}"
+  }
+}
