@@ -1,6 +1,7 @@
 // Finds the partial match with the fewest wrong cells, by branch and bound.
 
 import ./budget { Budget }
+import ./greedy { pair_greedily }
 import ./pairing { Fate, Pairing }
 import ./problem { Problem }
 
@@ -9,30 +10,12 @@ pub data Closest { pairing: Pairing, is_best: Bool }
 
 // The problem has to be one that has no match.
 pub fn find_closest(problem: Problem, edit budget: Budget) -> Closest {
-  var pairing = first_guess(problem)
-  is_best = improve(problem, edit pairing, rows_with_a_choice(problem), edit budget)
+  var pairing = pair_greedily(problem)
+  rows = List.filled_by(problem.expected.size, row => row)
+  uncertain = rows.filter(row => not problem.is_one_of_a_kind(problem.expected[row].look))
+  is_best = improve(problem, edit pairing, uncertain, edit budget)
   drop_unrelated_pairs(problem, edit pairing)
   Closest { pairing, is_best }
-}
-
-fn first_guess(problem: Problem) -> Pairing {
-  var pairing = Pairing(problem), free = FreeRows(problem, pairing)
-  for row, expected in problem.expected {
-    pairing.decide(
-      problem,
-      row,
-      if free.by_look[expected.look].pop() is some(partner) { :paired(partner) } else { :missing },
-    )
-  }
-
-  pairing
-}
-
-// Leaves out each row that's the only one of its look on both sides, since those have to be paired.
-fn rows_with_a_choice(problem: Problem) -> List<Int> {
-  List
-    .filled_by(problem.expected.size, row => row)
-    .filter(row => { problem.look_counts[problem.expected[row].look] != (1, 1) })
 }
 
 // The actual rows that have no partner. `leftovers` has, for each table, those whose look has rows

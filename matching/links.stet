@@ -12,25 +12,30 @@ pub data Link { kind: Int, node: Int }
 
 pub data Links { expected_colors: List<Int>, actual_colors: List<Int>, by_node: List<List<Link>> }
 
-// What the expected rows of one look have in one column.
+// What some expected rows have in one column.
 type Targets { values: Set<Int> = Set(), table_ids: List<Int> = [] }
 
+type Scope = of_look(Int) | of_table(Int)
+
 pub fn Links.new(problem: Problem) -> Links {
-  var values = Set<Int>(), known_keys = Set<(Int, Int)>(), targets = Map<(Int, Int), Targets>()
+  var values = Set<Int>(), known_keys = Set<(Int, Int)>(), targets = Map<(Scope, Int), Targets>()
   for row in problem.expected {
     layout = problem.tables[row.table_id]
     for c, want in row.cells {
       if layout.is_plain[c] { continue }
 
-      edit found = targets.get_or_insert((row.look, c), Targets {})
-      match want {
-        :own_key => {}
-        :key_of(home) => found.table_ids.push_unique(problem.expected[home].table_id)
-        :value(value) => {
-          found.values.add(value)
-          values.add(value)
-          if layout.key_column == c { known_keys.add((row.table_id, value)) }
+      for scope in [Scope.of_look(row.look), Scope.of_table(row.table_id)] {
+        edit found = targets.get_or_insert((scope, c), Targets {})
+        match want {
+          :own_key => {}
+          :key_of(home) => found.table_ids.push_unique(problem.expected[home].table_id)
+          :value(value) => found.values.add(value)
         }
+      }
+
+      if want is :value(value) {
+        values.add(value)
+        if layout.key_column == c { known_keys.add((row.table_id, value)) }
       }
     }
   }
@@ -40,6 +45,7 @@ pub fn Links.new(problem: Problem) -> Links {
   expected_colors = problem.expected.map(row => row.look) + value_colors
   actual_colors = problem.actual.map(row => row.look) + value_colors
   first_actual = expected_colors.size
+  first_actual_value = first_actual + problem.actual.size
   by_node = List.filled(first_actual + actual_colors.size, List<Link>())
   var links = Links { expected_colors, actual_colors, by_node }
 
@@ -55,14 +61,14 @@ pub fn Links.new(problem: Problem) -> Links {
   // An actual cell doesn't say what it refers to, so it's linked to all that its look-alikes might
   // mean by it. That's usually one thing, but key 7 may be in two tables that a column refers to.
   for at, row in problem.actual {
+    // A row that nobody expected is read like the rest of its table, to help pair it with a
+    // leftover.
+    is_expected = problem.look_counts[row.look].0 > 0
+    scope = if is_expected { Scope.of_look(row.look) } else { Scope.of_table(row.table_id) }
     for c, value in row.cells {
-      wanted = targets.get((row.look, c)) else continue
+      wanted = targets.get((scope, c)) else continue
       if wanted.values.has(value) {
-        links.add(
-          first_actual + at,
-          c,
-          first_actual + problem.actual.size + position_of(values, value),
-        )
+        links.add(first_actual + at, c, first_actual_value + position_of(values, value))
       }
 
       for table_id in wanted.table_ids {
@@ -77,8 +83,13 @@ pub fn Links.new(problem: Problem) -> Links {
   links
 }
 
+pub fn Link.is_outgoing(self) -> Bool { @kind % 2 == 0 }
+
+// Returns the node of the first actual row.
+pub fn Links.first_actual(self) -> Int { @expected_colors.size }
+
 // Returns the number of links that start at a node.
-pub fn Links.count_from(self, node: Int) -> Int { @by_node[node].count(link => link.kind % 2 == 0) }
+pub fn Links.count_from(self, node: Int) -> Int { @by_node[node].count(link => link.is_outgoing()) }
 
 fn Links.add(edit self, from: Int, column: Int, to: Int) {
   @by_node[from].push(Link { kind: 2 * column, node: to })

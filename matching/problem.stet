@@ -63,6 +63,9 @@ pub fn Problem.new(expected: [ExpectedTable], actual: [ActualTable]) -> Problem 
 
 pub fn Problem.table_of_look(self, look: Int) -> Int { @looks.key_at(look)[0] }
 
+// Whether each side has just one row of this look, so that they have to be paired.
+pub fn Problem.is_one_of_a_kind(self, look: Int) -> Bool { @look_counts[look] == (1, 1) }
+
 // Returns the key of an actual row, which has to be in a table that has keys.
 pub fn Problem.key(self, actual_row: Int) -> Int {
   row = @actual[actual_row]

@@ -1,0 +1,250 @@
+// Builds a good partial match in about linear time, without backtracking.
+//
+// It works outward from the rows that are certain, and always takes the safest pair that's left.
+// So the rows at a fault come last, when they can no longer take another row's partner.
+
+import ./likeness { Level, Likeness }
+import ./links { Link }
+import ./pairing { Fate, Pairing }
+import ./problem { Problem }
+
+// What a row may be paired with.
+type Standard =
+  // A row that's alike and makes no reference wrong, and that a paired neighbor leads to.
+  | attached(Level)
+  // The same from anywhere, which starts a new patch of pairs.
+  | unattached(Level)
+  // The best row, if its penalty is no more than this, and all that the row refers to is decided.
+  | close(Int)
+  | last_resort
+
+// The safest comes first. A row that finds no partner at one stage waits at the next.
+const stages: List<Standard> = [
+  :attached(:same_surroundings),
+  :unattached(:same_surroundings),
+  :attached(:same_anchors),
+  :close(0),
+  :close(1),
+  :close(2),
+  :close(4),
+  :close(6),
+  :close(8),
+  :close(16),
+  :close(Int.max_value()),
+  :last_resort,
+]
+
+const first_unattached_stage = 1
+
+// A wrong cell weighs as much as two referrers that have no counterpart, which is what moving one
+// reference makes. Each of those is counted twice.
+const wrong_cell_penalty = 4
+
+// Past this many paired neighbors, a row is tried again only when their number has doubled. And
+// only this many of the partners that its referrers lead to are weighed.
+const few = 8
+
+type Greedy {
+  pairing: Pairing,
+  likeness: Likeness,
+  // The rows at each stage. An entry is stale if `stage_of` says that its row has moved.
+  waiting: List<List<Int>>,
+  stage_of: List<Int>,
+  paired_neighbors: List<Int>,
+}
+
+pub fn pair_greedily(problem: Problem) -> Pairing {
+  var greedy = Greedy {
+    pairing: Pairing(problem),
+    likeness: Likeness(problem),
+    waiting: List.filled(stages.size, List<Int>()),
+    stage_of: List.filled(problem.expected.size, 0),
+    paired_neighbors: List.filled(problem.expected.size, 0),
+  }
+
+  // The last in is the first out, so patches start where the surroundings are rarest: at the end of
+  // a long chain, and not at some point along it.
+  twins = List.filled_by(problem.expected.size, row => greedy.likeness.count_twins(row))
+  for row in twins.sorted_indexes((a, b) => a > b) { greedy.wait(row, first_unattached_stage) }
+  greedy.pair_certain_rows(problem)
+
+  while greedy.waiting.find_where(rows => not rows.is_empty()) is some(stage) {
+    row = greedy.waiting[stage].pop() else panic("the stage has a row")
+    if greedy.stage_of[row] != stage or greedy.pairing.fates[row] is not :open { continue }
+
+    if greedy.find_partner(problem, row, stages[stage]) is some(partner) {
+      greedy.decide(problem, row, :paired(partner))
+    } else if stages[stage] is :last_resort {
+      greedy.decide(problem, row, :missing)
+    } else {
+      greedy.wait(row, stage + 1)
+    }
+  }
+
+  take greedy.pairing
+}
+
+fn Greedy.pair_certain_rows(edit self, problem: Problem) {
+  var actual_of_look = List.filled(problem.looks.size, 0)
+  for at, actual in problem.actual { actual_of_look[actual.look] = at }
+  for row, expected in problem.expected {
+    if problem.is_one_of_a_kind(expected.look) {
+      @decide(problem, row, :paired(actual_of_look[expected.look]))
+    }
+  }
+}
+
+fn Greedy.wait(edit self, row: Int, stage: Int) {
+  @stage_of[row] = stage
+  @waiting[stage].push(row)
+}
+
+fn Greedy.decide(edit self, problem: Problem, row: Int, fate: Fate) {
+  @pairing.decide(problem, row, fate)
+  for end in 0..@likeness.links.by_node[row].size {
+    neighbor = @likeness.links.by_node[row][end].node
+    if @pairing.fates.get(neighbor) is not some(:open) { continue }
+
+    @paired_neighbors[neighbor] += 1
+    count = @paired_neighbors[neighbor]
+    if count <= few or (count & (count - 1)) == 0 { @wait(neighbor, 0) }
+  }
+}
+
+fn Greedy.find_partner(edit self, problem: Problem, row: Int, standard: Standard) -> Int? {
+  match standard {
+    :attached(level) => {
+      var options = @led_to_by_referrers(problem, row)
+      @suggest_by_references(row, level, edit options)
+      @best_alike(problem, row, level, options)
+    }
+    :unattached(level) => {
+      var options = Set<Int>()
+      @likeness.suggest(:alike(@likeness.print(row, level)), @pairing, edit options)
+      @best_alike(problem, row, level, options)
+    }
+    :close(limit) => {
+      is_waiting = problem.expected[row].cells.any(want => {
+        want is :key_of(home) and home != row and @pairing.fates[home] is :open
+      })
+
+      if is_waiting { none } else { @closest(problem, row, limit) }
+    }
+    :last_resort => @closest(problem, row, Int.max_value())
+  }
+}
+
+// Of the options that are alike and make no reference wrong, returns the one with the fewest wrong
+// values.
+fn Greedy.best_alike(
+  edit self,
+  problem: Problem,
+  row: Int,
+  level: Level,
+  take options: Set<Int>,
+) -> Int? {
+  if options.is_empty() { return none }
+  @suggest_by_values(problem, row, edit options)
+
+  var best: Int? = none, fewest = Int.max_value()
+  for partner in options {
+    if not @pairing.allows(problem, row, :paired(partner)) { continue }
+    if not @likeness.are_alike(row, partner, level) { continue }
+
+    count = wrong_values(problem, row, partner)
+    if count >= fewest or @wrong_cells(problem, row, partner) > count { continue }
+    if count == 0 { return partner }
+    best = partner
+    fewest = count
+  }
+
+  best
+}
+
+fn Greedy.closest(edit self, problem: Problem, row: Int, limit: Int) -> Int? {
+  var options = @led_to_by_referrers(problem, row)
+  for level in reverse Level.all {
+    @suggest_by_references(row, level, edit options)
+    @likeness.suggest(:alike(@likeness.print(row, level)), @pairing, edit options)
+  }
+
+  @suggest_by_values(problem, row, edit options)
+
+  var best: Int? = none, most = limit
+  for partner in options {
+    if not @pairing.allows(problem, row, :paired(partner)) { continue }
+
+    var penalty = wrong_cell_penalty * @wrong_cells(problem, row, partner)
+    if penalty > most { continue }
+    penalty += @likeness.unlike_referrers(row, partner)
+    if penalty > most { continue }
+    best = partner
+    most = penalty - 1
+  }
+
+  best
+}
+
+// Returns the rows that the partners of this row's referrers refer to, the commonest first.
+fn Greedy.led_to_by_referrers(self, problem: Problem, row: Int) -> Set<Int> {
+  var votes = Map<Int, Int>()
+  for from in @pairing.referrers[row] {
+    partner = @pairing.partner(from.row) else continue
+    target = problem.referent(row, problem.actual[partner].cells[from.column]) else continue
+    if @pairing.owners[target] is none { votes.increment(target) }
+  }
+
+  Set.of(votes.keys().sorted_by(target => -votes[target]).first_items(few))
+}
+
+// Suggests rows that refer to the partner of a row that this one refers to.
+fn Greedy.suggest_by_references(edit self, row: Int, level: Level, edit options: Set<Int>) {
+  for end in 0..@likeness.links.by_node[row].size {
+    link = @likeness.links.by_node[row][end]
+    if link.is_outgoing() and @pairing.fates.get(link.node) is some(:paired(target)) {
+      counterpart = Link { kind: link.kind, node: @likeness.links.first_actual() + target }
+      @likeness.suggest(:linked(@likeness.print(row, level), counterpart), @pairing, edit options)
+    }
+  }
+}
+
+// A row that may be left over has to be recognized by its other values.
+fn Greedy.suggest_by_values(edit self, problem: Problem, row: Int, edit options: Set<Int>) {
+  expected = problem.expected[row]
+  if @pairing.surplus[expected.look] <= 0 { return }
+  for column, want in expected.cells {
+    if want is :value(value) {
+      @likeness.suggest(:holds(expected.table_id, column, value), @pairing, edit options)
+    }
+  }
+}
+
+// Returns the number of plain columns in which two rows differ.
+fn wrong_values(problem: Problem, row: Int, partner: Int) -> Int {
+  expected = problem.expected[row]
+  var count = 0
+  for column, is_plain in problem.tables[expected.table_id].is_plain {
+    if is_plain and expected.cells[column] != :value(problem.actual[partner].cells[column]) {
+      count += 1
+    }
+  }
+
+  count
+}
+
+// Returns how many cells this pair would make wrong. That includes a reference to an open row, if
+// what the partner refers to is no longer free.
+fn Greedy.wrong_cells(edit self, problem: Problem, row: Int, partner: Int) -> Int {
+  before = @pairing.wrong_count
+  @pairing.decide(problem, row, :paired(partner))
+  var count = @pairing.wrong_count - before
+  for column, want in problem.expected[row].cells {
+    if want is :key_of(home) and @pairing.fates[home] is :open {
+      target = problem.referent(home, problem.actual[partner].cells[column])
+      if target is not some(at) or @pairing.owners[at] is not none { count += 1 }
+    }
+  }
+
+  @pairing.reopen(problem, row)
+  count
+}

@@ -1,0 +1,165 @@
+// Fingerprints of each row's surroundings, and an index of the actual rows by them. They only
+// suggest partners, so a collision can't make a result wrong.
+
+import splitmix
+import ./links { Link, Links }
+import ./pairing { Pairing }
+import ./problem { Problem }
+
+// What a fingerprint covers. Each level takes in more, and so is spoiled by faults further away.
+pub type Level =
+  | same_table
+  | same_look
+  // The rows that refer to it, the rows that refer to those, and so on.
+  | same_dependents
+  // Those, and the rows of certain identity that any of them refer to.
+  | same_anchors
+  | same_surroundings
+
+// How many links away a fingerprint sees.
+const reach = 6
+
+// How many free rows one clue suggests. Any more would cost time and seldom be better.
+const suggestions_per_clue = 16
+
+// What's known of a row: its fingerprint, or that and a node that it links to, or one of its
+// values.
+pub type Clue = alike(u64) | linked(u64, Link) | holds(Int, Int, Int)
+
+pub type Likeness {
+  pub readonly links: Links,
+  // By level, and then by node.
+  prints: List<List<u64>>,
+  rows_by_clue: Map<Clue, List<Int>> = Map(),
+}
+
+pub fn Likeness.new(problem: Problem) -> Likeness {
+  links = Links(problem)
+  prints = fingerprints(problem, links)
+  var rows_by_clue = Map<Clue, List<Int>>()
+  for at, row in problem.actual {
+    if problem.is_one_of_a_kind(row.look) { continue }
+
+    node = links.first_actual() + at
+    (expected_count, actual_count) = problem.look_counts[row.look]
+    is_spare = actual_count > expected_count
+    for level in Level.all {
+      if level is :same_table and not is_spare { continue }
+      print = prints[Int(level)][node]
+      rows_by_clue.get_or_insert(:alike(print), []).push(at)
+      for link in links.by_node[node] {
+        if link.is_outgoing() {
+          rows_by_clue.get_or_insert(:linked(print, link), []).push(at)
+        }
+      }
+    }
+
+    if is_spare {
+      for column, value in row.cells {
+        rows_by_clue.get_or_insert(:holds(row.table_id, column, value), []).push(at)
+      }
+    }
+  }
+
+  Likeness { links, prints, rows_by_clue }
+}
+
+pub fn Likeness.print(self, row: Int, level: Level) -> u64 { @prints[Int(level)][row] }
+
+pub fn Likeness.are_alike(self, row: Int, partner: Int, level: Level) -> Bool {
+  @print(row, level) == @print(@links.first_actual() + partner, level)
+}
+
+// Returns how many actual rows are in the index with the same surroundings as an expected row.
+pub fn Likeness.count_twins(self, row: Int) -> Int {
+  @rows_by_clue.get(:alike(@print(row, :same_surroundings)))?.size else 0
+}
+
+// Counts the referrers of either row that have no counterpart among the other's, once by their
+// looks and once by their dependents.
+pub fn Likeness.unlike_referrers(self, row: Int, partner: Int) -> Int {
+  ours = @links.by_node[row]
+  theirs = @links.by_node[@links.first_actual() + partner]
+
+  // Otherwise one row that everything refers to would be read through for every row of its table.
+  if theirs.size > 4 * (ours.size + 1) { return 2 * (theirs.size - ours.size) }
+
+  var balance = Map<(Int, u64), Int>()
+  for level in [Level.same_look, Level.same_anchors] {
+    for (links, weight) in [(ours[..], 1), (theirs[..], -1)] {
+      for link in links {
+        if not link.is_outgoing() {
+          balance.get_or_insert((link.kind, @print(link.node, level)), 0) += weight
+        }
+      }
+    }
+  }
+
+  balance.values().sum(count => count.abs())
+}
+
+// Adds to `found` a few free rows that fit the clue. Rows that have been taken are dropped from the
+// index as they're met, so the pairing mustn't free them again.
+pub fn Likeness.suggest(edit self, clue: Clue, pairing: Pairing, edit found: Set<Int>) {
+  edit rows = @rows_by_clue.get(clue) else return
+  var kept = 0
+  while kept < min(suggestions_per_clue, rows.size) {
+    at = rows.size - 1 - kept
+    if pairing.owners[rows[at]] is none {
+      found.add(rows[at])
+      kept += 1
+    } else {
+      _ = rows.remove(at)
+    }
+  }
+}
+
+fn fingerprints(problem: Problem, links: Links) -> List<List<u64>> {
+  // A value's node has a negative color.
+  colors = links.expected_colors + links.actual_colors
+  is_certain = colors.map(color => color < 0 or problem.is_one_of_a_kind(color))
+  tables =
+    colors.map(color => blend(0, if color < 0 { color } else { problem.table_of_look(color) }))
+
+  // Looks that only one side has are treated as one, so that a wrong value in every row of a table
+  // doesn't hide how the rows are linked.
+  looks = List.filled_by(colors.size, node => {
+    color = colors[node]
+    is_shared = color >= 0 and problem.look_counts[color].0 > 0 and problem.look_counts[color].1 > 0
+    blend(tables[node], if is_shared { color } else { -1 })
+  })
+
+  dependents = spread(looks, links, is_certain, link => not link.is_outgoing())
+  anchors =
+    spread(dependents, links, is_certain, link => not link.is_outgoing() or is_certain[link.node])
+  surroundings = spread(anchors, links, is_certain, _ => true)
+  [tables, looks, dependents, anchors, surroundings]
+}
+
+// Mixes into each print the prints that its links lead to. A node of certain identity keeps its
+// own, so that it doesn't pass a fault on to its other neighbors.
+fn spread(
+  start: [u64],
+  links: Links,
+  is_certain: [Bool],
+  should_follow: fn(Link) -> Bool,
+) -> List<u64> {
+  var prints = copy start
+  for _ in 0..reach {
+    prints = List.filled_by(prints.size, node => {
+      var print = splitmix.mix(prints[node])
+      if is_certain[node] { return print }
+      for link in links.by_node[node] {
+        if should_follow(link) { print = print +% blend(prints[link.node], link.kind) }
+      }
+
+      print
+    })
+  }
+
+  prints
+}
+
+fn blend(print: u64, number: Int) -> u64 {
+  splitmix.mix(print +% splitmix.mix(u64.wrap(number) +% splitmix.increment))
+}
