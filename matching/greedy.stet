@@ -3,7 +3,7 @@
 // It works outward from the rows that are certain, and always takes the safest pair that's left.
 // So the rows at a fault come last, when they can no longer take another row's partner.
 
-import ./likeness { Level, Likeness }
+import ./likeness { Clue, Level, Likeness, magnitude, wiring }
 import ./links { Link }
 import ./pairing { Fate, Pairing }
 import ./problem { Problem }
@@ -12,8 +12,11 @@ import ./problem { Problem }
 type Standard =
   // A row that's alike and makes no reference wrong, and that a paired neighbor leads to.
   | attached(Level)
-  // The same from anywhere, which starts a new patch of pairs.
-  | unattached(Level)
+  // The same from anywhere, if it's the only row with these surroundings.
+  | only_twin
+  // Or if it isn't. This is how a patch of pairs starts among rows that refer to each other in
+  // rings.
+  | any_twin
   // The best row, if its penalty is no more than this, and all that the row refers to is decided.
   | close(Int)
   | last_resort
@@ -21,7 +24,7 @@ type Standard =
 // The safest comes first. A row that finds no partner at one stage waits at the next.
 const stages: List<Standard> = [
   :attached(:same_surroundings),
-  :unattached(:same_surroundings),
+  :only_twin,
   :attached(:same_anchors),
   :close(0),
   :close(1),
@@ -31,10 +34,9 @@ const stages: List<Standard> = [
   :close(8),
   :close(16),
   :close(Int.max_value()),
+  :any_twin,
   :last_resort,
 ]
-
-const first_unattached_stage = 1
 
 // A wrong cell weighs as much as two referrers that have no counterpart, which is what moving one
 // reference makes. Each of those is counted twice.
@@ -62,10 +64,7 @@ pub fn pair_greedily(problem: Problem) -> Pairing {
     paired_neighbors: List.filled(problem.expected.size, 0),
   }
 
-  // The last in is the first out, so patches start where the surroundings are rarest: at the end of
-  // a long chain, and not at some point along it.
-  twins = List.filled_by(problem.expected.size, row => greedy.likeness.count_twins(row))
-  for row in twins.sorted_indexes((a, b) => a > b) { greedy.wait(row, first_unattached_stage) }
+  for row in 0..problem.expected.size { greedy.wait(row, 0) }
   greedy.pair_certain_rows(problem)
 
   while greedy.waiting.find_where(rows => not rows.is_empty()) is some(stage) {
@@ -115,13 +114,14 @@ fn Greedy.find_partner(edit self, problem: Problem, row: Int, standard: Standard
   match standard {
     :attached(level) => {
       var options = @led_to_by_referrers(problem, row)
-      @suggest_by_references(row, level, edit options)
+      @suggest_by_references(problem, row, level, edit options)
       @best_alike(problem, row, level, options)
     }
-    :unattached(level) => {
+    :only_twin | :any_twin => {
       var options = Set<Int>()
-      @likeness.suggest(:alike(@likeness.print(row, level)), @pairing, edit options)
-      @best_alike(problem, row, level, options)
+      @likeness.suggest(:alike(@likeness.print(row, :same_surroundings)), @pairing, edit options)
+      if standard is :only_twin and options.size > 1 { return none }
+      @best_alike(problem, row, :same_surroundings, options)
     }
     :close(limit) => {
       is_waiting = problem.expected[row].cells.any(want => {
@@ -149,7 +149,7 @@ fn Greedy.best_alike(
   var best: Int? = none, fewest = Int.max_value()
   for partner in options {
     if not @pairing.allows(problem, row, :paired(partner)) { continue }
-    if not @likeness.are_alike(row, partner, level) { continue }
+    if not @are_alike(problem, row, partner, level) { continue }
 
     count = wrong_values(problem, row, partner)
     if count >= fewest or @wrong_cells(problem, row, partner) > count { continue }
@@ -161,11 +161,31 @@ fn Greedy.best_alike(
   best
 }
 
+// A pair all but commits the open rows that it refers to, so those have to be alike as well.
+fn Greedy.are_alike(self, problem: Problem, row: Int, partner: Int, level: Level) -> Bool {
+  if not @likeness.are_alike(row, partner, level) { return false }
+  for column, want in problem.expected[row].cells {
+    if want is :key_of(home) and @pairing.fates[home] is :open {
+      target = problem.referent(home, problem.actual[partner].cells[column]) else return false
+      if not @likeness.are_alike(home, target, level) { return false }
+    }
+  }
+
+  true
+}
+
 fn Greedy.closest(edit self, problem: Problem, row: Int, limit: Int) -> Int? {
   var options = @led_to_by_referrers(problem, row)
   for level in reverse Level.all {
-    @suggest_by_references(row, level, edit options)
+    @suggest_by_references(problem, row, level, edit options)
     @likeness.suggest(:alike(@likeness.print(row, level)), @pairing, edit options)
+  }
+
+  for level in [Level.same_look, Level.same_table] {
+    size = magnitude(@likeness.links, row)
+    for near in size - 1..=size + 1 {
+      @likeness.suggest(:sized(@likeness.print(row, level), near), @pairing, edit options)
+    }
   }
 
   @suggest_by_values(problem, row, edit options)
@@ -198,7 +218,25 @@ fn Greedy.led_to_by_referrers(self, problem: Problem, row: Int) -> Set<Int> {
 }
 
 // Suggests rows that refer to the partner of a row that this one refers to.
-fn Greedy.suggest_by_references(edit self, row: Int, level: Level, edit options: Set<Int>) {
+fn Greedy.suggest_by_references(
+  edit self,
+  problem: Problem,
+  row: Int,
+  level: Level,
+  edit options: Set<Int>,
+) {
+  expected = problem.expected[row]
+  cells = expected.cells.filter_map(want => match want {
+    :own_key => some(0)
+    :value(value) => some(value)
+    :key_of(home) => @pairing.partner(home).map(target => problem.key(target))
+  })
+
+  if cells.size == expected.cells.size {
+    clue = Clue.wired(@likeness.print(row, level), wiring(problem, expected.table_id, cells))
+    @likeness.suggest(clue, @pairing, edit options)
+  }
+
   for end in 0..@likeness.links.by_node[row].size {
     link = @likeness.links.by_node[row][end]
     if link.is_outgoing() and @pairing.fates.get(link.node) is some(:paired(target)) {

@@ -22,9 +22,16 @@ const reach = 6
 // How many free rows one clue suggests. Any more would cost time and seldom be better.
 const suggestions_per_clue = 16
 
-// What's known of a row: its fingerprint, or that and a node that it links to, or one of its
-// values.
-pub type Clue = alike(u64) | linked(u64, Link) | holds(Int, Int, Int)
+// What's known of an actual row. Each u64 that comes first is a fingerprint.
+pub type Clue =
+  | alike(u64)
+  | linked(u64, Link)
+  // All of its references at once, from `wiring`.
+  | wired(u64, u64)
+  // Roughly how many links it has, from `magnitude`.
+  | sized(u64, Int)
+  // A table, a column and the value there.
+  | holds(Int, Int, Int)
 
 pub type Likeness {
   pub readonly links: Links,
@@ -36,43 +43,50 @@ pub type Likeness {
 pub fn Likeness.new(problem: Problem) -> Likeness {
   links = Links(problem)
   prints = fingerprints(problem, links)
-  var rows_by_clue = Map<Clue, List<Int>>()
+  var likeness = Likeness { links, prints }
   for at, row in problem.actual {
     if problem.is_one_of_a_kind(row.look) { continue }
-
-    node = links.first_actual() + at
-    (expected_count, actual_count) = problem.look_counts[row.look]
-    is_spare = actual_count > expected_count
-    for level in Level.all {
-      if level is :same_table and not is_spare { continue }
-      print = prints[Int(level)][node]
-      rows_by_clue.get_or_insert(:alike(print), []).push(at)
-      for link in links.by_node[node] {
-        if link.is_outgoing() {
-          rows_by_clue.get_or_insert(:linked(print, link), []).push(at)
-        }
-      }
-    }
-
-    if is_spare {
-      for column, value in row.cells {
-        rows_by_clue.get_or_insert(:holds(row.table_id, column, value), []).push(at)
-      }
+    for clue in likeness.clues(problem, at) {
+      likeness.rows_by_clue.get_or_insert(clue, []).push(at)
     }
   }
 
-  Likeness { links, prints, rows_by_clue }
+  likeness
 }
 
-pub fn Likeness.print(self, row: Int, level: Level) -> u64 { @prints[Int(level)][row] }
+fn Likeness.clues(self, problem: Problem, actual_row: Int) -> List<Clue> {
+  row = problem.actual[actual_row]
+  node = @links.first_actual() + actual_row
+  (expected_count, actual_count) = problem.look_counts[row.look]
+  may_be_left_over = actual_count > expected_count
+
+  var clues = List<Clue>()
+  for level in Level.all {
+    if level is :same_table and not may_be_left_over { continue }
+
+    print = @print(node, level)
+    clues.push(:alike(print))
+    if level is :same_table | :same_look { clues.push(:sized(print, magnitude(@links, node))) }
+    if @links.count_from(node) > 1 {
+      clues.push(:wired(print, wiring(problem, row.table_id, row.cells)))
+    }
+
+    for link in @links.by_node[node] {
+      if link.is_outgoing() { clues.push(:linked(print, link)) }
+    }
+  }
+
+  if may_be_left_over {
+    for column, value in row.cells { clues.push(:holds(row.table_id, column, value)) }
+  }
+
+  clues
+}
+
+pub fn Likeness.print(self, node: Int, level: Level) -> u64 { @prints[Int(level)][node] }
 
 pub fn Likeness.are_alike(self, row: Int, partner: Int, level: Level) -> Bool {
   @print(row, level) == @print(@links.first_actual() + partner, level)
-}
-
-// Returns how many actual rows are in the index with the same surroundings as an expected row.
-pub fn Likeness.count_twins(self, row: Int) -> Int {
-  @rows_by_clue.get(:alike(@print(row, :same_surroundings)))?.size else 0
 }
 
 // Counts the referrers of either row that have no counterpart among the other's, once by their
@@ -112,6 +126,22 @@ pub fn Likeness.suggest(edit self, clue: Clue, pairing: Pairing, edit found: Set
       _ = rows.remove(at)
     }
   }
+}
+
+// Returns a hash of what a row holds in the columns that have references.
+pub fn wiring(problem: Problem, table_id: Int, cells: [Int]) -> u64 {
+  layout = problem.tables[table_id]
+  var print: u64 = 0
+  for column, value in cells {
+    if not layout.is_plain[column] and layout.key_column != column { print = blend(print, value) }
+  }
+
+  print
+}
+
+// Returns the number of bits in a node's count of links.
+pub fn magnitude(links: Links, node: Int) -> Int {
+  64 - u64(links.by_node[node].size).leading_zeros()
 }
 
 fn fingerprints(problem: Problem, links: Links) -> List<List<u64>> {

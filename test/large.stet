@@ -1,0 +1,93 @@
+// Compares about 100,000 rows in several awkward shapes, as they should be and with one reference
+// miswired, and once with everything wrong. It prints how long each took.
+
+import random
+import unknownkeys { ActualTable, Cell, ExpectedTable, Outcome, Value, compare }
+
+const size = 100_000
+
+// Each row is a plain value, and the rows that it refers to. A row's key is its index.
+// `most_shown` is how many references may be blamed for one fault. The budget can't cover this many
+// look-alikes, so it's more than 1 where the greedy pairing misses the best.
+data Shape { name: Text, rows: List<(Int, List<Int>)>, most_shown: Int = 1 }
+
+fn shapes() -> List<Shape> {
+  var rng = random.new(1)
+  parents = List.filled_by(size, row => rng.below(max(row, 1)))
+  side = size.isqrt()
+  [
+    Shape { name: "distinct rows", rows: List.filled_by(size, row => (row, [parents[row]])) },
+    Shape {
+      name: "a tree of look-alikes",
+      rows: List.filled_by(size, row => (0, [parents[row]])),
+      most_shown: 2,
+    },
+    Shape { name: "one parent of all", rows: List.filled_by(size, _ => (0, [0])) },
+    Shape {
+      name: "a chain",
+      rows: List.filled_by(size, row => (0, [max(row - 1, 0)])),
+      most_shown: 13,
+    },
+    Shape { name: "mutual pairs", rows: List.filled_by(size, row => (0, [row ^ 1])) },
+    Shape {
+      name: "one ring",
+      rows: List.filled_by(size, row => (0, [(row + 1) % size])),
+      most_shown: 14,
+    },
+    Shape {
+      name: "a full many-to-many join",
+      rows: List.filled_by(2 * side, row => (row / side, [row, row]))
+        + List.filled_by(side * side, row => (2, [row / side, side + row % side])),
+      most_shown: 3,
+    },
+  ]
+}
+
+fn tables(shape: Shape) -> (ExpectedTable, ActualTable) {
+  var rng = random.new(2), keys = List.filled_by(shape.rows.size, row => row)
+  rng.shuffle(edit keys)
+  columns: List<Text> = ["id", "value"] + List.filled_by(shape.rows[0].1.size, c => "link{c}")
+  var expected = ExpectedTable { name: "rows", key: "id", columns, rows: [] }
+  var actual = ActualTable { name: "rows", columns, rows: [] }
+  for row, (value, links) in shape.rows {
+    expected.rows.push([Cell.label("r{row}"), :int(value)] + links.map(to => Cell.label("r{to}")))
+    actual.rows.push([Value.int(keys[row]), :int(value)] + links.map(to => Value.int(keys[to])))
+  }
+
+  (expected, actual)
+}
+
+fn timed(name: Str, expected: ExpectedTable, actual: ActualTable) -> Outcome {
+  start = Clock.monotonic()
+  outcome = compare([expected], [actual])
+  Console.print("{name}: {(Clock.monotonic() - start).ms()} ms")
+  outcome
+}
+
+fn try_shape(shape: Shape) {
+  (expected, actual) = tables(shape)
+  if timed(shape.name, expected, actual) is not :matched(_) { panic("it should match") }
+
+  var miswired = copy actual
+  miswired.rows[size / 2][2] = miswired.rows[size / 3][0]
+  :mismatched(partial) = timed("  miswired", expected, miswired) else panic("it shouldn't match")
+  if not (1 <= partial.miswired.size <= shape.most_shown) { panic("it blames too many references") }
+}
+
+fn try_scrambled(shape: Shape) {
+  (expected, actual) = tables(shape)
+  var rng = random.new(3), scrambled = copy actual
+  for edit row in scrambled.rows {
+    row[1] = :int(-1 - rng.below(size))
+    row[2] = :int(rng.below(size))
+  }
+
+  :mismatched(partial) = timed("scrambled", expected, scrambled) else panic("it shouldn't match")
+  if partial.wrong_values.size + partial.missing_rows.size != size { panic("every row is wrong") }
+}
+
+fn main() {
+  all = shapes()
+  for shape in all { try_shape(shape) }
+  try_scrambled(all[0])
+}
