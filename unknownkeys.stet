@@ -31,6 +31,19 @@ pub type Fault = validation.Fault
 // `undecided` means that the budget ran out first, so the tables may or may not match.
 pub type Outcome = matched(Match) | mismatched(PartialMatch) | undecided
 
+// Why `expect_match` failed. It holds the differences as text, and not the whole PartialMatch,
+// because a failed test prints a failure's contents as they are.
+pub type NoMatch = mismatched(Text) | undecided(Size)
+
+pub NoMatch is Shown {
+  fn text(self) -> Text {
+    match self {
+      :mismatched(text) => "the tables don't match:\n{text}"
+      :undecided(budget) => "undecided: the search used up its budget of {budget} steps"
+    }
+  }
+}
+
 pub const default_budget = 20_000_000
 
 // Looks for a key for each label that makes the expected rows the same as the actual ones.
@@ -75,5 +88,20 @@ pub fn compare(
       :mismatched(partial)
     }
     :out_of_budget => :undecided
+  }
+}
+
+// Returns the bindings, or fails if the tables don't match or it's undecided whether they do.
+pub fn expect_match(
+  expected: [ExpectedTable],
+  actual: [ActualTable],
+  budget: Size = default_budget,
+) -> Bindings fails Invalid | NoMatch {
+  claim if succeeds { compare returned :matched(_) }
+
+  match compare(expected, actual, budget) {
+    :matched(found) => found.bindings
+    :mismatched(partial) => fail NoMatch.mismatched("{partial}")
+    :undecided => fail NoMatch.undecided(budget)
   }
 }

@@ -133,3 +133,22 @@ test "even a partial match doesn't give two labels of one table the same key" {
   :mismatched(partial) = outcome(expected, actual) else panic("it should be a mismatch")
   expect partial.bindings == Map.of_pairs([("b", Value.int(1))])
 }
+
+test "expect_match succeeds only for a match" {
+  expected = [wanted(ring_of_four)]
+  ring = [stored("n id next: 1 3, 2 1, 3 4, 4 2")]
+  expect expect_match(expected, ring).size == 4
+  expect expect_match(expected, ring, 0) fails NoMatch.undecided(0)
+  expect expect_match(expected, [stored("n id next: 1 2, 2 1, 3 4, 4 3")]) fails NoMatch.mismatched(
+    _
+  )
+}
+
+test "expect_match says what's wrong" {
+  _ = expect_match([wanted("tags word: x")], [stored("tags word:")]) catch e {
+    expect "{e}" == "the tables don't match:\ntags: expected row 0 is missing: [\"x\"]"
+    return
+  }
+
+  panic("it should fail")
+}
