@@ -19,3 +19,14 @@
    turns a match into a mismatch.
 5. A search that runs out of budget is reported as undecided, and never as a match or a mismatch.
 6. Every difference that I'm shown is real under the partial match, and none is left out.
+
+## Other rules
+- Rows are counted from 0, in the order that the caller gave them.
+- Where look-alikes allow several bindings, one is returned, and it's the same one on every call.
+- Work is charged after each guess, so a search can overrun its budget by one guess, and a verdict
+  from that guess stands.
+- Two leftover rows with no right cell, and no right reference to them, are shown as a missing row
+  and an unexpected one. Other leftovers are paired, and shown with their wrong values.
+- In a partial match, a label that's a key in several tables takes its key from the first of them
+  in the expected list. It's left out of the bindings if that would give two labels of a later table
+  the same key.

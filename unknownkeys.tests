@@ -152,3 +152,13 @@ test "expect_match says what's wrong" {
 
   panic("it should fail")
 }
+
+test "running out of budget is put in words" {
+  expect "{NoMatch.undecided(5)}" == "undecided: the search used up its budget of 5 steps"
+
+  expected = ["orders id: @a, @b", "lines order sku: @a w, @a x, @b y, @b z"]
+  actual = ["orders id: 1, 2", "lines order sku: 1 w, 2 x, 1 y, 2 z"]
+  :mismatched(partial) = outcome(expected, actual, 0) else panic("narrowing rules out a match")
+  expect "{partial}".lines().last()
+    == "There's no match, but a larger budget may find a closer one."
+}
