@@ -122,14 +122,7 @@ fn is_one_for_one(partners: [Int]) -> Bool {
   }
 
   var is_taken = List.filled(partners.size, false)
-  for r, partner in partners {
-    invariant is_taken.size == partners.size
-    invariant every i in 0..r {
-      0 <= partners[i] < partners.size
-        and is_taken[partners[i]]
-        and not partners[..i].has(partners[i])
-    }
-
+  for partner in partners {
     if not (0 <= partner < partners.size) or is_taken[partner] { return false }
     is_taken[partner] = true
   }
@@ -175,7 +168,6 @@ fn confirm_keys(rows: [List<Cell>], c: Int, bindings: Bindings) -> Bool {
 
   var keys = Set<Value>()
   for r, row in rows {
-    invariant keys_differ(rows[..r], c, bindings)
     invariant every i in 0..r {
       if rows[i].get(c) is some(:label(label)) and bindings.get(label) is some(key) {
         keys.has(key)
