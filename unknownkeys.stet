@@ -98,7 +98,24 @@ pub fn expect_match(
   actual: [ActualTable],
   budget: Size = default_budget,
 ) -> Bindings fails Invalid | NoMatch {
-  claim if succeeds { compare returned :matched(_) }
+  // The keys are those of a real match of these tables, and no two in one table are the same.
+  claim if succeeds {
+    any compare returned :matched(found) {
+      identical(result, found.bindings)
+        and rules.is_match(expected, actual, found)
+        and rules.labels_are_apart(expected, result)
+    }
+  }
+
+  // A match is never refused, and a mismatch and an undecided search are never confused.
+  claim compare(expected, actual, budget) called and compare.calls.size == 1
+  claim every compare returned outcome {
+    match outcome {
+      :matched(_) => succeeds
+      :mismatched(_) => fails NoMatch.mismatched(_)
+      :undecided => fails NoMatch.undecided(budget)
+    }
+  }
 
   match compare(expected, actual, budget) {
     :matched(found) => found.bindings

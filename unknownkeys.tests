@@ -144,6 +144,20 @@ test "expect_match succeeds only for a match" {
   )
 }
 
+test "expect_match returns the key of each label" {
+  expected = [wanted("users id name: @ann Ann, @bob Bob"), wanted("orders id user: @o @bob")]
+  actual = [stored("users id name: 8 Bob, 9 Ann"), stored("orders id user: x1 8")]
+  expect expect_match(expected, actual)
+    == Map.of_pairs([("ann", Value.int(9)), ("bob", :int(8)), ("o", :text("x1"))])
+}
+
+test "expect_match passes on a refusal" {
+  expect expect_match([wanted("users id: @ann")], []) fails Invalid {
+    table_name: "users",
+    fault: :missing_table,
+  }
+}
+
 test "expect_match says what's wrong" {
   _ = expect_match([wanted("tags word: x")], [stored("tags word:")]) catch e {
     expect "{e}" == "the tables don't match:\ntags: expected row 0 is missing: [\"x\"]"
