@@ -1,30 +1,40 @@
 // A slow and plain reading of the spec, which calls none of the package's code.
 
-import unknownkeys { ActualTable, Bindings, Cell, ExpectedTable, Value }
+import unknownkeys { Bindings, Cell, ExpectedTable, Value }
+import ./worlds { World }
 
-// Tries every way of binding the labels. Here and below, the two sides list the same tables and
-// columns in the same order.
-pub fn has_match(expected: [ExpectedTable], actual: [ActualTable]) -> Bool {
-  can_finish(expected, actual, Map())
+// For each expected table, its actual rows, with just the expected columns and in their order.
+pub type Stored = List<List<List<Value>>>
+
+pub fn stored_rows(world: World) -> Stored {
+  world.expected.map(wanted => {
+    stored = world.actual.first_where(each => each.name == wanted.name) else panic("no such table")
+    stored.rows.map(row => {
+      wanted.columns.map(name => row[stored.columns.find(name) else panic("no such column")])
+    })
+  })
 }
 
-fn can_finish(expected: [ExpectedTable], actual: [ActualTable], bindings: Bindings) -> Bool {
+// Tries every way of binding the labels.
+pub fn has_match(world: World) -> Bool { can_finish(world.expected, stored_rows(world), Map()) }
+
+fn can_finish(expected: [ExpectedTable], stored: Stored, bindings: Bindings) -> Bool {
   for t, wanted in expected {
     label = labels_of(wanted).first_where(each => not bindings.has(each)) else continue
-    return actual[t].rows.any(row => {
+    return stored[t].any(row => {
       var longer = copy bindings
-      longer[label] = row[0]
-      are_apart(expected, longer) and can_finish(expected, actual, longer)
+      longer[label] = row[key_at(wanted)]
+      are_apart(expected, longer) and can_finish(expected, stored, longer)
     })
   }
 
-  fits(expected, actual, bindings)
+  fits(expected, stored, bindings)
 }
 
 // Whether filling in the labels gives the actual rows, in any order.
-pub fn fits(expected: [ExpectedTable], actual: [ActualTable], bindings: Bindings) -> Bool {
+pub fn fits(expected: [ExpectedTable], stored: Stored, bindings: Bindings) -> Bool {
   for t, wanted in expected {
-    var left = copy actual[t].rows
+    var left = copy stored[t]
     for row in wanted.rows {
       filled = row.filter_map(cell => fill_in(cell, bindings))
       _ = left.remove(left.find(filled) else return false)
@@ -43,10 +53,17 @@ pub fn are_apart(expected: [ExpectedTable], bindings: Bindings) -> Bool {
   })
 }
 
-// A key is always the first column.
+pub fn key_at(wanted: ExpectedTable) -> Int {
+  wanted.columns.find_where(name => wanted.key == name) else panic("the table has no key")
+}
+
+// Returns the label that names a row.
+pub fn label_of(wanted: ExpectedTable, row: [Cell]) -> Text? {
+  if wanted.key is not none and row[key_at(wanted)] is :label(label) { label } else { none }
+}
+
 pub fn labels_of(wanted: ExpectedTable) -> List<Text> {
-  if wanted.key is none { return [] }
-  wanted.rows.filter_map(row => if row[0] is :label(label) { some(copy label) } else { none })
+  wanted.rows.filter_map(row => label_of(wanted, row))
 }
 
 pub fn fill_in(cell: Cell, bindings: Bindings) -> Value? {
@@ -67,12 +84,12 @@ pub type Rows = List<List<Int?>>
 pub type Spot = (Int, Int, Int)
 
 // Returns the cells of paired rows that don't hold what they should.
-pub fn wrong_cells(expected: [ExpectedTable], actual: [ActualTable], rows: Rows) -> List<Spot> {
+pub fn wrong_cells(expected: [ExpectedTable], stored: Stored, rows: Rows) -> List<Spot> {
   var bindings: Bindings = Map(), seen = Set<Text>(), wrong = List<Spot>()
   for t, wanted in expected {
     for r, row in wanted.rows {
-      if wanted.key is not none and row[0] is :label(label) and seen.add(label) {
-        if rows[t][r] is some(partner) { bindings[label] = actual[t].rows[partner][0] }
+      if label_of(wanted, row) is some(label) and seen.add(label) {
+        if rows[t][r] is some(partner) { bindings[label] = stored[t][partner][key_at(wanted)] }
       }
     }
   }
@@ -81,7 +98,7 @@ pub fn wrong_cells(expected: [ExpectedTable], actual: [ActualTable], rows: Rows)
     for r, row in wanted.rows {
       partner = rows[t][r] else continue
       for c, cell in row {
-        if fill_in(cell, bindings) != actual[t].rows[partner][c] { wrong.push((t, r, c)) }
+        if fill_in(cell, bindings) != stored[t][partner][c] { wrong.push((t, r, c)) }
       }
     }
   }
@@ -91,12 +108,12 @@ pub fn wrong_cells(expected: [ExpectedTable], actual: [ActualTable], rows: Rows)
 
 // Returns how close a pairing is: first its rows that have the right values, and then its right
 // cells, not counting the label that first names a row.
-pub fn closeness(expected: [ExpectedTable], actual: [ActualTable], rows: Rows) -> (Int, Int) {
-  wrong = wrong_cells(expected, actual, rows)
+pub fn closeness(expected: [ExpectedTable], stored: Stored, rows: Rows) -> (Int, Int) {
+  wrong = wrong_cells(expected, stored, rows)
   var alike = 0, right = 0, seen = Set<Text>()
   for t, wanted in expected {
     for r, row in wanted.rows {
-      is_named_here = wanted.key is not none and row[0] is :label(label) and seen.add(label)
+      is_named_here = label_of(wanted, row) is some(label) and seen.add(label)
       if rows[t][r] is none { continue }
 
       columns = wrong.filter(spot => spot.0 == t and spot.1 == r).map(spot => spot.2)
@@ -109,14 +126,14 @@ pub fn closeness(expected: [ExpectedTable], actual: [ActualTable], rows: Rows) -
 }
 
 // Tries every pairing.
-pub fn best_closeness(expected: [ExpectedTable], actual: [ActualTable]) -> (Int, Int) {
+pub fn best_closeness(expected: [ExpectedTable], stored: Stored) -> (Int, Int) {
   var pairings: List<Rows> = [[]]
   for t, wanted in expected {
-    options = table_pairings(wanted.rows.size, actual[t].rows.size)
+    options = table_pairings(wanted.rows.size, stored[t].size)
     pairings = pairings.flat_map(rows => options.map(option => rows + [option]))
   }
 
-  pairings.map(rows => closeness(expected, actual, rows)).max() else panic("there's a pairing")
+  pairings.map(rows => closeness(expected, stored, rows)).max() else panic("there's a pairing")
 }
 
 // Pairing one more row never makes it less close, so this lists only those with no room for one.

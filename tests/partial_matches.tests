@@ -3,28 +3,30 @@ import unknownkeys { PartialMatch, compare }
 import ./model { Spot }
 import ./worlds { World, damaged_world }
 
-// The worlds name their tables t0, t1 and so on, and their columns likewise.
-fn index_of(name: Str) -> Int { name[1..].to_int() else panic("a name ends in its index") }
-
-fn shown_cells(partial: PartialMatch) -> List<Spot> {
+fn shown_cells(world: World, partial: PartialMatch) -> List<Spot> {
   places = partial.miswired.map(each => each.place) + partial.wrong_values.map(each => each.place)
-  places.map(place => (index_of(place.table_name), place.expected_row, index_of(place.column)))
+  places.map(place => {
+    t = world.expected.find_where(each => each.name == place.table_name) else panic("no such table")
+    c = world.expected[t].columns.find(place.column) else panic("no such column")
+    (t, place.expected_row, c)
+  })
 }
 
 fn expect_accurate(world: World, partial: PartialMatch) {
-  expect shown_cells(partial).sorted()
-    == model.wrong_cells(world.expected, world.actual, partial.rows)
+  stored = model.stored_rows(world)
+  shown = shown_cells(world, partial)
+  expect shown.sorted() == model.wrong_cells(world.expected, stored, partial.rows)
   expect model.are_apart(world.expected, partial.bindings)
-  expect shown_cells(partial).size + partial.missing_rows.size + partial.unexpected_rows.size > 0
+  expect shown.size + partial.missing_rows.size + partial.unexpected_rows.size > 0
 
   for t, partners in partial.rows {
-    missing = partial.missing_rows.filter(row => index_of(row.table_name) == t)
+    missing = partial.missing_rows.filter(row => row.table_name == world.expected[t].name)
     expect missing.map(row => row.expected_row)
       == List.filled_by(partners.size, r => r).filter(r => partners[r] is none)
 
-    unexpected = partial.unexpected_rows.filter(row => index_of(row.table_name) == t)
+    unexpected = partial.unexpected_rows.filter(row => row.table_name == world.expected[t].name)
     used = partners.filter_map(partner => partner) + unexpected.map(row => row.actual_row)
-    expect used.sorted() == List.filled_by(world.actual[t].rows.size, r => r)
+    expect used.sorted() == List.filled_by(stored[t].size, r => r)
   }
 }
 
@@ -46,8 +48,9 @@ test "no pairing is closer than the one that's shown" (seed: u32) {
   for _ in 0..5 {
     world = damaged_world(edit rng, 3)
     :mismatched(partial) = compare(world.expected, world.actual) else continue
+    stored = model.stored_rows(world)
     expect partial.is_best
-    expect model.closeness(world.expected, world.actual, partial.rows)
-      == model.best_closeness(world.expected, world.actual)
+    expect model.closeness(world.expected, stored, partial.rows)
+      == model.best_closeness(world.expected, stored)
   }
 }

@@ -1,5 +1,6 @@
 import random
 import unknownkeys { Outcome, compare }
+import ./disguises { disguised }
 import ./model
 import ./worlds { damaged_world, matching_world, shuffled }
 
@@ -9,10 +10,10 @@ test "the verdict is the same as trying every binding" (seed: u32) {
     world = damaged_world(edit rng, 4)
     match compare(world.expected, world.actual) {
       :matched(found) => {
-        expect model.fits(world.expected, world.actual, found.bindings)
+        expect model.fits(world.expected, model.stored_rows(world), found.bindings)
         expect model.are_apart(world.expected, found.bindings)
       }
-      :mismatched(_) => expect not model.has_match(world.expected, world.actual)
+      :mismatched(_) => expect not model.has_match(world)
       :undecided => panic("the budget is ample")
     }
   }
@@ -23,6 +24,9 @@ test "larger tables that were built to match do" (seed: u32) {
   for _ in 0..10 {
     world = matching_world(edit rng, 12)
     expect compare(world.expected, world.actual) is :matched(_)
+
+    untidy = shuffled(edit rng, disguised(edit rng, world))
+    expect compare(untidy.expected, untidy.actual) is :matched(_)
   }
 }
 

@@ -3,10 +3,12 @@
 
 import random { Rng }
 import unknownkeys { ActualTable, Cell, ExpectedTable, Value }
+import ./disguises { disguised }
 
 pub data World { expected: List<ExpectedTable>, actual: List<ActualTable> }
 
-// Returns tables that match, with up to `max_rows` in each.
+// Returns tables that match, with up to `max_rows` in each. They're tidy: a key is a number in the
+// first column, and both sides have the same tables and columns in the same order.
 pub fn matching_world(edit rng: Rng, max_rows: Int) -> World {
   sizes = List.filled_by(rng.between(1, 3), _ => rng.between(1, max_rows))
   var keys = List<List<Cell>>()
@@ -72,7 +74,7 @@ fn rename_labels(edit rng: Rng, edit world: World) {
   }
 }
 
-// Makes one change to the actual rows, which may or may not spoil the match.
+// Makes one change to the actual rows of tidy tables, which may or may not spoil the match.
 pub fn damage(edit rng: Rng, edit world: World) {
   t = rng.below(world.actual.size)
   first = if world.expected[t].key is none { 0 } else { 1 }
@@ -107,7 +109,7 @@ fn unused_key(stored: ActualTable) -> Value {
 pub fn damaged_world(edit rng: Rng, max_rows: Int) -> World {
   var world = matching_world(edit rng, max_rows)
   for _ in 0..rng.below(4) { damage(edit rng, edit world) }
-  shuffled(edit rng, world)
+  shuffled(edit rng, disguised(edit rng, world))
 }
 
 pub fn shuffled(edit rng: Rng, take world: World) -> World {
