@@ -30,3 +30,5 @@
 - In a partial match, a label that's a key in several tables takes its key from the first of them
   in the expected list. It's left out of the bindings if that would give two labels of a later table
   the same key.
+- A miswired reference has a `found_label` only if that label stands for the key that was found.
+- Each kind of difference is listed by table, then row, then column, in the caller's order.

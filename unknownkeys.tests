@@ -134,6 +134,15 @@ test "even a partial match doesn't give two labels of one table the same key" {
   expect partial.bindings == Map.of_pairs([("b", Value.int(1))])
 }
 
+test "the differences never show one label with two keys" {
+  expected = ["users id: @a", "profiles id bio: @a x, @b y", "notes profile: @b"]
+  actual = ["users id: 1", "profiles id bio: 2 x, 3 y", "notes profile: 2"]
+  expect differences(expected, actual).lines() == [
+    "profiles <a> (actual row 0): id should refer to <a> = 1, but is 2",
+    "notes row 0 (actual row 0): profile should refer to <b> = 3, but is 2",
+  ]
+}
+
 test "expect_match succeeds only for a match" {
   expected = [wanted(ring_of_four)]
   ring = [stored("n id next: 1 3, 2 1, 3 4, 4 2")]

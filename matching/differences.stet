@@ -27,7 +27,8 @@ pub data Place {
 }
 
 // A cell that should refer to `label`, and holds `found`. `key` is what it should hold, or none if
-// the label's row is missing. `found_label` names the row of that table whose key `found` is.
+// the label's row is missing. `found_label` names the row of that table whose key `found` is,
+// provided that its label stands for that key.
 pub data Miswired { place: Place, label: Text, key: Value?, found: Value, found_label: Text? }
 
 pub data WrongValue { place: Place, wanted: Value, found: Value }

@@ -93,17 +93,29 @@ fn add_wrong_cells(
       :key_of(home) => {
         label = label_of(expected, problem, home) else panic("only a labeled row is referred to")
         key = pairing.partner(home).map(target => key_value(problem, target))
-        found_label = if problem.referent(home, value) is some(target)
-            and pairing.owners[target] is some(owner) {
-          label_of(expected, problem, owner)
-        } else {
-          none
-        }
-
+        found_label = label_with_key(expected, problem, pairing, home, value)
         partial.miswired.push(Miswired { place, label, key, found, found_label })
       }
       :own_key => panic("any key will do for a row's own label")
     }
+  }
+}
+
+// Returns the label of the row that has this key, in the table of `home`. A label that's a key in
+// an earlier table too may stand for another key, and then it can't be shown with this one.
+fn label_with_key(
+  expected: [ExpectedTable],
+  problem: Problem,
+  pairing: Pairing,
+  home: Int,
+  key: Int,
+) -> Text? {
+  owner = try pairing.owners[try problem.referent(home, key)]
+  key_column = try problem.tables[problem.expected[owner].table_id].key_column
+  if pairing.is_wrong(problem, owner, key_column) {
+    none
+  } else {
+    label_of(expected, problem, owner)
   }
 }
 

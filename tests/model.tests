@@ -83,9 +83,9 @@ pub type Rows = List<List<Int?>>
 // A cell, as its table, row and column.
 pub type Spot = (Int, Int, Int)
 
-// Returns the cells of paired rows that don't hold what they should.
-pub fn wrong_cells(expected: [ExpectedTable], stored: Stored, rows: Rows) -> List<Spot> {
-  var bindings: Bindings = Map(), seen = Set<Text>(), wrong = List<Spot>()
+// Returns the key that's paired with the first row that each label names.
+pub fn paired_keys(expected: [ExpectedTable], stored: Stored, rows: Rows) -> Bindings {
+  var bindings: Bindings = Map(), seen = Set<Text>()
   for t, wanted in expected {
     for r, row in wanted.rows {
       if label_of(wanted, row) is some(label) and seen.add(label) {
@@ -94,6 +94,13 @@ pub fn wrong_cells(expected: [ExpectedTable], stored: Stored, rows: Rows) -> Lis
     }
   }
 
+  bindings
+}
+
+// Returns the cells of paired rows that don't hold what they should.
+pub fn wrong_cells(expected: [ExpectedTable], stored: Stored, rows: Rows) -> List<Spot> {
+  bindings = paired_keys(expected, stored, rows)
+  var wrong = List<Spot>()
   for t, wanted in expected {
     for r, row in wanted.rows {
       partner = rows[t][r] else continue

@@ -1,32 +1,27 @@
 import random
 import unknownkeys { PartialMatch, compare }
-import ./model { Spot }
+import ./model
+import ./reports { model_report }
 import ./worlds { World, damaged_world }
 
-fn shown_cells(world: World, partial: PartialMatch) -> List<Spot> {
-  places = partial.miswired.map(each => each.place) + partial.wrong_values.map(each => each.place)
-  places.map(place => {
-    t = world.expected.find_where(each => each.name == place.table_name) else panic("no such table")
-    c = world.expected[t].columns.find(place.column) else panic("no such column")
-    (t, place.expected_row, c)
-  })
-}
-
 fn expect_accurate(world: World, partial: PartialMatch) {
-  stored = model.stored_rows(world)
-  shown = shown_cells(world, partial)
-  expect shown.sorted() == model.wrong_cells(world.expected, stored, partial.rows)
+  right = model_report(world, partial.rows, partial.is_best)
+  expect partial.bindings == right.bindings
+  expect partial.miswired == right.miswired
+  expect partial.wrong_values == right.wrong_values
+  expect partial.missing_rows == right.missing_rows
+  expect partial.unexpected_rows == right.unexpected_rows
+
   expect model.are_apart(world.expected, partial.bindings)
-  expect shown.size + partial.missing_rows.size + partial.unexpected_rows.size > 0
+  cell_count = partial.miswired.size + partial.wrong_values.size
+  expect cell_count + partial.missing_rows.size + partial.unexpected_rows.size > 0
 
-  for t, partners in partial.rows {
-    missing = partial.missing_rows.filter(row => row.table_name == world.expected[t].name)
-    expect missing.map(row => row.expected_row)
-      == List.filled_by(partners.size, r => r).filter(r => partners[r] is none)
-
+  // Each row of either side is accounted for, just once.
+  expect partial.rows.map(each => each.size) == world.expected.map(each => each.rows.size)
+  for t, stored in model.stored_rows(world) {
     unexpected = partial.unexpected_rows.filter(row => row.table_name == world.expected[t].name)
-    used = partners.filter_map(partner => partner) + unexpected.map(row => row.actual_row)
-    expect used.sorted() == List.filled_by(stored[t].size, r => r)
+    used = partial.rows[t].filter_map(partner => partner) + unexpected.map(row => row.actual_row)
+    expect used.sorted() == List.filled_by(stored.size, r => r)
   }
 }
 

@@ -1,5 +1,5 @@
 import random
-import unknownkeys { Outcome, compare }
+import unknownkeys { Outcome, compare, expect_match }
 import ./disguises { disguised }
 import ./model
 import ./worlds { damaged_world, matching_world, shuffled }
@@ -12,6 +12,8 @@ test "the verdict is the same as trying every binding" (seed: u32) {
       :matched(found) => {
         expect model.fits(world.expected, model.stored_rows(world), found.bindings)
         expect model.are_apart(world.expected, found.bindings)
+        expect Set.of(found.bindings.keys()) == Set.of(world.expected.flat_map(model.labels_of))
+        expect expect_match(world.expected, world.actual) == found.bindings
       }
       :mismatched(_) => expect not model.has_match(world)
       :undecided => panic("the budget is ample")
