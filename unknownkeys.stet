@@ -5,6 +5,7 @@ pub module
 import ./matching/budget { Budget }
 import ./matching/closest
 import ./matching/differences
+import ./matching/partial_rules
 import ./matching/problem { Problem }
 import ./matching/report
 import ./matching/rules
@@ -62,6 +63,7 @@ pub fn compare(
 
   claim if succeeds and result is :mismatched(partial) {
     rules.labels_are_apart(expected, partial.bindings)
+      and partial_rules.bindings_follow_rows(expected, actual, partial.rows, partial.bindings)
   }
 
   problem = Problem(expected, actual)
@@ -84,6 +86,10 @@ pub fn compare(
         report.describe_mismatch(expected, problem, closest.find_closest(problem, edit allowance))
       if not rules.confirm_labels_apart(expected, partial.bindings) {
         panic("two labels share a key")
+      }
+
+      if not partial_rules.confirm_bindings(expected, actual, partial.rows, partial.bindings) {
+        panic("the bindings aren't those of the paired rows")
       }
 
       :mismatched(partial)

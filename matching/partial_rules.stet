@@ -1,0 +1,121 @@
+// What a partial match's bindings have to do with its rows, and a check of that. Like the check of
+// a match, it reads the caller's own tables.
+
+import ./rules { Bindings }
+import ./tables { ActualTable, ExpectedTable, Value }
+
+// The label that names an expected row, and the key of the actual row that it's paired with.
+pub data Naming { label: Text?, key: Value? }
+
+pub spec fn bindings_follow_rows(
+  expected: [ExpectedTable],
+  actual: [ActualTable],
+  rows: [List<Int?>],
+  bindings: Bindings,
+) -> Bool {
+  if rows.size != expected.size { return false }
+  namings = range_list(0, rows.size).flat_map(t => namings_of(expected[t], actual, rows[t]))
+  has_first_keys(namings, bindings) and binds_agreed_labels(namings, bindings)
+}
+
+// Each binding is the key of the first row that its label names.
+pub spec fn has_first_keys(namings: [Naming], bindings: Bindings) -> Bool {
+  every label, key in bindings {
+    any at, naming in namings {
+      naming.label == label and naming.key == key and every i in 0..at { namings[i].label != label }
+    }
+  }
+}
+
+// A label whose row is paired is bound, unless it names another row that doesn't have that key.
+pub spec fn binds_agreed_labels(namings: [Naming], bindings: Bindings) -> Bool {
+  every naming in namings {
+    if naming.label is some(label) and naming.key is not none {
+      bindings.has(label)
+        or any other in namings { other.label == label and other.key != naming.key }
+    }
+  }
+}
+
+pub spec fn namings_of(wanted: ExpectedTable, actual: [ActualTable], partners: [Int?]) -> [Naming] {
+  range_list(0, wanted.rows.size).map(r => {
+    Naming { label: label_of(wanted, r), key: paired_key(wanted, actual, partners, r) }
+  })
+}
+
+pub spec fn label_of(wanted: ExpectedTable, r: Int) -> Text? {
+  c = try wanted.columns.find(try wanted.key)
+  if wanted.rows.get(r)?.get(c) is some(:label(label)) { label } else { none }
+}
+
+pub spec fn paired_key(
+  wanted: ExpectedTable,
+  actual: [ActualTable],
+  partners: [Int?],
+  r: Int,
+) -> Value? {
+  stored = actual[try actual.find_where(each => each.name == wanted.name)]
+  s = try stored.columns.find(try wanted.key)
+  if partners.get(r) is some(some(partner)) { stored.rows.get(partner)?.get(s) } else { none }
+}
+
+pub fn confirm_bindings(
+  expected: [ExpectedTable],
+  actual: [ActualTable],
+  rows: [List<Int?>],
+  bindings: Bindings,
+) -> Bool {
+  claim if result { bindings_follow_rows(expected, actual, rows, bindings) }
+
+  if rows.size != expected.size { return false }
+  var namings = List<Naming>()
+  for t in 0..rows.size { namings.append(list_namings(expected[t], actual, rows[t])) }
+  confirm_namings(namings, bindings)
+}
+
+fn list_namings(wanted: ExpectedTable, actual: [ActualTable], partners: [Int?]) -> List<Naming> {
+  claim result == namings_of(wanted, actual, partners)
+
+  key = wanted.key else return List.filled(wanted.rows.size, Naming { label: none, key: none })
+  stored =
+    actual[actual.find_where(each => each.name == wanted.name) else panic("it was validated")]
+  c = wanted.columns.find(key) else panic("it was validated")
+  s = stored.columns.find(key) else panic("it was validated")
+  List.filled_by(wanted.rows.size, r => Naming {
+    label: if wanted.rows[r][c] is :label(label) { label } else { none },
+    key: if partners[r] is some(partner) { stored.rows[partner][s] } else { none },
+  })
+}
+
+fn confirm_namings(namings: [Naming], bindings: Bindings) -> Bool {
+  claim if result {
+    has_first_keys(namings, bindings) and binds_agreed_labels(namings, bindings)
+  }
+
+  var firsts = Map<Text, Int>(), disputed = Set<Text>()
+  for at, naming in namings {
+    invariant every label, first in firsts {
+      0 <= first < at
+        and namings[first].label == label
+        and every i in 0..first { namings[i].label != label }
+    }
+
+    invariant every i in 0..at {
+      if namings[i].label is some(label) { firsts.has(label) }
+    }
+
+    invariant every label in disputed {
+      firsts.get(label) is some(first)
+        and any other in namings { other.label == label and other.key != namings[first].key }
+    }
+
+    label = naming.label else continue
+    first = firsts.get_or_insert(label, at)
+    if naming.key != namings[first].key { disputed.add(label) }
+  }
+
+  bindings.all((label, key) => firsts.get(label) is some(first) and namings[first].key == key)
+    and firsts.all((label, first) => {
+      namings[first].key is none or bindings.has(label) or disputed.has(label)
+    })
+}
