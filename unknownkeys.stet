@@ -7,9 +7,10 @@ import ./matching/closest
 import ./matching/differences
 import ./matching/partial_rules
 import ./matching/problem { Problem }
-import ./matching/report
+import ./matching/report { Reporter }
 import ./matching/rules
 import ./matching/search
+import ./matching/sorting
 import ./matching/tables
 import ./matching/validation
 
@@ -66,11 +67,13 @@ pub fn compare(
       and partial_rules.bindings_follow_rows(expected, actual, partial.rows, partial.bindings)
   }
 
-  problem = Problem(expected, actual)
+  sorted = sorting.sort_tables(expected, actual)
+  problem = Problem(sorted.tables)
+  reporter = Reporter { expected, problem, positions: sorted.positions }
   var allowance = Budget(budget)
   match search.find_match(problem, edit allowance) {
     :found(partners) => {
-      found = report.describe_match(expected, problem, partners)
+      found = reporter.describe_match(partners)
       if not rules.confirm_match(expected, actual, found) {
         panic("the search found a false match")
       }
@@ -82,8 +85,7 @@ pub fn compare(
       :matched(found)
     }
     :impossible => {
-      partial =
-        report.describe_mismatch(expected, problem, closest.find_closest(problem, edit allowance))
+      partial = reporter.describe_mismatch(closest.find_closest(problem, edit allowance))
       if not rules.confirm_labels_apart(expected, partial.bindings) {
         panic("two labels share a key")
       }

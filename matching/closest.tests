@@ -1,8 +1,8 @@
-import ./samples { stored, wanted }
+import ./samples { problem_of }
 
 fn closest(expected: [Str], actual: [Str], steps: Size = 10_000) -> Closest {
   var budget = Budget(steps)
-  find_closest(Problem(expected.map(wanted), actual.map(stored)), edit budget)
+  find_closest(problem_of(expected, actual), edit budget)
 }
 
 const orders_and_lines = ["orders id: @a, @b", "lines order sku: @a w, @a x, @b y, @b z"]

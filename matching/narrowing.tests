@@ -1,8 +1,7 @@
-import ./problem { Problem }
-import ./samples { stored, wanted }
+import ./samples { problem_of }
 
 fn narrowed(expected: [Str], actual: [Str]) -> Candidates? {
-  Candidates.narrowed(Links(Problem(expected.map(wanted), actual.map(stored))))
+  Candidates.narrowed(Links(problem_of(expected, actual)))
 }
 
 // Returns how many candidates each expected node has left, rows first.

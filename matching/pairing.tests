@@ -1,9 +1,9 @@
-import ./samples { stored, wanted }
+import ./samples { problem_of }
 
 fn sample() -> Problem {
-  Problem(
-    [wanted("users id name boss: @a Ann @a, @b Bob @a, @c Bob @b, @d Dee -")],
-    [stored("users id name boss: 1 Ann 1, 2 Bob 3, 3 Cy 1, 4 Cy 1")],
+  problem_of(
+    ["users id name boss: @a Ann @a, @b Bob @a, @c Bob @b, @d Dee -"],
+    ["users id name boss: 1 Ann 1, 2 Bob 3, 3 Cy 1, 4 Cy 1"],
   )
 }
 

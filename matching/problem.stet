@@ -1,18 +1,15 @@
 // The tables in the form that the searches use. Values are numbered, each label is replaced by the
 // row that it names, and each side's rows are numbered across all tables.
-//
-// Rows are numbered in sorted order, so nothing that reads a Problem can depend on the order that
-// the caller gave them in.
 
-import ./tables { ActualTable, Cell, ExpectedTable, Value }
-import ./validation
+import ./sorting { SortedTable }
+import ./tables { Cell, Value }
 
 // What an expected cell asks for: a value, the key of another row, or any key for its own row.
 pub type Want = value(Int) | key_of(Int) | own_key
 
-// `position` is the row's index in the caller's table. Two rows have the same `look` if they're in
-// the same table and agree in all of its plain columns. Only such look-alikes can match.
-pub data Row<C: Owned> { table_id: Int, position: Int, look: Int, cells: List<C> }
+// Two rows have the same `look` if they're in the same table and agree in all of its plain columns.
+// Only such look-alikes can match.
+pub data Row<C: Owned> { table_id: Int, look: Int, cells: List<C> }
 
 pub data Table {
   key_column: Int?,
@@ -37,22 +34,13 @@ pub data Problem {
   homes: Map<Text, Int> = Map(),
 }
 
-pub fn Problem.new(expected: [ExpectedTable], actual: [ActualTable]) -> Problem {
-  actual_rows = validation.validate(expected, actual)
-  orders = expected.map(wanted => sorted_positions(wanted.rows, is_cell_before))
-  var problem = Problem { homes: find_homes(expected, orders) }
-  for table_id, wanted in expected {
-    is_plain =
-      List.filled_by(wanted.columns.size, c => wanted.rows.all(row => row[c] is not :label(_)))
-    problem.tables.push(Table { key_column: wanted.key_column(), is_plain })
-    for position in orders[table_id] {
-      problem.add_expected(table_id, position, wanted.rows[position])
-    }
-
-    rows = actual_rows[table_id]
-    for position in sorted_positions(rows, is_value_before) {
-      problem.add_actual(table_id, position, rows[position])
-    }
+pub fn Problem.new(sorted: [SortedTable]) -> Problem {
+  var problem = Problem { homes: find_homes(sorted) }
+  for table_id, sides in sorted {
+    is_plain = List.filled_by(sides.width, c => sides.expected.all(row => row[c] is not :label(_)))
+    problem.tables.push(Table { key_column: sides.key_column, is_plain })
+    for row in sides.expected { problem.add_expected(table_id, row) }
+    for row in sides.actual { problem.add_actual(table_id, row) }
   }
 
   problem.look_counts = List.filled(problem.looks.size, (0, 0))
@@ -77,24 +65,22 @@ pub fn Problem.referent(self, expected_row: Int, value: Int) -> Int? {
   @tables[@expected[expected_row].table_id].row_by_key.get(value)
 }
 
-fn find_homes(expected: [ExpectedTable], orders: [List<Int>]) -> Map<Text, Int> {
+fn find_homes(sorted: [SortedTable]) -> Map<Text, Int> {
   var homes = Map<Text, Int>(), first_row = 0
-  for table_id, wanted in expected {
-    if wanted.key_column() is some(key) {
-      for at, position in orders[table_id] {
-        if wanted.rows[position][key] is :label(label) and not homes.has(label) {
-          homes[label] = first_row + at
-        }
+  for sides in sorted {
+    if sides.key_column is some(key) {
+      for at, row in sides.expected {
+        if row[key] is :label(label) and not homes.has(label) { homes[label] = first_row + at }
       }
     }
 
-    first_row += wanted.rows.size
+    first_row += sides.expected.size
   }
 
   homes
 }
 
-fn Problem.add_expected(edit self, table_id: Int, position: Int, row: [Cell]) {
+fn Problem.add_expected(edit self, table_id: Int, row: [Cell]) {
   var cells = List<Want>(), look: List<Int> = [table_id]
   for c, cell in row {
     if cell is :label(label) {
@@ -108,10 +94,10 @@ fn Problem.add_expected(edit self, table_id: Int, position: Int, row: [Cell]) {
     }
   }
 
-  @expected.push(Row { table_id, position, look: number(edit @looks, look), cells })
+  @expected.push(Row { table_id, look: number(edit @looks, look), cells })
 }
 
-fn Problem.add_actual(edit self, table_id: Int, position: Int, row: [Value]) {
+fn Problem.add_actual(edit self, table_id: Int, row: [Value]) {
   cells = row.map(value => number(edit @values, value))
   var look: List<Int> = [table_id]
   for c, value in cells {
@@ -122,44 +108,11 @@ fn Problem.add_actual(edit self, table_id: Int, position: Int, row: [Value]) {
     @tables[table_id].row_by_key[cells[key]] = @actual.size
   }
 
-  @actual.push(Row { table_id, position, look: number(edit @looks, look), cells })
+  @actual.push(Row { table_id, look: number(edit @looks, look), cells })
 }
 
 fn number<T: Key + Copy + Owned>(edit seen: Set<T>, item: T) -> Int {
   if seen.position(item) is some(known) { return known }
   seen.add(item)
   seen.size - 1
-}
-
-fn sorted_positions<T: Equal + Owned>(rows: [List<T>], is_before: fn(T, T) -> Bool) -> List<Int> {
-  rows.sorted_indexes((a, b) => {
-    c = a.common_prefix(b).size
-    c < a.size and is_before(a[c], b[c])
-  })
-}
-
-fn is_cell_before(a: Cell, b: Cell) -> Bool {
-  match (a, b) {
-    (:label(first), :label(second)) => first < second
-    else =>
-      a.value() is some(first) and (b.value() is not some(second) or is_value_before(first, second))
-  }
-}
-
-fn is_value_before(a: Value, b: Value) -> Bool {
-  match (a, b) {
-    (:bool(first), :bool(second)) => first < second
-    (:int(first), :int(second)) => first < second
-    (:text(first), :text(second)) => first < second
-    (:bytes(first), :bytes(second)) => first < second
-    else => case_rank(a) < case_rank(b)
-  }
-}
-
-table case_rank(value: Value) -> Int {
-  :null     => 0
-  :bool(_)  => 1
-  :int(_)   => 2
-  :text(_)  => 3
-  :bytes(_) => 4
 }

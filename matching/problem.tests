@@ -1,3 +1,6 @@
+import ./sorting { sort_tables }
+import ./tables { ActualTable, ExpectedTable }
+
 fn sample() -> Problem {
   expected = [
     ExpectedTable {
@@ -21,12 +24,11 @@ fn sample() -> Problem {
     ActualTable { name: "profiles", columns: ["id"], rows: [[:int(8)]] },
   ]
 
-  Problem(expected, actual)
+  Problem(sort_tables(expected, actual).tables)
 }
 
 test "a label becomes the first row that it names" {
   problem = sample()
-  expect problem.expected.map(row => row.position) == [1, 0, 0]
   expect problem.expected[0].cells == [:own_key, :value(0), :key_of(0)]
   expect problem.expected[1].cells == [:own_key, :value(1), :key_of(0)]
   expect problem.expected[2].cells == [:key_of(1)]
@@ -43,9 +45,4 @@ test "a key is looked up in the table of the row that it should name" {
   expect problem.referent(0, problem.key(2)) == 0
   expect problem.referent(2, problem.key(2)) == 2
   expect problem.referent(2, problem.key(1)) is none
-}
-
-test "any two different cells have one order" (a: Cell, b: Cell, c: Cell) {
-  expect [is_cell_before(a, b), a == b, is_cell_before(b, a)].count(holds => holds) == 1
-  expect is_cell_before(a, c) or not (is_cell_before(a, b) and is_cell_before(b, c))
 }

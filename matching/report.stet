@@ -3,97 +3,96 @@
 import ./closest { Closest }
 import ./differences { MissingRow, Miswired, PartialMatch, Place, UnexpectedRow, WrongValue }
 import ./pairing { Pairing }
-import ./problem { Problem }
+import ./problem { Problem, Row }
 import ./rules { Bindings, Match }
+import ./sorting { Positions }
 import ./tables { ExpectedTable, Value }
 
-pub fn describe_match(expected: [ExpectedTable], problem: Problem, partners: [Int]) -> Match {
-  var rows = expected.map(wanted => List.filled(wanted.rows.size, 0))
-  for at, row in problem.expected {
-    rows[row.table_id][row.position] = problem.actual[partners[at]].position
+pub data Reporter { expected: [ExpectedTable], problem: read Problem, positions: read Positions }
+
+pub fn Reporter.describe_match(self, partners: [Int]) -> Match {
+  var rows = @expected.map(wanted => List.filled(wanted.rows.size, 0))
+  for at, row in @problem.expected {
+    rows[row.table_id][@positions.expected[at]] = @positions.actual[partners[at]]
   }
 
   var bindings: Bindings = Map()
-  for label, home in problem.homes { bindings[label] = key_value(problem, partners[home]) }
+  for label, home in @problem.homes { bindings[label] = key_value(@problem, partners[home]) }
 
   Match { bindings, rows }
 }
 
-pub fn describe_mismatch(
-  expected: [ExpectedTable],
-  problem: Problem,
-  closest: Closest,
-) -> PartialMatch {
+pub fn Reporter.describe_mismatch(self, closest: Closest) -> PartialMatch {
   pairing = closest.pairing
   var partial = PartialMatch {
-    bindings: partial_bindings(problem, pairing),
-    rows: expected.map(wanted => List.filled_by(wanted.rows.size, _ => none)),
+    bindings: partial_bindings(@problem, pairing),
+    rows: @expected.map(wanted => List.filled_by(wanted.rows.size, _ => none)),
     is_best: closest.is_best,
   }
 
-  for at in problem.expected.sorted_indexes(
-    (a, b) => (a.table_id, a.position) < (b.table_id, b.position)
-  ) {
-    row = problem.expected[at]
-    wanted = expected[row.table_id]
+  for at in callers_order(@problem.expected, @positions.expected) {
+    table_id = @problem.expected[at].table_id
+    expected_row = @positions.expected[at]
     if pairing.partner(at) is some(partner) {
-      partial.rows[row.table_id][row.position] = problem.actual[partner].position
-      add_wrong_cells(edit partial, expected, problem, pairing, at, partner)
+      partial.rows[table_id][expected_row] = @positions.actual[partner]
+      @add_wrong_cells(edit partial, pairing, at, partner)
     } else {
-      cells = wanted.rows[row.position]
-      partial.missing_rows.push(MissingRow {
-        table_name: wanted.name,
-        expected_row: row.position,
-        cells,
-      })
+      wanted = @expected[table_id]
+      cells = wanted.rows[expected_row]
+      partial.missing_rows.push(MissingRow { table_name: wanted.name, expected_row, cells })
     }
   }
 
-  for at in problem.actual.sorted_indexes(
-    (a, b) => (a.table_id, a.position) < (b.table_id, b.position)
-  ) {
+  for at in callers_order(@problem.actual, @positions.actual) {
     if pairing.owners[at] is not none { continue }
-    row = problem.actual[at]
+    row = @problem.actual[at]
     partial.unexpected_rows.push(UnexpectedRow {
-      table_name: expected[row.table_id].name,
-      actual_row: row.position,
-      values: row.cells.map(value => problem.values.key_at(value)),
+      table_name: @expected[row.table_id].name,
+      actual_row: @positions.actual[at],
+      values: row.cells.map(value => @problem.values.key_at(value)),
     })
   }
 
   partial
 }
 
-fn add_wrong_cells(
+// Returns the numbers of one side's rows, in the order that the caller gave them.
+fn callers_order<C: Owned>(rows: [Row<C>], positions: [Int]) -> List<Int> {
+  List.filled_by(rows.size, at => at).sorted_by(at => (rows[at].table_id, positions[at]))
+}
+
+fn Reporter.add_wrong_cells(
+  self,
   edit partial: PartialMatch,
-  expected: [ExpectedTable],
-  problem: Problem,
   pairing: Pairing,
   at: Int,
   partner: Int,
 ) {
-  row = problem.expected[at]
-  wanted = expected[row.table_id]
+  row = @problem.expected[at]
+  wanted = @expected[row.table_id]
   for c, want in row.cells {
-    if not pairing.is_wrong(problem, at, c) { continue }
+    if not pairing.is_wrong(@problem, at, c) { continue }
 
     place = Place {
       table_name: wanted.name,
-      expected_row: row.position,
-      actual_row: problem.actual[partner].position,
-      row_label: label_of(expected, problem, at),
+      expected_row: @positions.expected[at],
+      actual_row: @positions.actual[partner],
+      row_label: @label_of(at),
       column: wanted.columns[c],
     }
 
-    value = problem.actual[partner].cells[c]
-    found = problem.values.key_at(value)
+    value = @problem.actual[partner].cells[c]
+    found = @problem.values.key_at(value)
     match want {
-      :value(right) =>
-        partial.wrong_values.push(WrongValue { place, wanted: problem.values.key_at(right), found })
+      :value(right) => partial.wrong_values.push(WrongValue {
+        place,
+        wanted: @problem.values.key_at(right),
+        found,
+      })
       :key_of(home) => {
-        label = label_of(expected, problem, home) else panic("only a labeled row is referred to")
-        key = pairing.partner(home).map(target => key_value(problem, target))
-        found_label = label_with_key(expected, problem, pairing, home, value)
+        label = @label_of(home) else panic("only a labeled row is referred to")
+        key = pairing.partner(home).map(target => key_value(@problem, target))
+        found_label = @label_with_key(pairing, home, value)
         partial.miswired.push(Miswired { place, label, key, found, found_label })
       }
       :own_key => panic("any key will do for a row's own label")
@@ -101,22 +100,18 @@ fn add_wrong_cells(
   }
 }
 
+fn Reporter.label_of(self, at: Int) -> Text? {
+  table_id = @problem.expected[at].table_id
+  cells = @expected[table_id].rows[@positions.expected[at]]
+  if cells[try @problem.tables[table_id].key_column] is :label(label) { label } else { none }
+}
+
 // Returns the label of the row that has this key, in the table of `home`. A label that's a key in
 // an earlier table too may stand for another key, and then it can't be shown with this one.
-fn label_with_key(
-  expected: [ExpectedTable],
-  problem: Problem,
-  pairing: Pairing,
-  home: Int,
-  key: Int,
-) -> Text? {
-  owner = try pairing.owners[try problem.referent(home, key)]
-  key_column = try problem.tables[problem.expected[owner].table_id].key_column
-  if pairing.is_wrong(problem, owner, key_column) {
-    none
-  } else {
-    label_of(expected, problem, owner)
-  }
+fn Reporter.label_with_key(self, pairing: Pairing, home: Int, key: Int) -> Text? {
+  owner = try pairing.owners[try @problem.referent(home, key)]
+  key_column = try @problem.tables[@problem.expected[owner].table_id].key_column
+  if pairing.is_wrong(@problem, owner, key_column) { none } else { @label_of(owner) }
 }
 
 fn partial_bindings(problem: Problem, pairing: Pairing) -> Bindings {
@@ -153,10 +148,4 @@ fn disputed_homes(problem: Problem, pairing: Pairing) -> Set<Int> {
 
 fn key_value(problem: Problem, actual_row: Int) -> Value {
   problem.values.key_at(problem.key(actual_row))
-}
-
-fn label_of(expected: [ExpectedTable], problem: Problem, at: Int) -> Text? {
-  row = problem.expected[at]
-  key = expected[row.table_id].rows[row.position][try problem.tables[row.table_id].key_column]
-  if key is :label(label) { label } else { none }
 }

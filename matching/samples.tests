@@ -1,5 +1,7 @@
 // Small ways to write tables, for tests.
 
+import ./problem { Problem }
+import ./sorting { sort_tables }
 import ./tables { ActualTable, Cell, ExpectedTable, Value }
 
 // Reads a table such as "users id name: @ann A, @bob B". A first column named id is the key. A cell
@@ -14,6 +16,10 @@ pub fn stored(text: Str) -> ActualTable {
   (name, columns, words) = parse(text)
   rows = words.map(row => row.map(word => cell(word).value() else panic("a stored label")))
   ActualTable { name, columns, rows }
+}
+
+pub fn problem_of(expected: [Str], actual: [Str]) -> Problem {
+  Problem(sort_tables(expected.map(wanted), actual.map(stored)).tables)
 }
 
 fn parse(text: Str) -> (Text, List<Text>, List<List<Text>>) {

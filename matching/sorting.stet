@@ -1,0 +1,74 @@
+// Puts each table's rows in an order of their own. The searches are given only the sorted tables,
+// so they can't depend on the order that the caller gave the rows in.
+
+import ./tables { ActualTable, Cell, ExpectedTable, Value }
+import ./validation
+
+// Both sides of one table. The actual rows have just the expected columns, in their order.
+pub data SortedTable {
+  width: Size,
+  key_column: Int?,
+  expected: List<List<Cell>>,
+  actual: List<List<Value>>,
+}
+
+// For each sorted row, counted across all tables, its index in the caller's table.
+pub data Positions { expected: List<Int> = [], actual: List<Int> = [] }
+
+pub data Sorted { tables: List<SortedTable> = [], positions: Positions = Positions {} }
+
+pub fn sort_tables(expected: [ExpectedTable], actual: [ActualTable]) -> Sorted {
+  actual_rows = validation.validate(expected, actual)
+  var sorted = Sorted {}
+  for t, wanted in expected {
+    sorted.tables.push(SortedTable {
+      width: wanted.columns.size,
+      key_column: wanted.key_column(),
+      expected: sort_rows(wanted.rows, edit sorted.positions.expected, is_cell_before),
+      actual: sort_rows(actual_rows[t], edit sorted.positions.actual, is_value_before),
+    })
+  }
+
+  sorted
+}
+
+// Returns the rows in order, and adds to `positions` where each one came from.
+fn sort_rows<T: Equal + Copy + Owned>(
+  rows: [List<T>],
+  edit positions: List<Int>,
+  is_before: fn(T, T) -> Bool,
+) -> List<List<T>> {
+  order = rows.sorted_indexes((a, b) => {
+    c = a.common_prefix(b).size
+    c < a.size and is_before(a[c], b[c])
+  })
+
+  positions.extend(order)
+  order.map(position => rows[position])
+}
+
+fn is_cell_before(a: Cell, b: Cell) -> Bool {
+  match (a, b) {
+    (:label(first), :label(second)) => first < second
+    else =>
+      a.value() is some(first) and (b.value() is not some(second) or is_value_before(first, second))
+  }
+}
+
+fn is_value_before(a: Value, b: Value) -> Bool {
+  match (a, b) {
+    (:bool(first), :bool(second)) => first < second
+    (:int(first), :int(second)) => first < second
+    (:text(first), :text(second)) => first < second
+    (:bytes(first), :bytes(second)) => first < second
+    else => case_rank(a) < case_rank(b)
+  }
+}
+
+table case_rank(value: Value) -> Int {
+  :null     => 0
+  :bool(_)  => 1
+  :int(_)   => 2
+  :text(_)  => 3
+  :bytes(_) => 4
+}

@@ -1,0 +1,17 @@
+import ./samples { stored, wanted }
+
+test "each table's rows are sorted, and their positions are kept" {
+  sorted = sort_tables(
+    [wanted("users id name: @bob B, @ann A"), wanted("profiles id: @bob")],
+    [stored("profiles id: 8"), stored("users name id: A 9, C 7, B 8")],
+  )
+
+  expect sorted.tables[0].expected == wanted("users id name: @ann A, @bob B").rows
+  expect sorted.tables[0].actual == stored("users id name: 7 C, 8 B, 9 A").rows
+  expect sorted.positions == Positions { expected: [1, 0, 0], actual: [1, 2, 0, 0] }
+}
+
+test "any two different cells have one order" (a: Cell, b: Cell, c: Cell) {
+  expect [is_cell_before(a, b), a == b, is_cell_before(b, a)].count(holds => holds) == 1
+  expect is_cell_before(a, c) or not (is_cell_before(a, b) and is_cell_before(b, c))
+}
