@@ -1,6 +1,8 @@
 // Puts each table's rows in an order of their own. The searches are given only the sorted tables,
 // so they can't depend on the order that the caller gave the rows in.
 
+part sorting_proofs
+
 import ./tables { ActualTable, Cell, ExpectedTable, Value }
 import ./validation
 
@@ -17,10 +19,31 @@ pub data Positions { expected: List<Int> = [], actual: List<Int> = [] }
 
 pub data Sorted { tables: List<SortedTable> = [], positions: Positions = Positions {} }
 
+pub spec fn are_sortings_of(
+  sorted: [SortedTable],
+  expected: [ExpectedTable],
+  actual: [ActualTable],
+) -> Bool {
+  sorted.size == expected.size
+    and every t, wanted in expected { is_sorted_table(sorted[t], wanted, actual) }
+}
+
+spec fn is_sorted_table(sides: SortedTable, wanted: ExpectedTable, actual: [ActualTable]) -> Bool {
+  sides.width == wanted.columns.size
+    and sides.key_column == wanted.key_column()
+    and is_sorting_of(sides.expected, wanted.rows, is_cell_before)
+    and is_sorting_of(sides.actual, validation.checked_rows(wanted, actual), is_value_before)
+}
+
 pub fn sort_tables(expected: [ExpectedTable], actual: [ActualTable]) -> Sorted {
+  claim if succeeds { are_sortings_of(result.tables, expected, actual) }
+
+  proof cells_have_one_order()
   actual_rows = validation.validate(expected, actual)
   var sorted = Sorted {}
   for t, wanted in expected {
+    invariant are_sortings_of(sorted.tables, expected[..t], actual)
+
     sorted.tables.push(SortedTable {
       width: wanted.columns.size,
       key_column: wanted.key_column(),
@@ -38,13 +61,21 @@ fn sort_rows<T: Equal + Copy + Owned>(
   edit positions: List<Int>,
   is_before: fn(T, T) -> Bool,
 ) -> List<List<T>> {
-  order = rows.sorted_indexes((a, b) => {
-    c = a.common_prefix(b).size
-    c < a.size and is_before(a[c], b[c])
-  })
+  claim if is_total_order(is_before) { is_sorting_of(result, rows, is_before) }
 
+  order = rows.sorted_indexes((a, b) => is_row_before(a, b, is_before))
+  sorted = order.map(position => rows[position])
+  proof rows_have_one_order(rows, is_before)
+  proof picking_each_once_permutes(sorted, rows, order)
   positions.extend(order)
-  order.map(position => rows[position])
+  sorted
+}
+
+fn is_row_before<T: Equal + Owned>(a: [T], b: [T], is_before: fn(T, T) -> Bool) -> Bool {
+  claim result == precedes(a, b, is_before)
+
+  c = a.common_prefix(b).size
+  c < b.size and (c == a.size or is_before(a[c], b[c]))
 }
 
 fn is_cell_before(a: Cell, b: Cell) -> Bool {

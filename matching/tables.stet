@@ -38,6 +38,24 @@ pub fn Cell.value(self) -> Value? {
 // Returns the position of the key among the columns, if the table has a key.
 pub fn ExpectedTable.key_column(self) -> Int? { @columns.find(try @key) }
 
+// The two are the same tables, apart from the order of each one's rows.
+pub spec fn is_expected_reordered(tables: [ExpectedTable], others: [ExpectedTable]) -> Bool {
+  tables.size == others.size and every t, wanted in tables {
+    wanted.name == others[t].name
+      and wanted.key == others[t].key
+      and wanted.columns == others[t].columns
+      and is_permutation(wanted.rows, others[t].rows)
+  }
+}
+
+pub spec fn is_actual_reordered(tables: [ActualTable], others: [ActualTable]) -> Bool {
+  tables.size == others.size and every t, stored in tables {
+    stored.name == others[t].name
+      and stored.columns == others[t].columns
+      and is_permutation(stored.rows, others[t].rows)
+  }
+}
+
 pub Value is Shown {
   fn text(self) -> Text {
     match self {

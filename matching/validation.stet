@@ -33,8 +33,26 @@ pub Invalid is Shown {
   }
 }
 
-// Returns each expected table's actual rows, with just the expected columns, in their order.
+// An expected table's actual rows, with just the expected columns, in their order.
+pub spec fn checked_rows(wanted: ExpectedTable, actual: [ActualTable]) -> [List<Value>] {
+  at = actual.find_where(each => each.name == wanted.name) else return []
+  actual[at].rows.map(row => checked_cells(row, actual[at].columns, wanted.columns))
+}
+
+pub spec fn checked_cells(row: [Value], stored: [Text], wanted: [Text]) -> List<Value> {
+  wanted.map(column => if stored.find(column) is some(at) and at < row.size {
+    row[at]
+  } else {
+    Value.null
+  })
+}
+
 pub fn validate(expected: [ExpectedTable], actual: [ActualTable]) -> List<List<List<Value>>> {
+  claim if succeeds {
+    result.size == expected.size
+      and every t, wanted in expected { identical(result[t], checked_rows(wanted, actual)) }
+  }
+
   var names = Set<Text>(), labels = Set<Text>()
   for wanted in expected {
     if not names.add(wanted.name) { refuse(wanted, :repeated_table(:expected)) }
@@ -76,6 +94,8 @@ fn check_expected(wanted: ExpectedTable) {
 }
 
 fn actual_rows(wanted: ExpectedTable, actual: [ActualTable]) -> List<List<Value>> {
+  claim if succeeds { identical(result, checked_rows(wanted, actual)) }
+
   stored = actual.first_where(each => each.name == wanted.name) else refuse(wanted, :missing_table)
   if actual.count(each => each.name == wanted.name) > 1 { refuse(wanted, :repeated_table(:actual)) }
   if stored.rows.find_where(row => row.size != stored.columns.size) is some(row) {
