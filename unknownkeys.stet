@@ -67,6 +67,20 @@ pub fn compare(
       and partial_rules.bindings_follow_rows(expected, actual, partial.rows, partial.bindings)
   }
 
+  // It's undecided exactly when the budget is too small for the search to end. Any other outcome is
+  // the one that the search reaches with no budget at all.
+  claim if succeeds and search_without_budget(expected, actual) returns ending {
+    match result {
+      :undecided => budget < ending.budget_needed
+      :matched(_) => budget >= ending.budget_needed and ending.verdict is :found(_)
+      :mismatched(_) => budget >= ending.budget_needed and ending.verdict is :impossible
+    }
+  }
+
+  claim if succeeds and result is not :undecided {
+    search_without_budget(expected, actual) returns _
+  }
+
   sorted = sorting.sort_tables(expected, actual)
   problem = Problem(sorted.tables)
   reporter = Reporter { expected, problem, positions: sorted.positions }
@@ -98,6 +112,10 @@ pub fn compare(
     }
     :out_of_budget => :undecided
   }
+}
+
+fn search_without_budget(expected: [ExpectedTable], actual: [ActualTable]) -> search.Ending {
+  search.search_to_the_end(Problem(sorting.sort_tables(expected, actual).tables))
 }
 
 // Returns the bindings, or fails if the tables don't match or it's undecided whether they do.

@@ -31,13 +31,65 @@ type Search {
   next_task: Int? = none,
   // How many pairs that guesses have settled have more links on the actual side than the expected.
   loose_pairs: Int = 0,
+  progress: Progress = :guessing,
+  // The work so far. A Search is never told the budget, so that can stop it but can't steer it.
+  steps: Size = 0,
 }
+
+type Progress = guessing | settled | ruled_out
+
+// How a search ends if nothing stops it, and the least budget that lets it make all its guesses.
+pub data Ending { verdict: Verdict, budget_needed: Int }
 
 pub fn find_match(problem: Problem, edit budget: Budget) -> Verdict {
   claim if result is :out_of_budget { budget.is_spent() }
 
-  candidates = Candidates.narrowed(Links(problem)) else return :impossible
-  var search = Search { candidates }
+  // A budget decides whether there's a verdict, and never what it is.
+  claim if search_to_the_end(problem) returns ending {
+    result
+      == if old budget.left < ending.budget_needed { Verdict.out_of_budget } else { ending.verdict }
+  }
+
+  claim if result is not :out_of_budget { search_to_the_end(problem) returns _ }
+
+  var search = Search.start(problem) else return :impossible
+  spec var guesses = 0
+  while search.progress is :guessing and search.steps < budget.left {
+    invariant guesses >= 0
+      and identical(search, search_to_the_end.given(problem).after(guesses).search)
+    invariant search_to_the_end.given(problem).after(guesses).budget_needed <= budget.left
+
+    search.guess()
+    spec guesses += 1
+  }
+
+  prove if search.progress is :guessing and search_to_the_end(problem) returns _ {
+    every n in guesses + 1..search_to_the_end.given(problem).passes() + 1 {
+      search_to_the_end.given(problem).after(n).budget_needed > budget.left
+    }
+  }
+
+  budget.spend(search.steps)
+  search.verdict(problem)
+}
+
+// The search with no budget. It's what claims and tests measure `find_match` against.
+pub fn search_to_the_end(problem: Problem) -> Ending {
+  claim result.verdict is not :out_of_budget
+
+  var search = Search.start(problem) else return Ending { verdict: :impossible, budget_needed: 0 }
+  var budget_needed = 0
+  while search.progress is :guessing {
+    budget_needed = max(budget_needed, search.steps + 1)
+    search.guess()
+  }
+
+  Ending { verdict: search.verdict(problem), budget_needed }
+}
+
+// Returns none if narrowing shows that there's no match.
+fn Search.start(problem: Problem) -> Search? {
+  var search = Search { candidates: try Candidates.narrowed(Links(problem)) }
 
   // Rows that refer to others are taken first. A guess at one settles the rows that it refers to,
   // while a guess at those may not be tested until much later.
@@ -46,25 +98,35 @@ pub fn find_match(problem: Problem, edit budget: Budget) -> Verdict {
     search.add_task(node)
   }
 
-  while search.open_choice(edit budget) {
-    loop {
-      if not search.backtrack() { return :impossible }
-      if budget.is_spent() { return :out_of_budget }
-      if search.try_next_candidate(edit budget) { break }
-    }
-  }
+  if not search.open_choice() { search.progress = :settled }
+  search
+}
 
-  partition = search.candidates.partition
-  :found(List.filled_by(problem.expected.size, node => {
-    partition.actual_in(partition.group_of(node))[0] - partition.side_size
-  }))
+// Tries one candidate, and gets ready to try the next.
+fn Search.guess(edit self) {
+  if @try_next_candidate() {
+    if not @open_choice() { @progress = :settled }
+  } else if not @backtrack() {
+    @progress = :ruled_out
+  }
+}
+
+fn Search.verdict(self, problem: Problem) -> Verdict {
+  partition = @candidates.partition
+  match @progress {
+    :guessing => :out_of_budget
+    :ruled_out => :impossible
+    :settled => :found(List.filled_by(problem.expected.size, node => {
+      partition.actual_in(partition.group_of(node))[0] - partition.side_size
+    }))
+  }
 }
 
 // Opens a choice for the next node that's unsettled, or returns false if there's none.
-fn Search.open_choice(edit self, edit budget: Budget) -> Bool {
+fn Search.open_choice(edit self) -> Bool {
   while @next_task is some(at) and @candidates.partition.is_settled(@tasks[at].node) {
     @next_task = @tasks[at].next
-    budget.spend(1)
+    @steps += 1
   }
 
   at = @next_task else return false
@@ -111,7 +173,7 @@ fn Search.backtrack(edit self) -> Bool {
   false
 }
 
-fn Search.try_next_candidate(edit self, edit budget: Budget) -> Bool {
+fn Search.try_next_candidate(edit self) -> Bool {
   edit choice = @choices[@choices.size - 1]
   node = choice.node
   options = @candidates.partition.actual_in(@candidates.partition.group_of(node))
@@ -124,7 +186,7 @@ fn Search.try_next_candidate(edit self, edit budget: Budget) -> Bool {
   steps_before = @candidates.steps
   settled_before = @candidates.partition.settled.size
   is_possible = @candidates.assume(node, partner)
-  budget.spend(@candidates.steps - steps_before)
+  @steps += @candidates.steps - steps_before
   if is_possible { @visit_settled(settled_before) }
   is_possible
 }
