@@ -53,6 +53,8 @@ pub const default_budget = 20_000_000
 // `budget` limits the search among look-alikes, in visits to a row or a reference. Reading and
 // narrowing are free, so with a budget of 0 it still decides whatever needs no guess. After a
 // mismatch, what's left of it is spent on finding the best partial match.
+//
+// The order of the rows doesn't change the verdict. That's claimed in proved.stet.
 pub fn compare(
   expected: [ExpectedTable],
   actual: [ActualTable],

@@ -16,10 +16,13 @@ pub fn Reporter.describe_match(self, partners: [Int]) -> Match {
     rows[row.table_id][@positions.expected[at]] = @positions.actual[partners[at]]
   }
 
-  var bindings: Bindings = Map()
-  for label, home in @problem.homes { bindings[label] = key_value(@problem, partners[home]) }
+  Match { bindings: match_bindings(@problem, partners), rows }
+}
 
-  Match { bindings, rows }
+pub fn match_bindings(problem: Problem, partners: [Int]) -> Bindings {
+  var bindings: Bindings = Map()
+  for label, home in problem.homes { bindings[label] = key_value(problem, partners[home]) }
+  bindings
 }
 
 pub fn Reporter.describe_mismatch(self, closest: Closest) -> PartialMatch {
