@@ -59,3 +59,22 @@ test "a wrong assumption is found out, and can be taken back" {
   expect candidates.assume(0, 5)
   expect counts(candidates) == [1, 2, 2]
 }
+
+// Narrowing is free, so whatever it leaves undone would have to be paid for in guesses.
+test "narrowing goes on until no count of links tells two candidates apart" (parents: List<u8>) {
+  var expected = "n id parent: @0 -", actual = "n id parent: 0 -"
+  for at, pick in parents {
+    expected.add(", @{at + 1} @{pick % (at + 1)}")
+    actual.add(", {at + 1} {pick % (at + 1)}")
+  }
+
+  candidates = narrowed([expected], [actual]) else panic("they match")
+  partition = candidates.partition
+  neighbors = candidates.links.by_node.map(links => {
+    links.map(link => (link.kind, partition.group_of(link.node))).sorted()
+  })
+
+  for node, groups in neighbors {
+    expect groups == neighbors[partition.expected_in(partition.group_of(node))[0]]
+  }
+}
