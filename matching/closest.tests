@@ -29,3 +29,11 @@ test "it says so if the budget ran out first" {
   expect not closest(orders_and_lines, actual, 0).is_best
   expect closest(orders_and_lines, actual).is_best
 }
+
+test "rows that nothing refers to use up the budget too" {
+  // Every pairing has two wrong cells in each row, but it takes hundreds of tries to see that.
+  expected = ["t a b: 1 1, 2 2, 3 3, 4 4, 5 5"]
+  actual = ["t a b: 0 0, 0 0, 0 0, 0 0, 0 0"]
+  expect not closest(expected, actual, 100).is_best
+  expect closest(expected, actual).is_best
+}

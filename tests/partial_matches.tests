@@ -16,6 +16,19 @@ fn expect_accurate(world: World, partial: PartialMatch) {
   cell_count = partial.miswired.size + partial.wrong_values.size
   expect cell_count + partial.missing_rows.size + partial.unexpected_rows.size > 0
 
+  // The text is all that a caller of expect_match sees.
+  lines = partial.miswired.map(each => "{each}")
+    + partial.wrong_values.map(each => "{each}")
+    + partial.missing_rows.map(each => "{each}")
+    + partial.unexpected_rows.map(each => "{each}")
+  caveat = if partial.is_best {
+    ""
+  } else {
+    "\nThere's no match, but a larger budget may find a closer one."
+  }
+
+  expect "{partial}" == lines.join("\n") + caveat
+
   // Each row of either side is accounted for, just once.
   expect partial.rows.map(each => each.size) == world.expected.map(each => each.rows.size)
   for t, stored in model.stored_rows(world) {
@@ -47,5 +60,38 @@ test "no pairing is closer than the one that's shown" (seed: u32) {
     expect partial.is_best
     expect model.closeness(world.expected, stored, partial.rows)
       == model.best_closeness(world.expected, stored)
+  }
+}
+
+test "a pairing is only called the best if it is, whatever the budget" (seed: u32) {
+  var rng = random.new(seed)
+  for _ in 0..5 {
+    world = damaged_world(edit rng, 5)
+    stored = model.stored_rows(world)
+    :mismatched(best) = compare(world.expected, world.actual, 20_000) else continue
+    for budget in [0, 3, 10, 30, 100] {
+      if compare(world.expected, world.actual, budget) is :mismatched(partial) and partial.is_best {
+        expect model.closeness(world.expected, stored, partial.rows)
+          == model.closeness(world.expected, stored, best.rows)
+      }
+    }
+  }
+}
+
+test "rows are only paired if they have something in common" (seed: u32, budget: u8) {
+  var rng = random.new(seed)
+  for _ in 0..5 {
+    world = damaged_world(edit rng, 5)
+    :mismatched(partial) = compare(world.expected, world.actual, Int(budget) * 10) else continue
+    stored = model.stored_rows(world)
+    closeness = model.closeness(world.expected, stored, partial.rows)
+    for t, partners in partial.rows {
+      for r, partner in partners {
+        if partner is none { continue }
+        var without = copy partial.rows
+        without[t][r] = none
+        expect model.closeness(world.expected, stored, without) < closeness
+      }
+    }
   }
 }
