@@ -4,6 +4,7 @@ pub module
 
 import ./matching/budget { Budget }
 import ./matching/closest
+import ./matching/comparable
 import ./matching/differences
 import ./matching/partial_rules
 import ./matching/problem { Problem }
@@ -60,6 +61,9 @@ pub fn compare(
   actual: [ActualTable],
   budget: Size = default_budget,
 ) -> Outcome fails Invalid {
+  // It refuses just the tables that can't be compared.
+  claim succeeds == comparable.are_comparable(expected, actual)
+
   claim if succeeds and result is :matched(found) {
     rules.is_match(expected, actual, found) and rules.labels_are_apart(expected, found.bindings)
   }

@@ -3,6 +3,7 @@
 
 part sorting_proofs
 
+import ./comparable
 import ./tables { ActualTable, Cell, ExpectedTable, Value }
 import ./validation
 
@@ -36,6 +37,7 @@ spec fn is_sorted_table(sides: SortedTable, wanted: ExpectedTable, actual: [Actu
 }
 
 pub fn sort_tables(expected: [ExpectedTable], actual: [ActualTable]) -> Sorted {
+  claim succeeds == comparable.are_comparable(expected, actual)
   claim if succeeds { are_sortings_of(result.tables, expected, actual) }
 
   proof cells_have_one_order()

@@ -1,6 +1,7 @@
 // Refuses tables that can't be compared. Most of these are slips in a test, which could otherwise
 // pass without checking what its author meant.
 
+import ./comparable
 import ./tables { ActualTable, Cell, ExpectedTable, Side, Value }
 
 // A `row` is an index into the rows of the table on that side.
@@ -53,32 +54,60 @@ pub fn validate(expected: [ExpectedTable], actual: [ActualTable]) -> List<List<L
       and every t, wanted in expected { identical(result[t], checked_rows(wanted, actual)) }
   }
 
+  claim succeeds == comparable.are_comparable(expected, actual)
+
   var names = Set<Text>(), labels = Set<Text>()
-  for wanted in expected {
+  for t, wanted in expected {
+    invariant every name: Text {
+      names.has(name) == any i in 0..t { expected[i].name == name }
+    }
+
+    invariant expected[..t].all_distinct(each => each.name)
+    invariant every i in 0..t { comparable.is_well_formed(expected[i]) }
+    invariant every label: Text {
+      labels.has(label) == any i in 0..t { comparable.names_a_row(label, expected[i]) }
+    }
+
     if not names.add(wanted.name) { refuse(wanted, :repeated_table(:expected)) }
     check_expected(wanted)
-    key = wanted.key_column() else continue
-    for row in wanted.rows {
-      if row[key] is :label(label) { labels.add(label) }
-    }
+    add_labels(wanted, edit labels)
   }
 
-  for wanted in expected {
-    for row in wanted.rows {
-      for cell in row {
-        if cell is :label(label) and not labels.has(label) {
-          refuse(wanted, :undefined_label(label))
-        }
-      }
-    }
-  }
-
+  for wanted in expected { check_labels(wanted, labels) }
   expected.map(wanted => actual_rows(wanted, actual))
 }
 
+fn add_labels(wanted: ExpectedTable, edit labels: Set<Text>) {
+  claim every label: Text {
+    labels.has(label) == ((old labels).has(label) or comparable.names_a_row(label, wanted))
+  }
+
+  key = wanted.key_column() else return
+  for row in wanted.rows {
+    if row[key] is :label(label) { labels.add(label) }
+  }
+}
+
+fn check_labels(wanted: ExpectedTable, labels: Set<Text>) {
+  claim succeeds == every row in wanted.rows {
+    every cell in row { cell is not :label(label) or labels.has(label) }
+  }
+
+  for row in wanted.rows {
+    for cell in row {
+      if cell is :label(label) and not labels.has(label) { refuse(wanted, :undefined_label(label)) }
+    }
+  }
+}
+
 fn check_expected(wanted: ExpectedTable) {
+  claim succeeds == comparable.is_well_formed(wanted)
+
   var columns = Set<Text>()
-  for column in wanted.columns {
+  for c, column in wanted.columns {
+    invariant wanted.columns[..c].all_distinct(name => name)
+    invariant every name: Text { columns.has(name) == wanted.columns[..c].has(name) }
+
     if not columns.add(column) { refuse(wanted, :repeated_column(:expected, column)) }
   }
 
@@ -95,6 +124,7 @@ fn check_expected(wanted: ExpectedTable) {
 
 fn actual_rows(wanted: ExpectedTable, actual: [ActualTable]) -> List<List<Value>> {
   claim if succeeds { identical(result, checked_rows(wanted, actual)) }
+  claim if comparable.is_well_formed(wanted) { succeeds == comparable.is_stored(wanted, actual) }
 
   stored = actual.first_where(each => each.name == wanted.name) else refuse(wanted, :missing_table)
   if actual.count(each => each.name == wanted.name) > 1 { refuse(wanted, :repeated_table(:actual)) }
@@ -115,6 +145,8 @@ fn actual_rows(wanted: ExpectedTable, actual: [ActualTable]) -> List<List<Value>
 
 // A key has to identify one row, and a null one would make every empty reference look filled.
 fn check_keys<T: Key + Copy + Owned>(wanted: ExpectedTable, side: Side, rows: [List<T>], null: T) {
+  claim succeeds == (wanted.key_column() is not some(c) or comparable.has_keys(rows, c, null))
+
   key = wanted.key_column() else return
   var keys = Set<T>()
   for at, row in rows {

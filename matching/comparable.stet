@@ -1,0 +1,56 @@
+// Which tables can be compared. Validation is proved to accept these, and no others.
+
+import ./tables { ActualTable, Cell, ExpectedTable, Value }
+
+pub spec fn are_comparable(expected: [ExpectedTable], actual: [ActualTable]) -> Bool {
+  expected.all_distinct(wanted => wanted.name) and every wanted in expected {
+    is_well_formed(wanted) and has_known_labels(wanted, expected) and is_stored(wanted, actual)
+  }
+}
+
+pub spec fn is_well_formed(wanted: ExpectedTable) -> Bool {
+  wanted.columns.all_distinct(column => column)
+    and (every row in wanted.rows { row.size == wanted.columns.size })
+    and if wanted.key is some(key) {
+      wanted.columns.find(key) is some(c) and has_keys(wanted.rows, c, Cell.null)
+    }
+}
+
+// Each row has a key in column c, which isn't null and isn't another row's.
+pub spec fn has_keys<T: Exact>(rows: [List<T>], c: Int, null: T) -> Bool {
+  (every row in rows { 0 <= c < row.size and not identical(row[c], null) })
+    and rows.all_distinct(row => row.get(c))
+}
+
+pub spec fn has_known_labels(wanted: ExpectedTable, expected: [ExpectedTable]) -> Bool {
+  every row in wanted.rows {
+    every cell in row {
+      if cell is :label(label) {
+        any home in expected { names_a_row(label, home) }
+      }
+    }
+  }
+}
+
+pub spec fn names_a_row(label: Text, home: ExpectedTable) -> Bool {
+  home.key is some(key)
+    and home.columns.find(key) is some(c)
+    and any row in home.rows { row.get(c) is some(:label(name)) and name == label }
+}
+
+// Just one actual table has its name, and that one has what it needs.
+pub spec fn is_stored(wanted: ExpectedTable, actual: [ActualTable]) -> Bool {
+  actual.count(stored => stored.name == wanted.name) == 1
+    and actual.find_where(stored => stored.name == wanted.name) is some(at)
+    and can_be_read_as(actual[at], wanted)
+}
+
+pub spec fn can_be_read_as(stored: ActualTable, wanted: ExpectedTable) -> Bool {
+  (every row in stored.rows { row.size == stored.columns.size })
+    and (every column in wanted.columns {
+      stored.columns.find(column) is some(at) and not stored.columns[at + 1..].has(column)
+    })
+    and if wanted.key is some(key) {
+      stored.columns.find(key) is some(c) and has_keys(stored.rows, c, Value.null)
+    }
+}
