@@ -1,5 +1,6 @@
 // Rules that compare two calls of `compare`.
 
+import ./matching/comparable
 import ./matching/sorting
 import ./matching/tables { is_actual_reordered, is_expected_reordered }
 import ./unknownkeys { ActualTable, ExpectedTable, Outcome, compare }
@@ -19,6 +20,21 @@ pub proof fn row_order_changes_no_verdict(
   }
 
   both_sort_alike(expected, actual, other_expected, other_actual)
+}
+
+// Nor does it get the tables refused.
+pub proof fn row_order_causes_no_refusal(
+  expected: [ExpectedTable],
+  actual: [ActualTable],
+  other_expected: [ExpectedTable],
+  other_actual: [ActualTable],
+  budget: Size,
+) {
+  require is_expected_reordered(expected, other_expected), is_actual_reordered(actual, other_actual)
+  require compare(expected, actual, budget) returns _
+  claim not (compare(other_expected, other_actual, budget) fails _)
+
+  comparable.reordered_tables_are_comparable(expected, actual, other_expected, other_actual)
 }
 
 // Once a call has decided, any larger budget gives the same verdict, in the same row order or any

@@ -54,3 +54,68 @@ pub spec fn can_be_read_as(stored: ActualTable, wanted: ExpectedTable) -> Bool {
       stored.columns.find(key) is some(c) and has_keys(stored.rows, c, Value.null)
     }
 }
+
+pub proof fn reordered_tables_are_comparable(
+  expected: [ExpectedTable],
+  actual: [ActualTable],
+  other_expected: [ExpectedTable],
+  other_actual: [ActualTable],
+) {
+  require are_comparable(expected, actual)
+  require tables.is_expected_reordered(expected, other_expected)
+  require tables.is_actual_reordered(actual, other_actual)
+  claim are_comparable(other_expected, other_actual)
+
+  prove every t, other in other_expected {
+    is_well_formed(other)
+      and has_known_labels(other, other_expected)
+      and is_stored(other, other_actual)
+  } by {
+    reordered_rows_have_keys(expected[t].rows, other.rows, Cell.null)
+    reordered_labels_are_known(expected, other_expected, t)
+    reordered_table_is_stored(expected[t], other, actual, other_actual)
+  }
+}
+
+proof fn reordered_rows_have_keys<T: Exact>(rows: [List<T>], others: [List<T>], null: T) {
+  require is_permutation(rows, others)
+  claim every c: Int {
+    if has_keys(rows, c, null) { has_keys(others, c, null) }
+  } by {
+    permutation_distinct(rows, others, row => row.get(c))
+  }
+}
+
+proof fn reordered_labels_are_known(expected: [ExpectedTable], others: [ExpectedTable], t: Int) {
+  require tables.is_expected_reordered(expected, others)
+  require 0 <= t < expected.size, has_known_labels(expected[t], expected)
+  claim has_known_labels(others[t], others)
+
+  permutation_has_same_items(expected[t].rows, others[t].rows)
+  prove every label: Text {
+    every h, home in expected {
+      if names_a_row(label, home) { names_a_row(label, others[h]) }
+    }
+  } by {
+    permutation_has_same_items(home.rows, others[h].rows)
+  }
+}
+
+proof fn reordered_table_is_stored(
+  wanted: ExpectedTable,
+  other: ExpectedTable,
+  actual: [ActualTable],
+  others: [ActualTable],
+) {
+  require wanted.name == other.name, wanted.key == other.key, wanted.columns == other.columns
+  require tables.is_actual_reordered(actual, others), is_stored(wanted, actual)
+  claim is_stored(other, others)
+
+  found = actual.find_where(stored => stored.name == wanted.name)
+  prove others.find_where(stored => stored.name == other.name) == found
+  prove others.count(stored => stored.name == other.name)
+    == actual.count(stored => stored.name == wanted.name)
+  if found is some(at) {
+    reordered_rows_have_keys(actual[at].rows, others[at].rows, Value.null)
+  }
+}
