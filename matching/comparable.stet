@@ -71,18 +71,8 @@ pub proof fn reordered_tables_are_comparable(
       and has_known_labels(other, other_expected)
       and is_stored(other, other_actual)
   } by {
-    reordered_rows_have_keys(expected[t].rows, other.rows, Cell.null)
     reordered_labels_are_known(expected, other_expected, t)
     reordered_table_is_stored(expected[t], other, actual, other_actual)
-  }
-}
-
-proof fn reordered_rows_have_keys<T: Exact>(rows: [List<T>], others: [List<T>], null: T) {
-  require is_permutation(rows, others)
-  claim every c: Int {
-    if has_keys(rows, c, null) { has_keys(others, c, null) }
-  } by {
-    permutation_distinct(rows, others, row => row.get(c))
   }
 }
 
@@ -90,15 +80,6 @@ proof fn reordered_labels_are_known(expected: [ExpectedTable], others: [Expected
   require tables.is_expected_reordered(expected, others)
   require 0 <= t < expected.size, has_known_labels(expected[t], expected)
   claim has_known_labels(others[t], others)
-
-  permutation_has_same_items(expected[t].rows, others[t].rows)
-  prove every label: Text {
-    every h, home in expected {
-      if names_a_row(label, home) { names_a_row(label, others[h]) }
-    }
-  } by {
-    permutation_has_same_items(home.rows, others[h].rows)
-  }
 }
 
 proof fn reordered_table_is_stored(
@@ -115,7 +96,4 @@ proof fn reordered_table_is_stored(
   prove others.find_where(stored => stored.name == other.name) == found
   prove others.count(stored => stored.name == other.name)
     == actual.count(stored => stored.name == wanted.name)
-  if found is some(at) {
-    reordered_rows_have_keys(actual[at].rows, others[at].rows, Value.null)
-  }
 }

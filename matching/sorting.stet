@@ -44,8 +44,6 @@ pub fn sort_tables(expected: [ExpectedTable], actual: [ActualTable]) -> Sorted {
   actual_rows = validation.validate(expected, actual)
   var sorted = Sorted {}
   for t, wanted in expected {
-    invariant are_sortings_of(sorted.tables, expected[..t], actual)
-
     sorted.tables.push(SortedTable {
       width: wanted.columns.size,
       key_column: wanted.key_column(),

@@ -53,21 +53,6 @@ proof fn rows_have_one_order<T: Owned>(rows: [List<T>], is_before: fn(T, T) -> B
   claim if is_total_order(is_before) {
     is_strict_weak_order(rows, (a, b) => precedes(a, b, is_before))
   }
-
-  if is_total_order(is_before) {
-    prove every a in rows {
-      every b in rows {
-        every c in rows {
-          not (precedes(a, b, is_before) and precedes(b, a, is_before))
-            and (not precedes(a, c, is_before)
-              or precedes(a, b, is_before)
-              or precedes(b, c, is_before))
-        }
-      }
-    } by {
-      three_rows_have_one_order(a, b, c, is_before)
-    }
-  }
 }
 
 proof fn distinct_items_count_once(items: [Int], item: Int) {
@@ -107,14 +92,13 @@ proof fn sortings_agree<T: Owned>(
   require is_sorting_of(a, rows, is_before), is_sorting_of(b, others, is_before)
   claim identical(a, b)
 
-  permutation_transitive(a, rows, others)
-  permutation_transitive(a, others, b)
   prove every i in 1..b.size {
     precedes(b[i - 1], b[i], is_before) or identical(b[i - 1], b[i])
   } by {
     three_rows_have_one_order(b[i - 1], b[i], b[i], is_before)
   }
 
+  // Different rows never tie, so there's only one sorted order.
   permutation_sorted(a, b, (x, y) => precedes(x, y, is_before))
 }
 
@@ -158,7 +142,6 @@ pub proof fn row_order_is_forgotten(
   require tables.is_actual_reordered(actual, other_actual)
   claim identical(sorted, other_sorted)
 
-  cells_have_one_order()
   prove every t in 0..sorted.size { identical(sorted[t], other_sorted[t]) } by {
     wanted = expected[t]
     other = other_expected[t]

@@ -105,7 +105,6 @@ fn check_expected(wanted: ExpectedTable) {
 
   var columns = Set<Text>()
   for c, column in wanted.columns {
-    invariant wanted.columns[..c].all_distinct(name => name)
     invariant every name: Text { columns.has(name) == wanted.columns[..c].has(name) }
 
     if not columns.add(column) { refuse(wanted, :repeated_column(:expected, column)) }
