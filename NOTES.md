@@ -19,6 +19,7 @@
    turns a match into a mismatch.
 5. A search that runs out of budget is reported as undecided, and never as a match or a mismatch.
 6. Every difference that I'm shown is real under the partial match, and none is left out.
+7. A partial match's bindings are the keys of the rows that it pairs.
 
 ## Other rules
 - Rows are counted from 0, in the order that the caller gave them.

@@ -81,19 +81,37 @@ In an optimized build, 100,000 rows took under a second to match, up to 3 second
 miswired reference, and up to 14 seconds when every row was wrong.
 
 ## What's proved, and what's only tested
-**Checked on every call,** by a check that's proved to imply these rules. If the search ever broke
+The proofs are about calls that return. None says that a call ends, or that it can't panic.
+
+**Proved** (unknownkeys.stet and proved.stet):
+- Reordering the rows of any tables, on either side, changes neither the verdict nor a match's
+  bindings, and never gets the tables refused.
+- The outcome is `:undecided` exactly when the budget runs out before the search for a match has
+  made all its guesses. Any other verdict is the one that it reaches with no limit, and every larger
+  budget gives that verdict too. How the steps are counted is only tested.
+- Tables are refused exactly when they have one of the faults under Calls. Which fault is named is
+  only tested.
+- `expect_match` succeeds exactly when `compare` finds a match, and returns that match's bindings.
+  It never reports a mismatch as undecided, or the reverse.
+
+**Checked on every call,** by checks that are proved to imply these rules. If the search ever broke
 one, the call would panic rather than return.
 - In a match, the expected rows with the bindings filled in are the actual rows, one for one, and a
   label means the same key everywhere.
-- In a match or a partial match, two labels in one table's key column never have the same key.
+- In a match or a partial match, two labels in one table's key column are never bound to the same
+  key.
+- In a partial match, each binding is the key of the actual row that `rows` pairs with the first row
+  that the label names. A label is bound if all the rows that it names are paired, and with the same
+  key. Whether it's bound when they disagree is only tested.
 
-**Proved:** `expect_match` succeeds only if `compare` found a match.
-
-**Only tested:**
-- A mismatch is reported only when no binding would work. This is compared with trying every binding
-  on small random tables.
-- Row order changes neither the verdict nor the bindings.
-- A small budget gives either the same verdict as a large one, or `:undecided`.
-- A partial match lists exactly its own differences, and when `is_best` is true, no pairing is
-  closer. This is compared with trying every pairing.
-- The refusals, the wording of differences, and tables of 100,000 rows.
+**Only tested.** The random tables have number, text, byte and mixed keys in any column, extra
+tables and columns, and different orders on the two sides.
+- A mismatch is reported only when no binding would work. The proofs say that the search gives one
+  answer, and not that it misses no match. This is compared with trying every binding on small random
+  tables, and tried on rings and timetables that need deep backtracking.
+- A partial match pairs no row twice, and lists exactly its own differences. Every field of each is
+  compared with a plain model, and the text has a line for each.
+- When `is_best` is true, no pairing is closer. This is compared with trying every pairing.
+- Row order doesn't change a partial match, apart from the positions of its rows.
+- The default budget decides ordinary tables, including some of 100,000 rows.
+- The wording of differences and refusals.

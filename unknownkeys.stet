@@ -74,8 +74,8 @@ pub fn compare(
   }
 
   // It's undecided exactly when the budget is too small for the search to end. Any other outcome is
-  // the one that the search reaches with no budget at all.
-  claim if succeeds and search_without_budget(expected, actual) returns ending {
+  // the one that the search reaches with no limit.
+  claim if succeeds and unlimited_search(expected, actual) returns ending {
     match result {
       :undecided => budget < ending.budget_needed
       :matched(_) => budget >= ending.budget_needed and ending.verdict is :found(_)
@@ -83,9 +83,7 @@ pub fn compare(
     }
   }
 
-  claim if succeeds and result is not :undecided {
-    search_without_budget(expected, actual) returns _
-  }
+  claim if succeeds and result is not :undecided { unlimited_search(expected, actual) returns _ }
 
   sorted = sorting.sort_tables(expected, actual)
   problem = Problem(sorted.tables)
@@ -120,7 +118,7 @@ pub fn compare(
   }
 }
 
-fn search_without_budget(expected: [ExpectedTable], actual: [ActualTable]) -> search.Ending {
+fn unlimited_search(expected: [ExpectedTable], actual: [ActualTable]) -> search.Ending {
   search.search_to_the_end(Problem(sorting.sort_tables(expected, actual).tables))
 }
 

@@ -178,7 +178,7 @@ test "expect_match says what's wrong" {
 
 test "the search for a partial match only gets what's left of the budget" {
   actual = ["n id next: 1 2, 2 1, 3 4, 4 3"]
-  budget = search_without_budget([wanted(ring_of_four)], actual.map(stored)).budget_needed
+  budget = unlimited_search([wanted(ring_of_four)], actual.map(stored)).budget_needed
   expect outcome([ring_of_four], actual, budget - 1) is :undecided
   expect outcome([ring_of_four], actual, budget) is :mismatched(hurried) and not hurried.is_best
   expect outcome([ring_of_four], actual) is :mismatched(best) and best.is_best

@@ -73,7 +73,7 @@ pub fn find_match(problem: Problem, edit budget: Budget) -> Verdict {
   search.verdict(problem)
 }
 
-// The search with no budget. It's what claims and tests measure `find_match` against.
+// The search with no limit. It's what claims and tests measure `find_match` against.
 pub fn search_to_the_end(problem: Problem) -> Ending {
   claim result.verdict is not :out_of_budget
 
