@@ -2,19 +2,13 @@
 
 import random
 import unknownkeys { PartialMatch, compare }
+import ./plans { difference_count }
 import ./shops { Fault, plant, shop }
 import ./worlds { World }
 
 fn first_partial_match(world: World) -> PartialMatch {
   :mismatched(partial) = compare(world.expected, world.actual, 0) else panic("narrowing finds it")
   partial
-}
-
-fn difference_count(partial: PartialMatch) -> Int {
-  partial.miswired.size
-    + partial.wrong_values.size
-    + partial.missing_rows.size
-    + partial.unexpected_rows.size
 }
 
 test "one fault among hundreds of look-alikes is shown as one difference" {
