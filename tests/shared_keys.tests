@@ -1,6 +1,6 @@
 // Tables that take their keys from another, as staff do from people.
 
-import random
+import random { Rng }
 import unknownkeys { compare }
 import ./plans { Entry, Plan, difference_count, planned_world }
 import ./worlds { World }
@@ -24,4 +24,45 @@ test "two crossed couples are a mismatch, with the staff listed before the peopl
   var world = staff_and_couples()
   world.actual[1].rows.edit_two(0, 2, (a, b) => swap(edit a[1], edit b[1]))
   expect compare(world.expected, world.actual, 100_000) is :mismatched(_)
+}
+
+// People who refer to each other, some of whom have roles, each in a table of its own.
+fn people_with_roles(edit rng: Rng) -> World {
+  everyone = List.filled_by(2 * rng.between(1, 30), row => row)
+  has_couples = rng.chance(0.5)
+  people: Plan = everyone.map(row => {
+    [Entry.key_of(0, row), :key_of(0, if has_couples { row ^ 1 } else { rng.below(everyone.size) })]
+  })
+
+  var plans: List<Plan> = [people]
+  for _ in 0..rng.between(1, 3) {
+    count = rng.between(1, everyone.size)
+    holders = if rng.chance(0.5) { rng.sample(everyone, count) } else { copy everyone[..count] }
+    plans.push(holders.map(row => [Entry.key_of(0, row)]))
+  }
+
+  var world = planned_world(edit rng, plans)
+  crossed = rng.sample(everyone, 2)
+  if rng.chance(0.5) {
+    world.actual[0].rows.edit_two(crossed[0], crossed[1], (a, b) => swap(edit a[1], edit b[1]))
+  }
+
+  world
+}
+
+fn verdict(world: World, budget: Size) -> Text {
+  match compare(world.expected, world.actual, budget) {
+    :matched(_) => "matched"
+    :mismatched(_) => "mismatched"
+    :undecided => "undecided"
+  }
+}
+
+test "tables that share keys are as easy to decide in any order" (seed: u32) {
+  var rng = random.new(seed)
+  world = people_with_roles(edit rng)
+  var other = copy world
+  rng.shuffle(edit other.expected)
+  expect verdict(world, 20_000) != "undecided"
+  for budget in [0, 20_000] { expect verdict(other, budget) == verdict(world, budget) }
 }
