@@ -49,9 +49,19 @@ pub fn Links.new(problem: Problem) -> Links {
   by_node = List.filled(first_actual + actual_colors.size, List<Link>())
   var links = Links { expected_colors, actual_colors, by_node }
 
+  namesakes = find_namesakes(problem)
   for node, row in problem.expected {
     for c, want in row.cells {
-      if want is :key_of(home) { links.add(node, c, home) }
+      if want is :key_of(home) {
+        links.add(node, c, home)
+
+        // The actual cell is linked to the row with its key in each of these tables, so a label
+        // that names several of those rows has to be linked to them all too.
+        for table_id in targets[(Scope.of_look(row.look), c)].table_ids {
+          if namesakes.get((home, table_id)) is some(namesake) { links.add(node, c, namesake) }
+        }
+      }
+
       if want is :value(value) and not problem.tables[row.table_id].is_plain[c] {
         links.add(node, c, problem.expected.size + position_of(values, value))
       }
@@ -81,6 +91,17 @@ pub fn Links.new(problem: Problem) -> Links {
   }
 
   links
+}
+
+// For a label's first row and a later table, returns the row there that the same label names.
+fn find_namesakes(problem: Problem) -> Map<(Int, Int), Int> {
+  var namesakes = Map<(Int, Int), Int>()
+  for at, row in problem.expected {
+    key = problem.tables[row.table_id].key_column else continue
+    if row.cells[key] is :key_of(home) { namesakes[(home, row.table_id)] = at }
+  }
+
+  namesakes
 }
 
 pub fn Link.is_outgoing(self) -> Bool { @kind % 2 == 0 }
