@@ -1,0 +1,60 @@
+// Look-alikes that only their references tell apart, in numbers that no budget could search.
+// The first pairing that's found is what the user sees.
+
+import random { Rng }
+import unknownkeys { Value, compare }
+import ./plans { Entry, Plan, difference_count, planned_world }
+
+type Shape = memberships | friendships | tree
+
+// The last table has a key and a value, and ends in a reference.
+fn plans(edit rng: Rng, shape: Shape, size: Size) -> List<Plan> {
+  ends = size / 4
+  match shape {
+    :memberships => [
+      look_alikes(0, ends, _ => []),
+      look_alikes(1, ends, _ => []),
+      look_alikes(2, size, _ => [:key_of(0, rng.below(ends)), :key_of(1, rng.below(ends))]),
+    ]
+    :friendships => [
+      look_alikes(0, ends, _ => []),
+      look_alikes(1, size, _ => [:key_of(0, rng.below(ends)), :key_of(0, rng.below(ends))]),
+    ]
+    :tree => [
+      look_alikes(0, size, row => [if row == 0 { :null } else { :key_of(0, rng.below(row)) }]),
+    ]
+  }
+}
+
+fn look_alikes(t: Int, size: Size, references: fn(Int) -> List<Entry>) -> Plan {
+  List.filled_by(size, row => [Entry.key_of(t, row), :number(0)] + references(row))
+}
+
+type Fault = wrong_value | lost_reference | moved_reference
+
+// Plants one fault, and returns how many differences are shown for it.
+fn shown(edit rng: Rng, shape: Shape, size: Size, fault: Fault) -> Int {
+  planned = plans(edit rng, shape, size)
+  var world = planned_world(edit rng, planned)
+  edit rows = world.actual[planned.size - 1].rows
+  last = rows[0].size - 1
+  (column, value) = match fault {
+    :wrong_value => (1, Value.int(1))
+    :lost_reference => (last, Value.null)
+    :moved_reference => (last, rows[rng.below(size)][last])
+  }
+
+  rows[rng.below(size)][column] = value
+
+  // A moved reference may leave tables that still match.
+  match compare(world.expected, world.actual, 10_000) {
+    :matched(_) => 0
+    :mismatched(partial) => difference_count(partial)
+    :undecided => panic("the budget is enough for a verdict")
+  }
+}
+
+test "a wrong value in a many-to-many table doesn't get references blamed" {
+  var rng = random.new(1)
+  expect shown(edit rng, :memberships, 100, :wrong_value) == 1
+}
