@@ -58,3 +58,11 @@ test "a wrong value in a many-to-many table doesn't get references blamed" {
   var rng = random.new(1)
   expect shown(edit rng, :memberships, 100, :wrong_value) == 1
 }
+
+// The pairing is a guess, so no one report is sure to be the shortest.
+test "one fault is shown as fewer than five differences, on average" {
+  var rng = random.new(1)
+  (shape, fault) = (each(Shape.all), each(Fault.all))
+  counts = List.filled_by(20, _ => shown(edit rng, shape, 200, fault))
+  expect counts.sum() < 5 * counts.size
+}
