@@ -12,11 +12,11 @@ import ./problem { Problem }
 type Standard =
   // A row that's alike and makes no reference wrong, and that a paired neighbor leads to.
   | attached(Level)
-  // The same from anywhere, if it's the only row with these surroundings.
-  | only_twin
+  // The same from anywhere, if it's the only row that's alike.
+  | only_twin(Level)
   // Or if it isn't. This is how a patch of pairs starts among rows that refer to each other in
   // rings.
-  | any_twin
+  | any_twin(Level)
   // The best row, if its penalty is no more than this, and all that the row refers to is decided.
   | close(Int)
   | last_resort
@@ -24,7 +24,12 @@ type Standard =
 // The safest comes first. A row that finds no partner at one stage waits at the next.
 const stages: List<Standard> = [
   :attached(:same_surroundings),
-  :only_twin,
+  :only_twin(:same_surroundings),
+  // In a many-to-many table, one fault is in the surroundings of every row.
+  :attached(:same_within_six),
+  :only_twin(:same_within_six),
+  :attached(:same_within_three),
+  :only_twin(:same_within_three),
   :attached(:same_anchors),
   :close(0),
   :close(1),
@@ -34,7 +39,7 @@ const stages: List<Standard> = [
   :close(8),
   :close(16),
   :close(Int.max_value()),
-  :any_twin,
+  :any_twin(:same_surroundings),
   :last_resort,
 ]
 
@@ -117,11 +122,11 @@ fn Greedy.find_partner(edit self, problem: Problem, row: Int, standard: Standard
       @suggest_by_references(problem, row, level, edit options)
       @best_alike(problem, row, level, options)
     }
-    :only_twin | :any_twin => {
+    :only_twin(level) | :any_twin(level) => {
       var options = Set<Int>()
-      @likeness.suggest(:alike(@likeness.print(row, :same_surroundings)), @pairing, edit options)
-      if standard is :only_twin and options.size > 1 { return none }
-      @best_alike(problem, row, :same_surroundings, options)
+      @likeness.suggest(:alike(@likeness.print(row, level)), @pairing, edit options)
+      if standard is :only_twin(_) and options.size > 1 { return none }
+      @best_alike(problem, row, level, options)
     }
     :close(limit) => {
       is_waiting = problem.expected[row].cells.any(want => {

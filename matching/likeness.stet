@@ -6,7 +6,7 @@ import ./links { Link, Links }
 import ./pairing { Pairing }
 import ./problem { Problem }
 
-// What a fingerprint covers. Each level takes in more, and so is spoiled by faults further away.
+// What a fingerprint covers. The more that it takes in, the further away a fault can spoil it.
 pub type Level =
   | same_table
   | same_look
@@ -14,9 +14,12 @@ pub type Level =
   | same_dependents
   // Those, and the rows of certain identity that any of them refer to.
   | same_anchors
+  // All the rows that are a few links away, in either direction.
+  | same_within_three
+  | same_within_six
   | same_surroundings
 
-// How many links away a fingerprint sees.
+// How many links away a fingerprint sees, beyond the one that it's built on.
 const reach = 6
 
 // How many free rows one clue suggests. Any more would cost time and seldom be better.
@@ -163,7 +166,9 @@ fn fingerprints(problem: Problem, links: Links) -> List<List<u64>> {
   anchors =
     spread(dependents, links, is_certain, link => not link.is_outgoing() or is_certain[link.node])
   surroundings = spread(anchors, links, is_certain, _ => true)
-  [tables, looks, dependents, anchors, surroundings]
+  within_three = spread(looks, links, is_certain, _ => true, distance: 3)
+  within_six = spread(within_three, links, is_certain, _ => true, distance: 3)
+  [tables, looks, dependents, anchors, within_three, within_six, surroundings]
 }
 
 // Mixes into each print the prints that its links lead to. A node of certain identity keeps its
@@ -173,9 +178,10 @@ fn spread(
   links: Links,
   is_certain: [Bool],
   should_follow: fn(Link) -> Bool,
+  distance: Int = reach,
 ) -> List<u64> {
   var prints = copy start
-  for _ in 0..reach {
+  for _ in 0..distance {
     prints = List.filled_by(prints.size, node => {
       var print = splitmix.mix(prints[node])
       if is_certain[node] { return print }
