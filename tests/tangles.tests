@@ -5,7 +5,7 @@ import random { Rng }
 import unknownkeys { Value, compare }
 import ./plans { Entry, Plan, difference_count, planned_world }
 
-type Shape = memberships | friendships | tree
+type Shape = memberships | friendships | tree | chain
 
 // The last table has a key and a value, and ends in a reference.
 fn plans(edit rng: Rng, shape: Shape, size: Size) -> List<Plan> {
@@ -23,6 +23,7 @@ fn plans(edit rng: Rng, shape: Shape, size: Size) -> List<Plan> {
     :tree => [
       look_alikes(0, size, row => [if row == 0 { :null } else { :key_of(0, rng.below(row)) }]),
     ]
+    :chain => [look_alikes(0, size, row => [if row == 0 { :null } else { :key_of(0, row - 1) }])]
   }
 }
 
@@ -65,4 +66,9 @@ test "one fault is shown as fewer than five differences, on average" {
   (shape, fault) = (each(Shape.all), each(Fault.all))
   counts = List.filled_by(20, _ => shown(edit rng, shape, 200, fault))
   expect counts.sum() < 5 * counts.size
+}
+
+test "one break in a chain is one difference" {
+  var rng = random.new(1)
+  expect shown(edit rng, :chain, 400, :lost_reference) == 1
 }
