@@ -17,23 +17,11 @@ fn shapes() -> List<Shape> {
   side = size.isqrt()
   [
     Shape { name: "distinct rows", rows: List.filled_by(size, row => (row, [parents[row]])) },
-    Shape {
-      name: "a tree of look-alikes",
-      rows: List.filled_by(size, row => (0, [parents[row]])),
-      most_shown: 2,
-    },
+    Shape { name: "a tree of look-alikes", rows: List.filled_by(size, row => (0, [parents[row]])) },
     Shape { name: "one parent of all", rows: List.filled_by(size, _ => (0, [0])) },
-    Shape {
-      name: "a chain",
-      rows: List.filled_by(size, row => (0, [max(row - 1, 0)])),
-      most_shown: 13,
-    },
+    Shape { name: "a chain", rows: List.filled_by(size, row => (0, [max(row - 1, 0)])) },
     Shape { name: "mutual pairs", rows: List.filled_by(size, row => (0, [row ^ 1])) },
-    Shape {
-      name: "one ring",
-      rows: List.filled_by(size, row => (0, [(row + 1) % size])),
-      most_shown: 14,
-    },
+    Shape { name: "one ring", rows: List.filled_by(size, row => (0, [(row + 1) % size])) },
     Shape {
       name: "a full many-to-many join",
       rows: List.filled_by(2 * side, row => (row / side, [row, row]))

@@ -5,7 +5,7 @@ import random { Rng }
 import unknownkeys { Value, compare }
 import ./plans { Entry, Plan, difference_count, planned_world }
 
-type Shape = memberships | friendships | tree | chain
+type Shape = memberships | friendships | tree | chain | ring
 
 // The last table has a key and a value, and ends in a reference.
 fn plans(edit rng: Rng, shape: Shape, size: Size) -> List<Plan> {
@@ -24,6 +24,7 @@ fn plans(edit rng: Rng, shape: Shape, size: Size) -> List<Plan> {
       look_alikes(0, size, row => [if row == 0 { :null } else { :key_of(0, rng.below(row)) }]),
     ]
     :chain => [look_alikes(0, size, row => [if row == 0 { :null } else { :key_of(0, row - 1) }])]
+    :ring => [look_alikes(0, size, row => [:key_of(0, (row + 1) % size)])]
   }
 }
 
@@ -71,4 +72,10 @@ test "one fault is shown as fewer than five differences, on average" {
 test "one break in a chain is one difference" {
   var rng = random.new(1)
   expect shown(edit rng, :chain, 400, :lost_reference) == 1
+}
+
+test "a wrong value in a chain or a ring never gets a reference blamed" (seed: u32) {
+  var rng = random.new(seed)
+  size = rng.between(1, 80)
+  for shape in [Shape.chain, :ring] { expect shown(edit rng, shape, size, :wrong_value) == 1 }
 }
