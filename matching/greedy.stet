@@ -17,7 +17,7 @@ type Standard =
   // Or if it isn't. This is how a patch of pairs starts among rows that refer to each other in
   // rings.
   | any_twin(Level)
-  // The best row, if its penalty is no more than this, and all that the row refers to is decided.
+  // The best row, if its penalty is no more than this, and the row `is_ready`.
   | close(Int)
   | last_resort
 
@@ -105,6 +105,7 @@ fn Greedy.wait(edit self, row: Int, stage: Int) {
 
 fn Greedy.decide(edit self, problem: Problem, row: Int, fate: Fate) {
   @pairing.decide(problem, row, fate)
+  if fate is :paired(partner) { @likeness.strand_referrers(partner) }
   for end in 0..@likeness.links.by_node[row].size {
     neighbor = @likeness.links.by_node[row][end].node
     if @pairing.fates.get(neighbor) is not some(:open) { continue }
@@ -128,15 +129,21 @@ fn Greedy.find_partner(edit self, problem: Problem, row: Int, standard: Standard
       if standard is :only_twin(_) and options.size > 1 { return none }
       @best_alike(problem, row, level, options)
     }
-    :close(limit) => {
-      is_waiting = problem.expected[row].cells.any(want => {
-        want is :key_of(home) and home != row and @pairing.fates[home] is :open
-      })
-
-      if is_waiting { none } else { @closest(problem, row, limit) }
-    }
+    :close(limit) => if @is_ready(problem, row) { @closest(problem, row, limit) } else { none }
     :last_resort => @closest(problem, row, Int.max_value())
   }
+}
+
+// Whether there's enough to choose a row's partner by: all that it refers to is decided, or all
+// that refers to it is paired. So a chain is followed toward a fault from both ends.
+fn Greedy.is_ready(self, problem: Problem, row: Int) -> Bool {
+  referrers = @pairing.referrers[row]
+  is_waiting = problem.expected[row].cells.any(want => {
+    want is :key_of(home) and home != row and @pairing.fates[home] is :open
+  })
+
+  not is_waiting
+    or (not referrers.is_empty() and referrers.all(from => @pairing.fates[from.row] is :paired(_)))
 }
 
 // Of the options that are alike and make no reference wrong, returns the one with the fewest wrong
@@ -181,8 +188,12 @@ fn Greedy.are_alike(self, problem: Problem, row: Int, partner: Int, level: Level
 
 fn Greedy.closest(edit self, problem: Problem, row: Int, limit: Int) -> Int? {
   var options = @led_to_by_referrers(problem, row)
+  for level in reverse Level.all { @suggest_by_references(problem, row, level, edit options) }
+
+  // The earliest option wins a tie. If a reference has to be wrong, it's best that it be one that
+  // leads to no free row, or else a run of free rows would be cut in two.
+  @likeness.suggest(:stranded(@likeness.print(row, :same_look)), @pairing, edit options)
   for level in reverse Level.all {
-    @suggest_by_references(problem, row, level, edit options)
     @likeness.suggest(:alike(@likeness.print(row, level)), @pairing, edit options)
   }
 

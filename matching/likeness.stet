@@ -33,6 +33,8 @@ pub type Clue =
   | wired(u64, u64)
   // Roughly how many links it has, from `magnitude`.
   | sized(u64, Int)
+  // It refers to a row that has been taken, or to no row at all.
+  | stranded(u64)
   // A table, a column and the value there.
   | holds(Int, Int, Int)
 
@@ -77,6 +79,11 @@ fn Likeness.clues(self, problem: Problem, actual_row: Int) -> List<Clue> {
     for link in @links.by_node[node] {
       if link.is_outgoing() { clues.push(:linked(print, link)) }
     }
+  }
+
+  first_value = @links.first_actual() + problem.actual.size
+  if not @links.by_node[node].any(link => link.is_outgoing() and link.node < first_value) {
+    clues.push(:stranded(@print(node, :same_look)))
   }
 
   if may_be_left_over {
@@ -128,6 +135,16 @@ pub fn Likeness.suggest(edit self, clue: Clue, pairing: Pairing, edit found: Set
     } else {
       _ = rows.remove(at)
     }
+  }
+}
+
+// Notes that an actual row has been taken.
+pub fn Likeness.strand_referrers(edit self, taken: Int) {
+  first_actual = @links.first_actual()
+  for link in @links.by_node[first_actual + taken] {
+    if link.is_outgoing() { continue }
+    clue = Clue.stranded(@print(link.node, :same_look))
+    @rows_by_clue.get_or_insert(clue, []).push(link.node - first_actual)
   }
 }
 
