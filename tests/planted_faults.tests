@@ -1,8 +1,8 @@
 // With no budget to improve it, the first partial match should already be a useful one.
 
-import random
+import random { Rng }
 import unknownkeys { PartialMatch, compare }
-import ./plans { difference_count }
+import ./plans { Entry, Plan, difference_count, planned_world }
 import ./shops { Fault, plant, shop }
 import ./worlds { World }
 
@@ -25,4 +25,25 @@ test "a column that's wrong in every row doesn't hide that the references are ri
   for edit row in world.actual[1].rows { row[3] = :text("wrong") }
   partial = first_partial_match(world)
   expect partial.wrong_values.size == 100 and difference_count(partial) == 100
+}
+
+// Rows that only their values together tell apart, as in a survey whose questions have three
+// answers each. Some columns are then made wrong in every row.
+fn spoiled_survey(edit rng: Rng, size: Size, question_count: Size, wrong_count: Size) -> World {
+  plan: Plan = List.filled_by(size, row => {
+    [Entry.key_of(0, row)] + List.filled_by(question_count, _ => Entry.number(rng.below(3)))
+  })
+
+  var world = planned_world(edit rng, [plan])
+  for column in rng.sample(List.filled_by(question_count, c => c + 1), wrong_count) {
+    for edit row in world.actual[0].rows { row[column] = :null }
+  }
+
+  world
+}
+
+test "a column that's wrong in every row doesn't get the other columns blamed" {
+  var rng = random.new(1)
+  partial = first_partial_match(spoiled_survey(edit rng, 1000, 10, 1))
+  expect partial.wrong_values.size == 1000 and partial.is_best
 }
