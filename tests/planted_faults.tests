@@ -47,3 +47,12 @@ test "a column that's wrong in every row doesn't get the other columns blamed" {
   partial = first_partial_match(spoiled_survey(edit rng, 1000, 10, 1))
   expect partial.wrong_values.size == 1000 and partial.is_best
 }
+
+test "whichever columns are wrong in every row, no other is blamed" (seed: u32) {
+  var rng = random.new(seed)
+  (size, wrong_count) = (rng.between(1, 200), rng.between(1, 3))
+  question_count = wrong_count + rng.between(1, 12)
+  partial = first_partial_match(spoiled_survey(edit rng, size, question_count, wrong_count))
+  expect partial.wrong_values.size == size * wrong_count
+  expect difference_count(partial) == partial.wrong_values.size
+}
