@@ -271,6 +271,14 @@ fn Greedy.suggest_by_values(edit self, problem: Problem, row: Int, edit options:
       @likeness.suggest(:holds(expected.table_id, column, value), @pairing, edit options)
     }
   }
+
+  // Each value may be too common to lead to the right row, so look for many of them together.
+  for clue in reverse @likeness.beginnings(problem, expected.look) {
+    var agreeing = Set<Int>()
+    @likeness.suggest(clue, @pairing, edit agreeing)
+    options.add_all(agreeing)
+    if not agreeing.is_empty() { return }
+  }
 }
 
 // Returns the number of plain columns in which two rows differ.

@@ -37,18 +37,21 @@ pub type Clue =
   | stranded(u64)
   // A table, a column and the value there.
   | holds(Int, Int, Int)
+  // Its values in the most trusted columns of its table, from `Likeness.beginnings`.
+  | begins(u64)
 
 pub type Likeness {
   pub readonly links: Links,
   // By level, and then by node.
   prints: List<List<u64>>,
+  trusted_columns: List<List<Int>>,
   rows_by_clue: Map<Clue, List<Int>> = Map(),
 }
 
 pub fn Likeness.new(problem: Problem) -> Likeness {
   links = Links(problem)
   prints = fingerprints(problem, links)
-  var likeness = Likeness { links, prints }
+  var likeness = Likeness { links, prints, trusted_columns: trusted_columns(problem) }
   for at, row in problem.actual {
     if problem.is_one_of_a_kind(row.look) { continue }
     for clue in likeness.clues(problem, at) {
@@ -88,6 +91,20 @@ fn Likeness.clues(self, problem: Problem, actual_row: Int) -> List<Clue> {
 
   if may_be_left_over {
     for column, value in row.cells { clues.push(:holds(row.table_id, column, value)) }
+    clues.append(@beginnings(problem, row.look))
+  }
+
+  clues
+}
+
+// Returns a clue for a look's value in the most trusted column, one for the first two, and so on.
+pub fn Likeness.beginnings(self, problem: Problem, look: Int) -> List<Clue> {
+  table_id = problem.table_of_look(look)
+  values = problem.values_of_look(look)
+  var print = blend(0, table_id), clues = List<Clue>()
+  for at in @trusted_columns[table_id] {
+    print = blend(print, values[at])
+    clues.push(:begins(print))
   }
 
   clues
@@ -162,6 +179,24 @@ pub fn wiring(problem: Problem, table_id: Int, cells: [Int]) -> u64 {
 // Returns the number of bits in a node's count of links.
 pub fn magnitude(links: Links, node: Int) -> Int {
   64 - u64(links.by_node[node].size).leading_zeros()
+}
+
+// Returns each table's plain columns, as positions among a look's values. A column comes earlier
+// if the two sides have more nearly the same values in it, so one that's often wrong comes last.
+fn trusted_columns(problem: Problem) -> List<List<Int>> {
+  var surplus = Map<(Int, Int, Int), Int>()
+  for look, (expected_count, actual_count) in problem.look_counts {
+    if expected_count == actual_count { continue }
+    table_id = problem.table_of_look(look)
+    for at, value in problem.values_of_look(look) {
+      surplus.get_or_insert((table_id, at, value), 0) += expected_count - actual_count
+    }
+  }
+
+  var doubts =
+    problem.tables.map(layout => List.filled(layout.is_plain.count(is_plain => is_plain), 0))
+  for (table_id, at, _), count in surplus { doubts[table_id][at] += count.abs() }
+  doubts.map(of_table => of_table.sorted_indexes((a, b) => a < b))
 }
 
 fn fingerprints(problem: Problem, links: Links) -> List<List<u64>> {

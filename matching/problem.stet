@@ -51,6 +51,8 @@ pub fn Problem.new(sorted: [SortedTable]) -> Problem {
 
 pub fn Problem.table_of_look(self, look: Int) -> Int { @looks.key_at(look)[0] }
 
+pub fn Problem.values_of_look(self, look: Int) -> [Int] { @looks.key_at(look)[1..] }
+
 // Whether each side has just one row of this look, so that they have to be paired.
 pub fn Problem.is_one_of_a_kind(self, look: Int) -> Bool { @look_counts[look] == (1, 1) }
 
