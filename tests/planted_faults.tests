@@ -56,3 +56,10 @@ test "whichever columns are wrong in every row, no other is blamed" (seed: u32) 
   expect partial.wrong_values.size == size * wrong_count
   expect difference_count(partial) == partial.wrong_values.size
 }
+
+test "a wide table's differences are reported before a test runs out of time" {
+  var rng = random.new(1)
+  world = spoiled_survey(edit rng, 300, 100, 2)
+  :mismatched(partial) = compare(world.expected, world.actual) else panic("narrowing finds it")
+  expect difference_count(partial) == 600
+}
