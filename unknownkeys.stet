@@ -51,8 +51,8 @@ pub const default_budget = 20_000_000
 
 // Looks for a key for each label that makes the expected rows the same as the actual ones.
 //
-// `budget` limits the search among look-alikes, in visits to a row or a reference. Reading and
-// narrowing are free, so with a budget of 0 it still decides whatever needs no guess. After a
+// `budget` limits the search among look-alikes, in visits to a row, a reference or a cell. Reading
+// and narrowing are free, so with a budget of 0 it still decides whatever needs no guess. After a
 // mismatch, what's left of it is spent on finding the best partial match.
 //
 // The order of the rows doesn't change the verdict. That's claimed in proved.stet.

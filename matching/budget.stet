@@ -1,4 +1,4 @@
-// The work that the searches may still do. A step is one visit to a row or a reference.
+// The work that the searches may still do. A step is one visit to a row, a reference or a cell.
 pub type Budget { pub readonly left: Size }
 
 pub fn Budget.new(steps: Size) -> Budget { Budget { left: steps } }

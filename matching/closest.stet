@@ -67,7 +67,7 @@ fn improve(problem: Problem, edit pairing: Pairing, rows: [Int], edit budget: Bu
     tried[depth] += 1
     if not pairing.allows(problem, row, fate) { continue }
     pairing.decide(problem, row, fate)
-    budget.spend(pairing.referrers[row].size)
+    budget.spend(problem.expected[row].cells.size + pairing.referrers[row].size)
     if pairing.wrong_count >= best_count { continue }
 
     if tried.size < rows.size {

@@ -37,3 +37,16 @@ test "rows that nothing refers to use up the budget too" {
   expect not closest(expected, actual, 100).is_best
   expect closest(expected, actual).is_best
 }
+
+test "trying a row costs a step, and one for each of its cells and each reference to it" {
+  problem = problem_of(
+    ["users id a b: @u 1 1", "notes user n: @u 1, @u 2"],
+    ["users id a b: 7 0 0", "notes user n: 7 1, 7 2"],
+  )
+
+  var budget = Budget(100)
+  expect find_closest(problem, edit budget).is_best
+
+  // The user is tried as missing and as paired, and a last step finds nothing else to try.
+  expect budget.left == 100 - (2 * (1 + 3 + 2) + 1)
+}

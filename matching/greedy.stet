@@ -47,8 +47,9 @@ const stages: List<Standard> = [
 // reference makes. Each of those is counted twice.
 const wrong_cell_penalty = 4
 
-// Past this many paired neighbors, a row is tried again only when their number has doubled. And
-// only this many of the partners that its referrers lead to are weighed.
+// Past this many paired neighbors, a row is tried again only when their number has doubled. Only
+// this many of the partners that its referrers lead to are weighed, and only this many of its
+// values are looked up.
 const few = 8
 
 type Greedy {
@@ -266,10 +267,15 @@ fn Greedy.suggest_by_references(
 fn Greedy.suggest_by_values(edit self, problem: Problem, row: Int, edit options: Set<Int>) {
   expected = problem.expected[row]
   if @pairing.surplus[expected.look] <= 0 { return }
+
+  var clues = List<Clue>()
   for column, want in expected.cells {
-    if want is :value(value) {
-      @likeness.suggest(:holds(expected.table_id, column, value), @pairing, edit options)
-    }
+    if want is :value(value) { clues.push(:holds(expected.table_id, column, value)) }
+  }
+
+  // Each option is weighed cell by cell, so a wider row mustn't bring more options too.
+  for clue in @likeness.rarest_first(clues).first_items(few) {
+    @likeness.suggest(clue, @pairing, edit options)
   }
 
   // Each value may be too common to lead to the right row, so look for many of them together.
