@@ -73,6 +73,12 @@ pub fn compare(
       and partial_rules.bindings_follow_rows(expected, actual, partial.rows, partial.bindings)
   }
 
+  // Nobody is told that their tables don't match, and then shown nothing that's wrong with them.
+  claim if succeeds and result is :mismatched(partial) {
+    partial.miswired.size + partial.wrong_values.size > 0
+      or partial.missing_rows.size + partial.unexpected_rows.size > 0
+  }
+
   // It's undecided exactly when the budget is too small for the search to end. Any other outcome is
   // the one that the search reaches with no limit.
   claim if succeeds and unlimited_search(expected, actual) returns ending {
@@ -112,6 +118,7 @@ pub fn compare(
         panic("the bindings aren't those of the paired rows")
       }
 
+      if not differences.shows_a_difference(partial) { panic("the search missed a match") }
       :mismatched(partial)
     }
     :out_of_budget => :undecided

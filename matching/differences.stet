@@ -38,6 +38,13 @@ pub data MissingRow { table_name: Text, expected_row: Int, cells: List<Cell> }
 // `values` has just the columns that were checked.
 pub data UnexpectedRow { table_name: Text, actual_row: Int, values: List<Value> }
 
+pub fn shows_a_difference(partial: PartialMatch) -> Bool {
+  partial.miswired.size > 0
+    or partial.wrong_values.size > 0
+    or partial.missing_rows.size > 0
+    or partial.unexpected_rows.size > 0
+}
+
 pub PartialMatch is Shown {
   fn text(self) -> Text {
     var lines = @miswired.map(each => "{each}")
