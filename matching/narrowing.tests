@@ -36,6 +36,14 @@ test "a null and a known key are told apart from labels in the same column" {
   expect counts(found) == [1, 1, 1, 1, 1]
 }
 
+test "a reference to a known key isn't also read as one to a labeled row" {
+  found = narrowed(["users id boss: 1 -, @a 1, @b @a"], ["users id boss: 7 8, 1 -, 8 1"])
+  links = (found else panic("they match")).links
+  first_actual = links.first_actual()
+  expect links.by_node[..first_actual].sum(each => each.size)
+    == links.by_node[first_actual..].sum(each => each.size)
+}
+
 test "a reference to no row is a mismatch" {
   expect narrowed(["users id boss: @a @a"], ["users id boss: 1 2"]) is none
 }

@@ -50,3 +50,12 @@ test "rings match exactly when their sizes do" (seed: u32) {
     outcome is :mismatched(_)
   }
 }
+
+// A row's partner is in the one ring of its size, so most of its candidates are wrong.
+test "a match is found even if it takes hundreds of wrong guesses for one row" {
+  sizes = List.filled_by(30, at => at + 1)
+  var rng = random.new(1)
+  for _ in 0..3 {
+    expect compare_rings(sizes, rng.sample(sizes, sizes.size)) is :matched(_)
+  }
+}

@@ -1,5 +1,7 @@
 import random
-import unknownkeys { Outcome, compare, expect_match }
+import unknownkeys {
+  MissingRow, Miswired, Outcome, Place, UnexpectedRow, WrongValue, compare, expect_match,
+}
 import ./disguises { disguised }
 import ./model
 import ./worlds { damaged_world, matching_world, shuffled }
@@ -37,13 +39,17 @@ fn summary(outcome: Outcome) -> Text {
   match outcome {
     :matched(found) => "{found.bindings}"
     :mismatched(partial) => {
-      miswired = partial.miswired.map(each => "{each.label} {each.found}").sorted()
-      wrong_values = partial.wrong_values.map(each => "{each.wanted} {each.found}").sorted()
-      "{partial.bindings} {miswired} {wrong_values} {partial.is_best}"
+      lines = partial.miswired.map(each => "{Miswired { ..each, place: unnumbered(each.place) }}")
+        + partial.wrong_values.map(each => "{WrongValue { ..each, place: unnumbered(each.place) }}")
+        + partial.missing_rows.map(each => "{MissingRow { ..each, expected_row: 0 }}")
+        + partial.unexpected_rows.map(each => "{UnexpectedRow { ..each, actual_row: 0 }}")
+      "{partial.bindings} {lines.sorted()} {partial.is_best}"
     }
     :undecided => "undecided"
   }
 }
+
+fn unnumbered(place: Place) -> Place { Place { ..place, expected_row: 0, actual_row: 0 } }
 
 test "row order changes nothing, whatever the budget" (seed: u32, budget: u8) {
   var rng = random.new(seed)
