@@ -5,10 +5,16 @@
   whole. To check part of one, supply just those rows.
 - **What makes a partial match the best?** We pair as many rows as possible with a row that has the
   same field values, and then get as many cells right as possible. So where a fault can be read as
-  a wrong reference or as a wrong value, it's shown as a wrong reference.
+  a wrong reference or as a wrong value, it's shown as a wrong reference. That can be long: two
+  customers' orders with their statuses swapped, and ten lines each, are shown as 22 miswired
+  references. Counting only wrong cells would show two wrong values.
 - **What if the budget runs out after a match has been ruled out,** while the best partial match is
   still being sought? The question has been decided by then, so we report a mismatch, and say that
-  a closer partial match may exist.
+  a closer partial match may exist. Read to the letter, the spec would call that undecided, and then
+  two swapped references among 30 orders would often get no report at all.
+- **Does a column that refers to several tables need a second one that says which?** Among
+  look-alikes with overlapping keys, it does in practice. Without one, matching tables of 30 rows
+  each are undecided about half the time. Deciding those would take another kind of search.
 
 ## Rules that must always hold
 1. If I'm told that my tables match, they do: with the bindings filled in, the expected rows are
@@ -17,8 +23,10 @@
 3. A label means the same key everywhere.
 4. If I'm told that my tables don't match, no binding would make them match. So row order never
    turns a match into a mismatch.
-5. A search that runs out of budget is reported as undecided, and never as a match or a mismatch.
-6. Every difference that I'm shown is real under the partial match, and none is left out.
+5. If the budget stops the search before it has found a match or ruled one out, I'm told that it's
+   undecided.
+6. Every difference that I'm shown is real under the partial match, and none is left out. A mismatch
+   always has one.
 7. A partial match's bindings are the keys of the rows that it pairs.
 
 ## Other rules

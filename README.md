@@ -35,7 +35,8 @@ test "an order belongs to its customer" {
 }
 ```
 
-If the order had been stored with Ann's key, the test would fail with:
+If the order had been stored with Ann's key, the test would fail with this text. (`stet test` prints
+it in quotes, with `\n` between differences. Catch the failure and print it to get a line for each.)
 
     orders row 0 (actual row 0): customer_id should refer to <bob> = 8, but is <ann> = 9
 
@@ -67,15 +68,17 @@ repeated, a row of the wrong width, a null or repeated key, or a label that name
 
 ## The budget
 Both calls take an optional `budget`, which limits the backtracking among look-alikes. It counts
-visits to a row or a reference, and the default is 20 million. Narrowing by values and references is
-free, and decides most tables by itself. If you get `:undecided`, raise the budget or check a column
-that tells the rows apart. That's likeliest when one column refers to several tables whose keys
-overlap, and no other column says which.
+visits to a row, a reference or a cell, and the default is 20 million. Narrowing by values and
+references is free, and decides most tables by itself. If you get `:undecided`, raise the budget or
+check a column that tells the rows apart. A larger budget seldom helps in these two cases:
+- One column refers to several tables whose keys overlap, and no other column says which.
+- A many-to-many table should join every pair of look-alikes, and has two references swapped.
 
 Once a match is ruled out, what's left of the budget goes to finding the best partial match. That
 pairs as many rows as it can with rows of the same values, and then gets as many cells right as it
-can. If the budget runs out there, `is_best` is false. The mismatch is still certain, but among many
-look-alikes it may be shown with more differences than it needs.
+can. If the budget runs out there, `is_best` is false. The mismatch is still certain, but it may be
+shown with more differences than it needs. Past a few dozen look-alikes, no budget is likely to
+shorten it, and it's better to check a column that tells them apart.
 
 In an optimized build, 100,000 rows took under a second to match, up to 3 seconds to report one
 miswired reference, and up to 14 seconds when every row was wrong.
@@ -100,6 +103,7 @@ one, the call would panic rather than return.
   label means the same key everywhere.
 - In a match or a partial match, two labels in one table's key column are never bound to the same
   key.
+- A mismatch shows at least one difference.
 - In a partial match, each binding is the key of the actual row that `rows` pairs with the first row
   that the label names. A label is bound if all the rows that it names are paired, and with the same
   key. Whether it's bound when they disagree is only tested.
@@ -112,6 +116,10 @@ tables and columns, and different orders on the two sides.
 - A partial match pairs no row twice, and lists exactly its own differences. Every field of each is
   compared with a plain model, and the text has a line for each.
 - When `is_best` is true, no pairing is closer. This is compared with trying every pairing.
-- Row order doesn't change a partial match, apart from the positions of its rows.
-- The default budget decides ordinary tables, including some of 100,000 rows.
+- When it's false, the report is usually still short. One fault among 200 look-alikes in a join, a
+  tree, a chain or a ring averages fewer than five differences, though one report can have more.
+ match, apart from the positions of its rows.
+- The default budget decides ordinary tables, including some of 100,000 rows, and tables that share
+  keys, in any order.
+- A wide table's report takes about as long as a narrow one's with as many cells.
 - The wording of differences and refusals.
