@@ -63,3 +63,19 @@ test "a wide table's differences are reported before a test runs out of time" {
   :mismatched(partial) = compare(world.expected, world.actual) else panic("narrowing finds it")
   expect difference_count(partial) == 600
 }
+
+test "columns that came from the next row are blamed, and not the larger part that's right" {
+  var rng = random.new(1)
+  (size, width, shifted_count) = (30, 40, each(1..20))
+  plan: Plan = List.filled_by(size, row => {
+    [Entry.key_of(0, row)] + List.filled(width, Entry.number(row))
+  })
+
+  var world = planned_world(edit rng, [plan])
+  first = each(1, 1 + width - shifted_count)
+  for row in 0..size {
+    for c in first..first + shifted_count { world.actual[0].rows[row][c] = :int((row + 1) % size) }
+  }
+
+  expect difference_count(first_partial_match(world)) == size * shifted_count
+}
