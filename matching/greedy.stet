@@ -47,10 +47,13 @@ const stages: List<Standard> = [
 // reference makes. Each of those is counted twice.
 const wrong_cell_penalty = 4
 
-// Past this many paired neighbors, a row is tried again only when their number has doubled. Only
-// this many of the partners that its referrers lead to are weighed, and only this many of its
-// values are looked up.
+// Past this many paired neighbors, a row is tried again only when their number has doubled. And
+// only this many of the partners that its referrers lead to are weighed.
 const few = 8
+
+// How many options a row's values may bring. Each is weighed cell by cell, so a wider row mustn't
+// bring more of them too.
+const enough_by_values = 128
 
 type Greedy {
   pairing: Pairing,
@@ -273,8 +276,9 @@ fn Greedy.suggest_by_values(edit self, problem: Problem, row: Int, edit options:
     if want is :value(value) { clues.push(:holds(expected.table_id, column, value)) }
   }
 
-  // Each option is weighed cell by cell, so a wider row mustn't bring more options too.
-  for clue in @likeness.rarest_first(clues).first_items(few) {
+  enough = options.size + enough_by_values
+  for clue in @likeness.rarest_first(clues) {
+    if options.size >= enough { break }
     @likeness.suggest(clue, @pairing, edit options)
   }
 

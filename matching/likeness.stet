@@ -155,10 +155,9 @@ pub fn Likeness.suggest(edit self, clue: Clue, pairing: Pairing, edit found: Set
   }
 }
 
-// Leaves out the clues that no row fits.
 pub fn Likeness.rarest_first(self, clues: [Clue]) -> List<Clue> {
   counted = clues.map(clue => (@rows_by_clue.get(clue)?.size else 0, clue))
-  counted.filter(each => each.0 > 0).sorted_by(each => each.0).map(each => each.1)
+  counted.sorted_by(each => each.0).map(each => each.1)
 }
 
 // Notes that an actual row has been taken.
