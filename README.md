@@ -118,7 +118,7 @@ tables and columns, and different orders on the two sides.
 - When `is_best` is true, no pairing is closer. This is compared with trying every pairing.
 - When it's false, the report is usually still short. One fault among 200 look-alikes in a join, a
   tree, a chain or a ring averages fewer than five differences, though one report can have more.
- match, apart from the positions of its rows.
+- Row order doesn't change a partial match, apart from the positions of its rows.
 - The default budget decides ordinary tables, including some of 100,000 rows, and tables that share
   keys, in any order.
 - A wide table's report takes about as long as a narrow one's with as many cells.
