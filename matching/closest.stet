@@ -65,7 +65,7 @@ fn improve(problem: Problem, edit pairing: Pairing, rows: [Int], edit budget: Bu
     }
 
     tried[depth] += 1
-    if not pairing.allows(problem, row, fate) { continue }
+    if not pairing.keeps_most_alike(problem, row, fate) { continue }
     pairing.decide(problem, row, fate)
     budget.spend(problem.expected[row].cells.size + pairing.referrers[row].size)
     if pairing.wrong_count >= best_count { continue }

@@ -164,7 +164,7 @@ fn Greedy.best_alike(
 
   var best: Int? = none, fewest = Int.max_value()
   for partner in options {
-    if not @pairing.allows(problem, row, :paired(partner)) { continue }
+    if not @pairing.keeps_most_alike(problem, row, :paired(partner)) { continue }
     if not @are_alike(problem, row, partner, level) { continue }
 
     count = wrong_values(problem, row, partner)
@@ -212,7 +212,7 @@ fn Greedy.closest(edit self, problem: Problem, row: Int, limit: Int) -> Int? {
 
   var best: Int? = none, most = limit
   for partner in options {
-    if not @pairing.allows(problem, row, :paired(partner)) { continue }
+    if not @pairing.keeps_most_alike(problem, row, :paired(partner)) { continue }
 
     var penalty = wrong_cell_penalty * @wrong_cells(problem, row, partner)
     if penalty > most { continue }

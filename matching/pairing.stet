@@ -1,8 +1,6 @@
-// A partial match while it's being built, and the number of expected cells that it gets wrong.
-//
-// A row is paired with a look-alike wherever there is one. Only the rows that are left over may be
-// paired with a row that has other values, or with none.
+// A partial match while it's being built, and what it gets wrong.
 
+import ./bundles { Bundles }
 import ./problem { Problem }
 
 // `paired` has an actual row.
@@ -20,6 +18,7 @@ pub type Pairing {
   pub readonly referrers: List<List<Referrer>>,
   // The cells that are wrong, whatever becomes of the open rows.
   pub readonly wrong_count: Int = 0,
+  bundles: Bundles,
 }
 
 pub fn Pairing.new(problem: Problem) -> Pairing {
@@ -35,20 +34,31 @@ pub fn Pairing.new(problem: Problem) -> Pairing {
   for actual in problem.actual { surplus[actual.look] -= 1 }
 
   fates = List.filled(problem.expected.size, Fate.open)
-  Pairing { fates, owners: List.filled_by(problem.actual.size, _ => none), surplus, referrers }
+  owners: List<Int?> = List.filled_by(problem.actual.size, _ => none)
+  Pairing { fates, owners, surplus, referrers, bundles: Bundles(problem) }
 }
+
+// Returns the number of mistakes that it has, whatever becomes of the open rows.
+pub fn Pairing.mistake_count(self) -> Int { @wrong_count - @bundles.repeat_count }
 
 pub fn Pairing.partner(self, row: Int) -> Int? {
   if @fates[row] is :paired(partner) { partner } else { none }
 }
 
-// Whether an open row may be given this fate.
+// Whether an open row may be given this fate. Any free row of its table will do.
 pub fn Pairing.allows(self, problem: Problem, row: Int, fate: Fate) -> Bool {
-  expected = problem.expected[row]
-  :paired(partner) = fate else return @surplus[expected.look] > 0
-  actual = problem.actual[partner]
-  if @owners[partner] is not none or actual.table_id != expected.table_id { return false }
-  actual.look == expected.look or (@surplus[expected.look] > 0 and @surplus[actual.look] < 0)
+  :paired(partner) = fate else return true
+  @owners[partner] is none and problem.actual[partner].table_id == problem.expected[row].table_id
+}
+
+// Whether a fate is allowed, and leaves as many rows as before able to be paired with look-alikes.
+// So only a row that's left over may take a row with other values, or none.
+pub fn Pairing.keeps_most_alike(self, problem: Problem, row: Int, fate: Fate) -> Bool {
+  if not @allows(problem, row, fate) { return false }
+  ours = problem.expected[row].look
+  :paired(partner) = fate else return @surplus[ours] > 0
+  theirs = problem.actual[partner].look
+  ours == theirs or (@surplus[ours] > 0 and @surplus[theirs] < 0)
 }
 
 pub fn Pairing.decide(edit self, problem: Problem, row: Int, fate: Fate) {
@@ -61,13 +71,13 @@ pub fn Pairing.decide(edit self, problem: Problem, row: Int, fate: Fate) {
     @surplus[problem.actual[partner].look] += 1
   }
 
-  @wrong_count += @blame(problem, row)
+  @count_cells(problem, row, 1)
 }
 
 pub fn Pairing.reopen(edit self, problem: Problem, row: Int) {
   require @fates[row] is not :open
 
-  @wrong_count -= @blame(problem, row)
+  @count_cells(problem, row, -1)
   @surplus[problem.expected[row].look] += 1
   if replace(edit @fates[row], :open) is :paired(partner) {
     @owners[partner] = none
@@ -91,14 +101,22 @@ pub fn Pairing.is_wrong(self, problem: Problem, row: Int, column: Int) -> Bool {
   }
 }
 
-// Returns the number of cells that wouldn't be known to be wrong if this row were open.
-fn Pairing.blame(self, problem: Problem, row: Int) -> Int {
-  var count = 0
-  for column in 0..problem.expected[row].cells.size {
-    if @is_wrong(problem, row, column) { count += 1 }
+// Counts the cells that wouldn't be known if this row were open. A `sign` of -1 takes them out.
+fn Pairing.count_cells(edit self, problem: Problem, row: Int, sign: Int) {
+  for column, want in problem.expected[row].cells {
+    is_wrong = @is_wrong(problem, row, column)
+    if is_wrong { @wrong_count += sign }
+    if want is :key_of(_) {
+      held = @partner(row).map(partner => problem.actual[partner].cells[column])
+      @bundles.count_held(row, column, held, sign)
+      if is_wrong { @bundles.count_wrong(row, column, sign) }
+    }
   }
 
-  count + @referrers[row].count(from => {
-    @fates[from.row] is :paired(_) and @is_wrong(problem, from.row, from.column)
-  })
+  for from in @referrers[row] {
+    if @fates[from.row] is :paired(_) and @is_wrong(problem, from.row, from.column) {
+      @wrong_count += sign
+      @bundles.count_wrong(from.row, from.column, sign)
+    }
+  }
 }
