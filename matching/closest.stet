@@ -2,6 +2,7 @@
 
 import ./budget { Budget }
 import ./greedy { pair_greedily }
+import ./leftovers { Leftovers }
 import ./pairing { Fate, Pairing }
 import ./problem { Problem }
 
@@ -28,7 +29,7 @@ fn FreeRows.new(problem: Problem, pairing: Pairing) -> FreeRows {
   for at, actual in problem.actual {
     if pairing.owners[at] is not none { continue }
     by_look[actual.look].push(at)
-    if pairing.surplus[actual.look] < 0 { leftovers[actual.table_id].push(at) }
+    if pairing.leftovers.surplus[actual.look] < 0 { leftovers[actual.table_id].push(at) }
   }
 
   FreeRows { by_look, leftovers }
@@ -39,7 +40,7 @@ fn FreeRows.option(self, problem: Problem, pairing: Pairing, row: Int, n: Int) -
   expected = problem.expected[row]
   alike = @by_look[expected.look]
   if n < alike.size { return :paired(alike[n]) }
-  if pairing.surplus[expected.look] <= 0 { return none }
+  if pairing.leftovers.surplus[expected.look] <= 0 { return none }
   if n == alike.size { return :missing }
   :paired(try @leftovers[expected.table_id].get(n - alike.size - 1))
 }
@@ -87,24 +88,11 @@ fn improve(problem: Problem, edit pairing: Pairing, rows: [Int], edit budget: Bu
   tried.is_empty() or best_count <= floor
 }
 
-// Returns a count of wrong cells that no pairing can beat. A leftover row has at least one, and one
-// that its table has no room for is wrong in every cell but its key.
+// Returns a count of wrong cells that no pairing can beat.
 fn fewest_possible(problem: Problem) -> Int {
-  var leftovers = List.filled(problem.tables.size, 0), excess = copy leftovers
-  for look, (expected, actual) in problem.look_counts {
-    leftovers[problem.table_of_look(look)] += max(expected - actual, 0)
-    excess[problem.table_of_look(look)] += expected - actual
-  }
-
-  var count = 0
-  for table_id, layout in problem.tables {
-    missing = max(excess[table_id], 0)
-    width = layout.is_plain.size - if layout.key_column is none { 0 } else { 1 }
-    count += missing * width + leftovers[table_id] - missing
-  }
-
-  // With the right number of rows and no wrong cell, it would be a match.
-  if excess.all(rows => rows == 0) { max(count, 1) } else { count }
+  // With a look-alike for every row and no wrong cell, it would be a match.
+  leftovers = Leftovers(problem)
+  if leftovers.surplus.all(rows => rows == 0) { 1 } else { leftovers.cell_count }
 }
 
 // Two leftover rows with nothing in common are clearer as a missing row and an unexpected one.

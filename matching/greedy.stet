@@ -269,7 +269,7 @@ fn Greedy.suggest_by_references(
 // A row that may be left over has to be recognized by its other values.
 fn Greedy.suggest_by_values(edit self, problem: Problem, row: Int, edit options: Set<Int>) {
   expected = problem.expected[row]
-  if @pairing.surplus[expected.look] <= 0 { return }
+  if @pairing.leftovers.surplus[expected.look] <= 0 { return }
 
   var clues = List<Clue>()
   for column, want in expected.cells {

@@ -1,6 +1,8 @@
 // A partial match while it's being built, and what it gets wrong.
 
 import ./bundles { Bundles }
+import ./cost { Cost }
+import ./leftovers { Leftovers }
 import ./problem { Problem }
 
 // `paired` has an actual row.
@@ -12,34 +14,38 @@ pub type Pairing {
   pub readonly fates: List<Fate>,
   // The expected row that each actual row is paired with.
   pub readonly owners: List<Int?>,
-  // For each look, its open expected rows less its free actual rows.
-  pub readonly surplus: List<Int>,
+  pub readonly leftovers: Leftovers,
   // The cells of other expected rows that refer to each one.
   pub readonly referrers: List<List<Referrer>>,
   // The cells that are wrong, whatever becomes of the open rows.
   pub readonly wrong_count: Int = 0,
+  unlike_count: Int = 0,
   bundles: Bundles,
 }
 
 pub fn Pairing.new(problem: Problem) -> Pairing {
-  var surplus = List.filled(problem.looks.size, 0)
   var referrers = List.filled(problem.expected.size, List<Referrer>())
   for row, expected in problem.expected {
-    surplus[expected.look] += 1
     for column, want in expected.cells {
       if want is :key_of(home) and home != row { referrers[home].push(Referrer { row, column }) }
     }
   }
 
-  for actual in problem.actual { surplus[actual.look] -= 1 }
-
-  fates = List.filled(problem.expected.size, Fate.open)
-  owners: List<Int?> = List.filled_by(problem.actual.size, _ => none)
-  Pairing { fates, owners, surplus, referrers, bundles: Bundles(problem) }
+  Pairing {
+    fates: List.filled(problem.expected.size, Fate.open),
+    owners: List.filled_by(problem.actual.size, _ => none),
+    leftovers: Leftovers(problem),
+    referrers,
+    bundles: Bundles(problem),
+  }
 }
 
-// Returns the number of mistakes that it has, whatever becomes of the open rows.
-pub fn Pairing.mistake_count(self) -> Int { @wrong_count - @bundles.repeat_count }
+// While some rows are open, this is a cost that no fates for them can beat.
+pub fn Pairing.cost(self) -> Cost {
+  wrong_cells = @wrong_count + @leftovers.cell_count
+  unlike_rows = @unlike_count + @leftovers.row_count
+  Cost { mistakes: wrong_cells - @bundles.repeat_count, unlike_rows, wrong_cells }
+}
 
 pub fn Pairing.partner(self, row: Int) -> Int? {
   if @fates[row] is :paired(partner) { partner } else { none }
@@ -56,33 +62,24 @@ pub fn Pairing.allows(self, problem: Problem, row: Int, fate: Fate) -> Bool {
 pub fn Pairing.keeps_most_alike(self, problem: Problem, row: Int, fate: Fate) -> Bool {
   if not @allows(problem, row, fate) { return false }
   ours = problem.expected[row].look
-  :paired(partner) = fate else return @surplus[ours] > 0
+  :paired(partner) = fate else return @leftovers.surplus[ours] > 0
   theirs = problem.actual[partner].look
-  ours == theirs or (@surplus[ours] > 0 and @surplus[theirs] < 0)
+  ours == theirs or (@leftovers.surplus[ours] > 0 and @leftovers.surplus[theirs] < 0)
 }
 
 pub fn Pairing.decide(edit self, problem: Problem, row: Int, fate: Fate) {
   require @fates[row] is :open and fate is not :open and @allows(problem, row, fate)
 
   @fates[row] = fate
-  @surplus[problem.expected[row].look] -= 1
-  if fate is :paired(partner) {
-    @owners[partner] = row
-    @surplus[problem.actual[partner].look] += 1
-  }
-
-  @count_cells(problem, row, 1)
+  if fate is :paired(partner) { @owners[partner] = row }
+  @count_row(problem, row, 1)
 }
 
 pub fn Pairing.reopen(edit self, problem: Problem, row: Int) {
   require @fates[row] is not :open
 
-  @count_cells(problem, row, -1)
-  @surplus[problem.expected[row].look] += 1
-  if replace(edit @fates[row], :open) is :paired(partner) {
-    @owners[partner] = none
-    @surplus[problem.actual[partner].look] -= 1
-  }
+  @count_row(problem, row, -1)
+  if replace(edit @fates[row], :open) is :paired(partner) { @owners[partner] = none }
 }
 
 // Every cell of a missing row is wrong, apart from the label that names it, which asks for nothing.
@@ -101,7 +98,20 @@ pub fn Pairing.is_wrong(self, problem: Problem, row: Int, column: Int) -> Bool {
   }
 }
 
-// Counts the cells that wouldn't be known if this row were open. A `sign` of -1 takes them out.
+// Adds a decided row to the running counts. A `sign` of -1 takes it out again.
+fn Pairing.count_row(edit self, problem: Problem, row: Int, sign: Int) {
+  expected = problem.expected[row]
+  found = @partner(row).map(partner => problem.actual[partner].look)
+  if found != expected.look {
+    @unlike_count += sign
+    @leftovers.add(problem, expected.table_id, expected.look, -sign)
+    if found is some(look) { @leftovers.add(problem, expected.table_id, look, sign) }
+  }
+
+  @count_cells(problem, row, sign)
+}
+
+// Counts the cells that wouldn't be known if this row were open.
 fn Pairing.count_cells(edit self, problem: Problem, row: Int, sign: Int) {
   for column, want in problem.expected[row].cells {
     is_wrong = @is_wrong(problem, row, column)

@@ -46,7 +46,7 @@ fn mistakes(expected: [Str], actual: [Str], missing: [Int] = []) -> Int {
     pairing.decide(problem, row, if missing.has(row) { :missing } else { :paired(row) })
   }
 
-  pairing.mistake_count()
+  pairing.cost().mistakes
 }
 
 const three_notes = ["users id: @a", "notes n user: 1 @a, 2 @a, 3 @a"]
@@ -71,4 +71,24 @@ test "each column of each table has its own mistake" {
 test "a row's reference to itself counts with the others, and a spelled-out key by itself" {
   expect mistakes(["users id boss: @a @a, @b @a"], ["users id boss: 1 8, 2 8"]) == 1
   expect mistakes(["users id boss: 1 1, 2 1"], ["users id boss: 1 8, 2 8"]) == 2
+}
+
+test "deciding a row never lowers the cost, and reopening it undoes that" (picks: [u8; 4]) {
+  problem = sample()
+  var pairing = Pairing(problem)
+  expect pairing.cost() == Cost { mistakes: 2, unlike_rows: 2, wrong_cells: 2 }
+  for row, pick in picks {
+    fate = if pick % 5 < 4 and pairing.owners[pick % 5] is none {
+      Fate.paired(pick % 5)
+    } else {
+      :missing
+    }
+
+    before = pairing.cost()
+    pairing.decide(problem, row, fate)
+    expect pairing.cost() >= before
+  }
+
+  for row in 0..4 { pairing.reopen(problem, row) }
+  expect pairing.cost() == Pairing(problem).cost()
 }
