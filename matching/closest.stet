@@ -1,6 +1,7 @@
-// Finds the partial match with the fewest wrong cells, by branch and bound.
+// Finds the partial match with the lowest cost, by branch and bound.
 
 import ./budget { Budget }
+import ./cost { Cost }
 import ./greedy { pair_greedily }
 import ./leftovers { Leftovers }
 import ./pairing { Fate, Pairing }
@@ -12,70 +13,160 @@ pub data Closest { pairing: Pairing, is_best: Bool }
 // The problem has to be one that has no match.
 pub fn find_closest(problem: Problem, edit budget: Budget) -> Closest {
   var pairing = pair_greedily(problem)
-  rows = List.filled_by(problem.expected.size, row => row)
-  uncertain = rows.filter(row => not problem.is_one_of_a_kind(problem.expected[row].look))
-  is_best = improve(problem, edit pairing, uncertain, edit budget)
+  is_best = search_ever_wider(problem, edit pairing, edit budget)
   drop_unrelated_pairs(problem, edit pairing)
   Closest { pairing, is_best }
 }
 
-// The actual rows that have no partner. `leftovers` has, for each table, those whose look has rows
-// to spare.
-type FreeRows { by_look: List<List<Int>>, leftovers: List<List<Int>> }
+// The pairings that a search tries: those that pair the most look-alikes, or all of them.
+type Scope = most_alike | all_pairings
 
-fn FreeRows.new(problem: Problem, pairing: Pairing) -> FreeRows {
+// Returns true if there's no better pairing than the one that it leaves. A narrow search can end
+// where a wide one would use up the budget, and it's often enough.
+fn search_ever_wider(problem: Problem, edit pairing: Pairing, edit budget: Budget) -> Bool {
+  leftovers = Leftovers(problem)
+  forced = Cost { unlike_rows: leftovers.row_count }.plus_cells(leftovers.cell_count)
+
+  // With a look-alike for every row and no wrong cell, it would be a match.
+  floor = if leftovers.surplus.all(rows => rows == 0) { forced.plus_cells(1) } else { forced }
+
+  // A lone fault is sought first. It has at most one wrong cell beyond those that are forced.
+  past_lone = Cost { ..forced.plus_cells(2), mistakes: forced.mistakes + 1 }
+  if not improve(problem, edit pairing, :most_alike, floor, past_lone, edit budget) { return false }
+  if not improve(problem, edit pairing, :most_alike, past_lone, pairing.cost(), edit budget) {
+    return false
+  }
+
+  fewer_alike = forced.plus_unlike_rows(1)
+  improve(problem, edit pairing, :all_pairings, fewer_alike, pairing.cost(), edit budget)
+}
+
+// The actual rows that have no partner. `unlike` has, for each table, those that a row of another
+// look may take.
+type FreeRows { by_look: List<List<Int>>, unlike: List<List<Int>> }
+
+fn FreeRows.new(problem: Problem, pairing: Pairing, scope: Scope) -> FreeRows {
   var by_look = List.filled(problem.looks.size, List<Int>())
-  var leftovers = List.filled(problem.tables.size, List<Int>())
+  var unlike = List.filled(problem.tables.size, List<Int>())
   for at, actual in problem.actual {
     if pairing.owners[at] is not none { continue }
     by_look[actual.look].push(at)
-    if pairing.leftovers.surplus[actual.look] < 0 { leftovers[actual.table_id].push(at) }
+    if scope is :all_pairings or pairing.leftovers.surplus[actual.look] < 0 {
+      unlike[actual.table_id].push(at)
+    }
   }
 
-  FreeRows { by_look, leftovers }
+  FreeRows { by_look, unlike }
 }
 
-// Returns the nth fate to try for an open row, or none after the last.
-fn FreeRows.option(self, problem: Problem, pairing: Pairing, row: Int, n: Int) -> Fate? {
+// Returns the nth fate to try for an open row, or none after the last. A row that isn't left over
+// only goes without a look-alike if the cost could stay below `limit`.
+fn FreeRows.option(
+  self,
+  problem: Problem,
+  pairing: Pairing,
+  row: Int,
+  n: Int,
+  limit: Cost?,
+) -> Fate? {
   expected = problem.expected[row]
   alike = @by_look[expected.look]
   if n < alike.size { return :paired(alike[n]) }
-  if pairing.leftovers.surplus[expected.look] <= 0 { return none }
+  if pairing.leftovers.surplus[expected.look] <= 0 {
+    // With no leftovers, the row that it takes is another's look-alike. It could go missing, but
+    // that's no better than taking the row that would then be left.
+    added = if pairing.leftovers.are_in(expected.table_id) { 1 } else { 2 }
+    if pairing.cost().plus_unlike_rows(added) >= try limit { return none }
+  }
+
   if n == alike.size { return :missing }
-  :paired(try @leftovers[expected.table_id].get(n - alike.size - 1))
+  :paired(try @unlike[expected.table_id].get(n - alike.size - 1))
 }
 
-// Gives `rows` the best fates that it finds, and leaves the other rows as they are. Returns true if
-// there are no better ones.
-fn improve(problem: Problem, edit pairing: Pairing, rows: [Int], edit budget: Budget) -> Bool {
-  floor = fewest_possible(problem)
-  var best = rows.map(row => pairing.fates[row]), best_count = pairing.wrong_count
+// Returns the rows whose fates a search has to choose, in the order that it should.
+fn rows_to_search(problem: Problem, pairing: Pairing, scope: Scope) -> List<Int> {
+  rows = List.filled_by(problem.expected.size, row => row)
+  if scope is :most_alike {
+    return rows.filter(row => not problem.is_one_of_a_kind(problem.expected[row].look))
+  }
+
+  // Once the rows at the faults are decided, the rest have few mistakes to spare, and so few fates.
+  var ordered = Set<Int>()
+  for row, expected in problem.expected {
+    for column, want in expected.cells {
+      if not pairing.is_wrong(problem, row, column) { continue }
+      if want is :key_of(home) { ordered.add(home) }
+      ordered.add(row)
+    }
+  }
+
+  ordered.extend(rows)
+  linked = linked_tables(problem)
+  ordered.keys().filter(row => linked[problem.expected[row].table_id])
+}
+
+// Returns whether each table's rows are judged by more than their looks. If they aren't, it never
+// pays to part two look-alikes: their partners would differ from each other in no more columns.
+fn linked_tables(problem: Problem) -> List<Bool> {
+  var linked = List.filled(problem.tables.size, false)
+  for row in problem.expected {
+    for column, want in row.cells {
+      if want is :own_key or problem.tables[row.table_id].is_plain[column] { continue }
+      linked[row.table_id] = true
+      if want is :key_of(home) { linked[problem.expected[home].table_id] = true }
+    }
+  }
+
+  linked
+}
+
+// Changes to the best pairing that it finds, if that's better and costs less than `ceiling`.
+// Returns true if it ruled out any other. None in the scope may be better and cost less than
+// `floor`.
+fn improve(
+  problem: Problem,
+  edit pairing: Pairing,
+  scope: Scope,
+  floor: Cost,
+  ceiling: Cost,
+  edit budget: Budget,
+) -> Bool {
+  var to_beat = min(pairing.cost(), ceiling)
+  if to_beat <= floor { return true }
+
+  rows = rows_to_search(problem, pairing, scope)
+  if rows.is_empty() { return true }
+  if budget.is_spent() { return false }
+
+  var best = rows.map(row => pairing.fates[row])
   for row in rows { pairing.reopen(problem, row) }
-  free = FreeRows(problem, pairing)
+  free = FreeRows(problem, pairing, scope)
 
   // This has an entry for each decided row, and one for the row that's being tried.
-  var tried: List<Int> = if rows.is_empty() { [] } else { [0] }
-  while not tried.is_empty() and best_count > floor and not budget.is_spent() {
+  var tried: List<Int> = [0]
+  while not tried.is_empty() and to_beat > floor and not budget.is_spent() {
     depth = tried.size - 1
     row = rows[depth]
     budget.spend(1)
     if pairing.fates[row] is not :open { pairing.reopen(problem, row) }
-    fate = free.option(problem, pairing, row, tried[depth]) else {
+    limit = if scope is :all_pairings { some(to_beat) } else { none }
+    fate = free.option(problem, pairing, row, tried[depth], limit) else {
       tried.truncate(depth)
       continue
     }
 
     tried[depth] += 1
-    if not pairing.keeps_most_alike(problem, row, fate) { continue }
+    if not pairing.allows(problem, row, fate) { continue }
+    if scope is :most_alike and not pairing.keeps_most_alike(problem, row, fate) { continue }
     pairing.decide(problem, row, fate)
     budget.spend(problem.expected[row].cells.size + pairing.referrers[row].size)
-    if pairing.wrong_count >= best_count { continue }
+    if pairing.cost() >= to_beat { continue }
 
     if tried.size < rows.size {
       tried.push(0)
     } else {
       best = rows.map(each => pairing.fates[each])
-      best_count = pairing.wrong_count
+      to_beat = pairing.cost()
       budget.spend(rows.size)
     }
   }
@@ -85,17 +176,11 @@ fn improve(problem: Problem, edit pairing: Pairing, rows: [Int], edit budget: Bu
   }
 
   for at, row in rows { pairing.decide(problem, row, best[at]) }
-  tried.is_empty() or best_count <= floor
+  tried.is_empty() or to_beat <= floor
 }
 
-// Returns a count of wrong cells that no pairing can beat.
-fn fewest_possible(problem: Problem) -> Int {
-  // With a look-alike for every row and no wrong cell, it would be a match.
-  leftovers = Leftovers(problem)
-  if leftovers.surplus.all(rows => rows == 0) { 1 } else { leftovers.cell_count }
-}
-
-// Two leftover rows with nothing in common are clearer as a missing row and an unexpected one.
+// Two rows with nothing in common are clearer as a missing row and an unexpected one. This has to
+// come after the search, since a missing row can split one mistake into several.
 fn drop_unrelated_pairs(problem: Problem, edit pairing: Pairing) {
   for row, expected in problem.expected {
     partner = pairing.partner(row) else continue

@@ -7,7 +7,7 @@ pub type Leftovers {
   pub readonly surplus: List<Int>,
   // For each table, how many of its open rows and of its free rows are left over.
   open_counts: List<Int>,
-  pub readonly free_counts: List<Int>,
+  free_counts: List<Int>,
   // The open rows that are left over in all tables, and how many of their cells have to be wrong.
   pub readonly row_count: Int = 0,
   pub readonly cell_count: Int = 0,
@@ -23,6 +23,10 @@ pub fn Leftovers.new(problem: Problem) -> Leftovers {
   for row in problem.expected { leftovers.add(problem, row.table_id, row.look, 1) }
   for row in problem.actual { leftovers.add(problem, row.table_id, row.look, -1) }
   leftovers
+}
+
+pub fn Leftovers.are_in(self, table_id: Int) -> Bool {
+  @open_counts[table_id] > 0 or @free_counts[table_id] > 0
 }
 
 // Adds to a look's surplus.

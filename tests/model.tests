@@ -113,9 +113,32 @@ pub fn wrong_cells(expected: [ExpectedTable], stored: Stored, rows: Rows) -> Lis
   wrong
 }
 
-// Returns how close a pairing is: first its rows that have the right values, and then its right
+pub fn mistakes(expected: [ExpectedTable], stored: Stored, rows: Rows) -> Int {
+  var count = 0, seen = Set<Text>()
+  for t, wanted in expected {
+    for r, row in wanted.rows {
+      is_named_here = label_of(wanted, row) is some(label) and seen.add(label)
+      if rows[t][r] is none {
+        count += row.size - if is_named_here { 1 } else { 0 }
+      }
+    }
+  }
+
+  for (t, r, c) in wrong_cells(expected, stored, rows) {
+    cell = expected[t].rows[r][c]
+    fellows =
+      List.filled_by(rows[t].size, each => each).filter(each => expected[t].rows[each][c] == cell)
+    held = fellows.filter_map(each => rows[t][each].map(partner => copy stored[t][partner][c]))
+    are_one = cell is :label(_) and held.size == fellows.size and Set.of(held).size == 1
+    if not are_one or r == fellows[0] { count += 1 }
+  }
+
+  count
+}
+
+// Returns what settles a tie: first a pairing's rows that have the right values, and then its right
 // cells, not counting the label that first names a row.
-pub fn closeness(expected: [ExpectedTable], stored: Stored, rows: Rows) -> (Int, Int) {
+pub fn agreement(expected: [ExpectedTable], stored: Stored, rows: Rows) -> (Int, Int) {
   wrong = wrong_cells(expected, stored, rows)
   var alike = 0, right = 0, seen = Set<Text>()
   for t, wanted in expected {
@@ -132,26 +155,49 @@ pub fn closeness(expected: [ExpectedTable], stored: Stored, rows: Rows) -> (Int,
   (alike, right)
 }
 
+// The greater is the better pairing.
+pub type Closeness = (Int, (Int, Int))
+
+pub fn closeness(expected: [ExpectedTable], stored: Stored, rows: Rows) -> Closeness {
+  (-mistakes(expected, stored, rows), agreement(expected, stored, rows))
+}
+
 // Tries every pairing.
-pub fn best_closeness(expected: [ExpectedTable], stored: Stored) -> (Int, Int) {
+pub fn best_closeness(expected: [ExpectedTable], stored: Stored) -> Closeness {
+  unpaired: Rows = expected.map(wanted => wanted.rows.map(_ => none))
+  completions(stored, unpaired).map(rows => closeness(expected, stored, rows)).max()
+    else panic("there's a pairing")
+}
+
+// A report leaves out the pairs that have nothing in common. This puts them back in the best way.
+pub fn chosen_closeness(expected: [ExpectedTable], stored: Stored, shown: Rows) -> Closeness {
+  agreed = agreement(expected, stored, shown)
+  all = completions(stored, shown).map(rows => closeness(expected, stored, rows))
+  all.filter(each => each.1 == agreed).max()
+    else panic("two unpaired rows have something in common")
+}
+
+// Returns the ways to pair more rows.
+fn completions(stored: Stored, start: Rows) -> List<Rows> {
   var pairings: List<Rows> = [[]]
-  for t, wanted in expected {
-    options = table_pairings(wanted.rows.size, stored[t].size)
+  for t, partners in start {
+    options = table_pairings(partners, stored[t].size)
     pairings = pairings.flat_map(rows => options.map(option => rows + [option]))
   }
 
-  pairings.map(rows => closeness(expected, stored, rows)).max() else panic("there's a pairing")
+  pairings
 }
 
 // Pairing one more row never makes it less close, so this lists only those with no room for one.
-fn table_pairings(expected_count: Int, actual_count: Int) -> List<List<Int?>> {
+fn table_pairings(given: [Int?], actual_count: Int) -> List<List<Int?>> {
+  free = List.filled_by(actual_count, at => some(at)).filter(at => not given.has(at))
   var pairings: List<List<Int?>> = [[]]
-  for _ in 0..expected_count {
+  for partner in given {
     pairings = pairings.flat_map(start => {
-      options = List.filled_by(actual_count, at => some(at)).filter(at => not start.has(at))
-      (options + [none]).map(option => start + [option])
+      options = if partner is none { free.filter(at => not start.has(at)) } else { [] }
+      (options + [partner]).map(option => start + [option])
     })
   }
 
-  pairings.filter(each => each.count(at => at is not none) == min(expected_count, actual_count))
+  pairings.filter(each => each.count(at => at is not none) == min(given.size, actual_count))
 }

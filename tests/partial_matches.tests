@@ -58,7 +58,7 @@ test "no pairing is closer than the one that's shown" (seed: u32) {
     :mismatched(partial) = compare(world.expected, world.actual) else continue
     stored = model.stored_rows(world)
     expect partial.is_best
-    expect model.closeness(world.expected, stored, partial.rows)
+    expect model.chosen_closeness(world.expected, stored, partial.rows)
       == model.best_closeness(world.expected, stored)
   }
 }
@@ -71,8 +71,8 @@ test "a pairing is only called the best if it is, whatever the budget" (seed: u3
     :mismatched(best) = compare(world.expected, world.actual, 20_000) else continue
     for budget in [0, 3, 10, 30, 100] {
       if compare(world.expected, world.actual, budget) is :mismatched(partial) and partial.is_best {
-        expect model.closeness(world.expected, stored, partial.rows)
-          == model.closeness(world.expected, stored, best.rows)
+        expect model.chosen_closeness(world.expected, stored, partial.rows)
+          == model.chosen_closeness(world.expected, stored, best.rows)
       }
     }
   }
@@ -84,13 +84,13 @@ test "rows are only paired if they have something in common" (seed: u32, budget:
     world = damaged_world(edit rng, 5)
     :mismatched(partial) = compare(world.expected, world.actual, Int(budget) * 10) else continue
     stored = model.stored_rows(world)
-    closeness = model.closeness(world.expected, stored, partial.rows)
+    agreement = model.agreement(world.expected, stored, partial.rows)
     for t, partners in partial.rows {
       for r, partner in partners {
         if partner is none { continue }
         var without = copy partial.rows
         without[t][r] = none
-        expect model.closeness(world.expected, stored, without) < closeness
+        expect model.agreement(world.expected, stored, without) < agreement
       }
     }
   }
