@@ -5,6 +5,7 @@ import ./problem { Problem }
 
 // It keeps sums of what its paired rows hold, and not a list, so that a row is quick to take out.
 type Bundle {
+  first_row: Int,
   missing_count: Int = 0,
   paired_count: Int = 0,
   sum: Int = 0,
@@ -22,28 +23,30 @@ fn Bundle.repeat_count(self) -> Int {
 }
 
 pub type Bundles {
-  all: List<Bundle>,
+  all: List<Bundle> = [],
   // The bundle of each expected cell that's a reference, and where each row's cells begin.
-  by_cell: List<Int?>,
-  first_cells: List<Int>,
+  by_cell: List<Int?> = [],
+  first_cells: List<Int> = [],
   // The wrong cells that only repeat another's mistake, as far as the decided rows show.
   pub readonly repeat_count: Int = 0,
 }
 
 pub fn Bundles.new(problem: Problem) -> Bundles {
-  var ids = Map<(Int, Int, Int), Int>(), by_cell = List<Int?>(), first_cells = List<Int>()
-  for row in problem.expected {
-    first_cells.push(by_cell.size)
-    for column, want in row.cells {
+  var bundles = Bundles {}, ids = Map<(Int, Int, Int), Int>()
+  for row, expected in problem.expected {
+    bundles.first_cells.push(bundles.by_cell.size)
+    for column, want in expected.cells {
       if want is :key_of(home) {
-        by_cell.push(ids.get_or_insert((row.table_id, column, home), ids.size))
+        id = ids.get_or_insert((expected.table_id, column, home), bundles.all.size)
+        if id == bundles.all.size { bundles.all.push(Bundle { first_row: row }) }
+        bundles.by_cell.push(id)
       } else {
-        by_cell.push(none)
+        bundles.by_cell.push(none)
       }
     }
   }
 
-  Bundles { all: List.filled(ids.size, Bundle {}), by_cell, first_cells }
+  bundles
 }
 
 // Counts what a reference holds, which is none in a missing row. A `sign` of -1 takes it out again.
@@ -69,6 +72,12 @@ pub fn Bundles.count_wrong(edit self, row: Int, column: Int, sign: Int) {
   @repeat_count += bundle.repeat_count()
 }
 
-fn Bundles.id_of(self, row: Int, column: Int) -> Int {
+// Whether a reference holds the same as all the rest of its bundle, and isn't the first of them.
+pub fn Bundles.is_repeat(self, row: Int, column: Int) -> Bool {
+  bundle = @all[@id_of(row, column)]
+  row != bundle.first_row and bundle.is_uniform()
+}
+
+pub fn Bundles.id_of(self, row: Int, column: Int) -> Int {
   @by_cell[@first_cells[row] + column] else panic("only a reference is in a bundle")
 }

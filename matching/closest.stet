@@ -6,6 +6,7 @@ import ./greedy { pair_greedily }
 import ./leftovers { Leftovers }
 import ./pairing { Fate, Pairing }
 import ./problem { Problem }
+import ./trades { trade_partners }
 
 // `is_best` is false if the budget ran out before every closer pairing was ruled out.
 pub data Closest { pairing: Pairing, is_best: Bool }
@@ -32,13 +33,19 @@ fn search_ever_wider(problem: Problem, edit pairing: Pairing, edit budget: Budge
 
   // A lone fault is sought first. It has at most one wrong cell beyond those that are forced.
   past_lone = Cost { ..forced.plus_cells(2), mistakes: forced.mistakes + 1 }
-  if not improve(problem, edit pairing, :most_alike, floor, past_lone, edit budget) { return false }
-  if not improve(problem, edit pairing, :most_alike, past_lone, pairing.cost(), edit budget) {
-    return false
-  }
+  var is_sure = improve(problem, edit pairing, :most_alike, floor, past_lone, edit budget)
 
+  // No pairing with fewer look-alikes costs less than this.
   fewer_alike = forced.plus_unlike_rows(1)
-  improve(problem, edit pairing, :all_pairings, fewer_alike, pairing.cost(), edit budget)
+  var traded = copy pairing
+  if pairing.cost() > fewer_alike { trade_partners(problem, edit traded) }
+
+  // Trades may part rows that a narrow search leaves alone, so it only gets their cost to beat.
+  is_sure =
+    is_sure and improve(problem, edit pairing, :most_alike, past_lone, traded.cost(), edit budget)
+  if traded.cost() < pairing.cost() { pairing = traded }
+  is_sure
+    and improve(problem, edit pairing, :all_pairings, fewer_alike, pairing.cost(), edit budget)
 }
 
 // The actual rows that have no partner. `unlike` has, for each table, those that a row of another
@@ -59,28 +66,21 @@ fn FreeRows.new(problem: Problem, pairing: Pairing, scope: Scope) -> FreeRows {
   FreeRows { by_look, unlike }
 }
 
-// Returns the nth fate to try for an open row, or none after the last. A row that isn't left over
-// only goes without a look-alike if the cost could stay below `limit`.
-fn FreeRows.option(
-  self,
-  problem: Problem,
-  pairing: Pairing,
-  row: Int,
-  n: Int,
-  limit: Cost?,
-) -> Fate? {
+// Returns the nth fate to try for an open row, or none after the last.
+fn FreeRows.option(self, problem: Problem, row: Int, n: Int, may_be_unlike: Bool) -> Fate? {
   expected = problem.expected[row]
   alike = @by_look[expected.look]
   if n < alike.size { return :paired(alike[n]) }
-  if pairing.leftovers.surplus[expected.look] <= 0 {
-    // With no leftovers, the row that it takes is another's look-alike. It could go missing, but
-    // that's no better than taking the row that would then be left.
-    added = if pairing.leftovers.are_in(expected.table_id) { 1 } else { 2 }
-    if pairing.cost().plus_unlike_rows(added) >= try limit { return none }
-  }
-
+  if not may_be_unlike { return none }
   if n == alike.size { return :missing }
   :paired(try @unlike[expected.table_id].get(n - alike.size - 1))
+}
+
+// Returns the least that it would cost for a row that isn't left over to go without a look-alike.
+fn cost_of_parting(pairing: Pairing, table_id: Int) -> Cost {
+  // With no leftovers, the row that it takes is another's look-alike. It could go missing, but
+  // that's no better than taking the row that would then be left.
+  pairing.cost().plus_unlike_rows(if pairing.leftovers.are_in(table_id) { 1 } else { 2 })
 }
 
 // Returns the rows whose fates a search has to choose, in the order that it should.
@@ -101,23 +101,8 @@ fn rows_to_search(problem: Problem, pairing: Pairing, scope: Scope) -> List<Int>
   }
 
   ordered.extend(rows)
-  linked = linked_tables(problem)
+  linked = problem.linked_tables()
   ordered.keys().filter(row => linked[problem.expected[row].table_id])
-}
-
-// Returns whether each table's rows are judged by more than their looks. If they aren't, it never
-// pays to part two look-alikes: their partners would differ from each other in no more columns.
-fn linked_tables(problem: Problem) -> List<Bool> {
-  var linked = List.filled(problem.tables.size, false)
-  for row in problem.expected {
-    for column, want in row.cells {
-      if want is :own_key or problem.tables[row.table_id].is_plain[column] { continue }
-      linked[row.table_id] = true
-      if want is :key_of(home) { linked[problem.expected[home].table_id] = true }
-    }
-  }
-
-  linked
 }
 
 // Changes to the best pairing that it finds, if that's better and costs less than `ceiling`.
@@ -149,8 +134,17 @@ fn improve(
     row = rows[depth]
     budget.spend(1)
     if pairing.fates[row] is not :open { pairing.reopen(problem, row) }
-    limit = if scope is :all_pairings { some(to_beat) } else { none }
-    fate = free.option(problem, pairing, row, tried[depth], limit) else {
+    expected = problem.expected[row]
+    may_part = scope is :all_pairings and cost_of_parting(pairing, expected.table_id) < to_beat
+
+    // A row that may take any row of its table is charged for their cells before it tries one. That
+    // soon stops a search that's far too large to end.
+    if may_part and tried[depth] == 0 {
+      budget.spend(free.unlike[expected.table_id].size * expected.cells.size)
+    }
+
+    is_left_over = pairing.leftovers.surplus[expected.look] > 0
+    fate = free.option(problem, row, tried[depth], is_left_over or may_part) else {
       tried.truncate(depth)
       continue
     }

@@ -225,16 +225,9 @@ fn Greedy.closest(edit self, problem: Problem, row: Int, limit: Int) -> Int? {
   best
 }
 
-// Returns the rows that the partners of this row's referrers refer to, the commonest first.
 fn Greedy.led_to_by_referrers(self, problem: Problem, row: Int) -> Set<Int> {
-  var votes = Map<Int, Int>()
-  for from in @pairing.referrers[row] {
-    partner = @pairing.partner(from.row) else continue
-    target = problem.referent(row, problem.actual[partner].cells[from.column]) else continue
-    if @pairing.owners[target] is none { votes.increment(target) }
-  }
-
-  Set.of(votes.keys().sorted_by(target => -votes[target]).first_items(few))
+  targets = @pairing.led_to_by_referrers(problem, row)
+  Set.of(targets.filter(target => @pairing.owners[target] is none).first_items(few))
 }
 
 // Suggests rows that refer to the partner of a row that this one refers to.

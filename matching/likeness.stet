@@ -253,6 +253,6 @@ fn spread(
   prints
 }
 
-fn blend(print: u64, number: Int) -> u64 {
+pub fn blend(print: u64, number: Int) -> u64 {
   splitmix.mix(print +% splitmix.mix(u64.wrap(number) +% splitmix.increment))
 }

@@ -3,7 +3,7 @@
 import ./bundles { Bundles }
 import ./cost { Cost }
 import ./leftovers { Leftovers }
-import ./problem { Problem }
+import ./problem { Problem, Want }
 
 // `paired` has an actual row.
 pub type Fate = open | missing | paired(Int)
@@ -20,7 +20,7 @@ pub type Pairing {
   // The cells that are wrong, whatever becomes of the open rows.
   pub readonly wrong_count: Int = 0,
   unlike_count: Int = 0,
-  bundles: Bundles,
+  pub readonly bundles: Bundles,
 }
 
 pub fn Pairing.new(problem: Problem) -> Pairing {
@@ -49,6 +49,30 @@ pub fn Pairing.cost(self) -> Cost {
 
 pub fn Pairing.partner(self, row: Int) -> Int? {
   if @fates[row] is :paired(partner) { partner } else { none }
+}
+
+pub fn Pairing.is_with_look_alike(self, problem: Problem, row: Int) -> Bool {
+  @partner(row) is some(partner) and problem.actual[partner].look == problem.expected[row].look
+}
+
+// Returns the value that a cell should hold, or none if any will do or its label has no key.
+pub fn Pairing.wanted_value(self, problem: Problem, want: Want) -> Int? {
+  match want {
+    :own_key => none
+    :value(value) => value
+    :key_of(home) => problem.key(try @partner(home))
+  }
+}
+
+// Returns the rows that the partners of this row's referrers refer to, the commonest first.
+pub fn Pairing.led_to_by_referrers(self, problem: Problem, row: Int) -> List<Int> {
+  var votes = Map<Int, Int>()
+  for from in @referrers[row] {
+    partner = @partner(from.row) else continue
+    votes.increment(problem.referent(row, problem.actual[partner].cells[from.column]) else continue)
+  }
+
+  votes.keys().sorted_by(target => -votes[target])
 }
 
 // Whether an open row may be given this fate. Any free row of its table will do.
@@ -96,6 +120,12 @@ pub fn Pairing.is_wrong(self, problem: Problem, row: Int, column: Int) -> Bool {
       :paired(target) => found != problem.key(target)
     }
   }
+}
+
+// Whether a row has a wrong cell, or a wrong reference to it.
+pub fn Pairing.is_at_fault(self, problem: Problem, row: Int) -> Bool {
+  @referrers[row].any(from => @is_wrong(problem, from.row, from.column))
+    or any column in 0..problem.expected[row].cells.size { @is_wrong(problem, row, column) }
 }
 
 // Adds a decided row to the running counts. A `sign` of -1 takes it out again.

@@ -67,6 +67,21 @@ pub fn Problem.referent(self, expected_row: Int, value: Int) -> Int? {
   @tables[@expected[expected_row].table_id].row_by_key.get(value)
 }
 
+// Returns whether each table's rows are judged by more than their looks. If they aren't, it never
+// pays to part two look-alikes: their partners would differ from each other in no more columns.
+pub fn Problem.linked_tables(self) -> List<Bool> {
+  var linked = List.filled(@tables.size, false)
+  for row in @expected {
+    for column, want in row.cells {
+      if want is :own_key or @tables[row.table_id].is_plain[column] { continue }
+      linked[row.table_id] = true
+      if want is :key_of(home) { linked[@expected[home].table_id] = true }
+    }
+  }
+
+  linked
+}
+
 fn find_homes(sorted: [SortedTable]) -> Map<Text, Int> {
   var homes = Map<Text, Int>(), first_row = 0
   for sides in sorted {
