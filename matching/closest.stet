@@ -1,5 +1,6 @@
 // Finds the partial match with the lowest cost, by branch and bound.
 
+import ./blind { pair_blindly }
 import ./budget { Budget }
 import ./cost { Cost }
 import ./greedy { pair_greedily }
@@ -38,7 +39,10 @@ fn search_ever_wider(problem: Problem, edit pairing: Pairing, edit budget: Budge
   // No pairing with fewer look-alikes costs less than this.
   fewer_alike = forced.plus_unlike_rows(1)
   var traded = copy pairing
-  if pairing.cost() > fewer_alike { trade_partners(problem, edit traded) }
+  if pairing.cost() > fewer_alike {
+    if pair_blindly(problem) is some(blind) and blind.cost() < traded.cost() { traded = blind }
+    trade_partners(problem, edit traded)
+  }
 
   // Trades may part rows that a narrow search leaves alone, so it only gets their cost to beat.
   is_sure =

@@ -300,9 +300,7 @@ fn wrong_values(problem: Problem, row: Int, partner: Int) -> Int {
 // Returns how many cells this pair would make wrong. That includes a reference to an open row, if
 // what the partner refers to is no longer free.
 fn Greedy.wrong_cells(edit self, problem: Problem, row: Int, partner: Int) -> Int {
-  before = @pairing.wrong_count
-  @pairing.decide(problem, row, :paired(partner))
-  var count = @pairing.wrong_count - before
+  var count = @pairing.blame_with(problem, row, partner)
   for column, want in problem.expected[row].cells {
     if want is :key_of(home) and @pairing.fates[home] is :open {
       target = problem.referent(home, problem.actual[partner].cells[column])
@@ -310,6 +308,5 @@ fn Greedy.wrong_cells(edit self, problem: Problem, row: Int, partner: Int) -> In
     }
   }
 
-  @pairing.reopen(problem, row)
   count
 }

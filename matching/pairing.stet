@@ -122,10 +122,26 @@ pub fn Pairing.is_wrong(self, problem: Problem, row: Int, column: Int) -> Bool {
   }
 }
 
-// Whether a row has a wrong cell, or a wrong reference to it.
-pub fn Pairing.is_at_fault(self, problem: Problem, row: Int) -> Bool {
-  @referrers[row].any(from => @is_wrong(problem, from.row, from.column))
-    or any column in 0..problem.expected[row].cells.size { @is_wrong(problem, row, column) }
+// Returns the number of cells that wouldn't be known to be wrong if this row were open.
+pub fn Pairing.blame(self, problem: Problem, row: Int) -> Int {
+  var count = 0
+  for column in 0..problem.expected[row].cells.size {
+    if @is_wrong(problem, row, column) { count += 1 }
+  }
+
+  count + @referrers[row].count(from => {
+    @fates[from.row] is :paired(_) and @is_wrong(problem, from.row, from.column)
+  })
+}
+
+// Returns the blame that an open row would have with this partner. It's quicker than deciding it.
+pub fn Pairing.blame_with(edit self, problem: Problem, row: Int, partner: Int) -> Int {
+  require @fates[row] is :open
+
+  @fates[row] = :paired(partner)
+  count = @blame(problem, row)
+  @fates[row] = :open
+  count
 }
 
 // Adds a decided row to the running counts. A `sign` of -1 takes it out again.

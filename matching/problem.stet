@@ -43,10 +43,38 @@ pub fn Problem.new(sorted: [SortedTable]) -> Problem {
     for row in sides.actual { problem.add_actual(table_id, row) }
   }
 
-  problem.look_counts = List.filled(problem.looks.size, (0, 0))
-  for row in problem.expected { problem.look_counts[row.look].0 += 1 }
-  for row in problem.actual { problem.look_counts[row.look].1 += 1 }
+  problem.count_looks()
   problem
+}
+
+// Returns the same rows, with one value throughout a plain column.
+pub fn Problem.without_values(self, table_id: Int, column: Int) -> Problem {
+  var blind = Problem { ..self, looks: Set() }
+  at = 1 + @tables[table_id].is_plain[..column].count(is_plain => is_plain)
+  new_looks = @looks.keys().map(look => {
+    var blanked = copy look
+    if look[0] == table_id { blanked[at] = 0 }
+    number(edit blind.looks, blanked)
+  })
+
+  for edit row in blind.expected {
+    row.look = new_looks[row.look]
+    if row.table_id == table_id { row.cells[column] = :value(0) }
+  }
+
+  for edit row in blind.actual {
+    row.look = new_looks[row.look]
+    if row.table_id == table_id { row.cells[column] = 0 }
+  }
+
+  blind.count_looks()
+  blind
+}
+
+fn Problem.count_looks(edit self) {
+  @look_counts = List.filled(@looks.size, (0, 0))
+  for row in @expected { @look_counts[row.look].0 += 1 }
+  for row in @actual { @look_counts[row.look].1 += 1 }
 }
 
 pub fn Problem.table_of_look(self, look: Int) -> Int { @looks.key_at(look)[0] }

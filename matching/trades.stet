@@ -63,11 +63,12 @@ pub fn trade_partners(problem: Problem, edit pairing: Pairing) {
 // would move to suit them where they are.
 fn Trader.run_round(edit self, problem: Problem, edit pairing: Pairing, rows: [Int]) -> Bool {
   before = pairing.cost()
+  @allowance.spend(rows.size)
   @has_moved = List.filled(problem.expected.size, false)
   @was_tried = @has_moved
   for row in rows.sorted_by(each => pairing.is_with_look_alike(problem, each)) {
     if @allowance.is_spent() { return false }
-    if not @was_tried[row] and pairing.is_at_fault(problem, row) {
+    if not @was_tried[row] and pairing.blame(problem, row) > 0 {
       @attempt(problem, edit pairing, row)
     }
   }
@@ -104,8 +105,8 @@ fn Trader.attempt(edit self, problem: Problem, edit pairing: Pairing, first: Int
 }
 
 // Gives a row the partner that fits it best, and then does so for the row that had that partner,
-// until one takes a free row or the fate that the first gave up.
-// Returns false if the first row stays where it is.
+// until one takes a free row or the fate that the first gave up. Returns false if the first row
+// stays where it is.
 fn Trader.trade(
   edit self,
   problem: Problem,

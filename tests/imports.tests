@@ -130,3 +130,18 @@ test "swapped statuses are blamed, though look-alike lines have to move with the
   world.actual[1].rows.edit_two(0, 1, (a, b) => swap(edit a[2], edit b[2]))
   expect blamed(report(world, 0)) == "2 wrong c2"
 }
+
+test "quantities that are too high are blamed, where only their lines tell orders apart" (
+  seed: u32,
+) {
+  var rng = random.new(seed)
+  plans = [
+    rows_of(0, 60, _ => [:number(rng.below(2))]),
+    rows_of(1, 180, row => [:number(row)]),
+    rows_of(2, 180, row => [:key_of(0, row / 3), :key_of(1, row), :number(row % 4)]),
+  ]
+
+  var world = planned_world(edit rng, plans)
+  for at, edit row in world.actual[2].rows { row[3] = :int(1 + at % 4) }
+  expect blamed(report(world, 0)) == "180 wrong c3"
+}
