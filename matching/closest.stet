@@ -156,8 +156,12 @@ fn improve(
     tried[depth] += 1
     if not pairing.allows(problem, row, fate) { continue }
     if scope is :most_alike and not pairing.keeps_most_alike(problem, row, fate) { continue }
+    budget.spend(expected.cells.size + pairing.referrers[row].size)
+    if fate is :paired(partner) and pairing.least_cost_with(problem, row, partner) >= to_beat {
+      continue
+    }
+
     pairing.decide(problem, row, fate)
-    budget.spend(problem.expected[row].cells.size + pairing.referrers[row].size)
     if pairing.cost() >= to_beat { continue }
 
     if tried.size < rows.size {

@@ -144,6 +144,16 @@ pub fn Pairing.blame_with(edit self, problem: Problem, row: Int, partner: Int) -
   count
 }
 
+// Returns a quick lower bound on the cost after an open row takes this partner.
+pub fn Pairing.least_cost_with(edit self, problem: Problem, row: Int, partner: Int) -> Cost {
+  var least = @cost()
+  least.wrong_cells += @blame_with(problem, row, partner)
+
+  // If the row is left over, one of its wrong values has been counted already.
+  if problem.expected[row].look != problem.actual[partner].look { least.wrong_cells -= 1 }
+  least
+}
+
 // Adds a decided row to the running counts. A `sign` of -1 takes it out again.
 fn Pairing.count_row(edit self, problem: Problem, row: Int, sign: Int) {
   expected = problem.expected[row]

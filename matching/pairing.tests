@@ -85,8 +85,14 @@ test "deciding a row never lowers the cost, and reopening it undoes that" (picks
     }
 
     before = pairing.cost()
+    least = if fate is :paired(partner) {
+      pairing.least_cost_with(problem, row, partner)
+    } else {
+      before
+    }
+
     pairing.decide(problem, row, fate)
-    expect pairing.cost() >= before
+    expect pairing.cost() >= before and pairing.cost() >= least
   }
 
   for row in 0..4 { pairing.reopen(problem, row) }
