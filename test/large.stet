@@ -1,5 +1,6 @@
 // Compares about 100,000 rows in several awkward shapes, as they should be and with one reference
-// miswired, and once with everything wrong. It prints how long each took.
+// miswired, then with everything wrong, and with every quantity too high. It prints how long each
+// took.
 
 import random
 import unknownkeys { ActualTable, Cell, ExpectedTable, Outcome, Value, compare }
@@ -74,8 +75,24 @@ fn try_scrambled(shape: Shape) {
   if partial.wrong_values.size + partial.missing_rows.size != size { panic("every row is wrong") }
 }
 
+// Half of the rows are products, and each of the others is a line with a product and a quantity.
+fn try_raised_quantities() {
+  half = size / 2
+  rows: List<(Int, List<Int>)> =
+    List.filled_by(size, row => (if row < half { -1 - row } else { row % 3 }, [row % half]))
+  (expected, actual) = tables(Shape { name: "lines", rows })
+  var raised = copy actual
+  for row in half..size { raised.rows[row][1] = :int(row % 3 + 1) }
+
+  :mismatched(partial) = timed("raised", expected, raised) else panic("it shouldn't match")
+  if partial.wrong_values.size != half or not partial.miswired.is_empty() {
+    panic("just the quantities are wrong")
+  }
+}
+
 fn main() {
   all = shapes()
   for shape in all { try_shape(shape) }
   try_scrambled(all[0])
+  try_raised_quantities()
 }

@@ -1,8 +1,9 @@
 import random
 import unknownkeys { PartialMatch, compare }
 import ./model
+import ./plans { difference_count }
 import ./reports { model_report }
-import ./worlds { World, damaged_world }
+import ./worlds { World, damage, damaged_world, matching_world }
 
 fn expect_accurate(world: World, partial: PartialMatch) {
   right = model_report(world, partial.rows, partial.is_best)
@@ -76,6 +77,34 @@ test "a pairing is only called the best if it is, whatever the budget" (seed: u3
       }
     }
   }
+}
+
+test "with many faults too, a pairing that's called the best beats every other" (seed: u32) {
+  var rng = random.new(seed)
+  for _ in 0..3 {
+    var world = matching_world(edit rng, 3)
+    for _ in 0..rng.between(3, 10) { damage(edit rng, edit world) }
+    stored = model.stored_rows(world)
+    best = model.best_closeness(world.expected, stored)
+    for budget in [0, 10, 40, 150, 600, 1_000_000] {
+      if compare(world.expected, world.actual, budget) is :mismatched(partial) {
+        expect_accurate(world, partial)
+        expect partial.is_best or budget < 1_000_000
+        if partial.is_best {
+          expect model.chosen_closeness(world.expected, stored, partial.rows) == best
+        }
+      }
+    }
+  }
+}
+
+// A search that didn't look for a lone fault first ran out of budget on these.
+test "a lone fault that takes a search to find is shown as one difference, and as the best" {
+  (seed, max_rows, budget) = each((42, 16, 3000), (1479, 40, 3000), (2997, 8, 200_000))
+  var rng = random.new(seed)
+  world = damaged_world(edit rng, max_rows)
+  :mismatched(partial) = compare(world.expected, world.actual, budget) else panic("no mismatch")
+  expect difference_count(partial) == 1 and partial.is_best
 }
 
 test "rows are only paired if they have something in common" (seed: u32, budget: u8) {
