@@ -21,7 +21,23 @@ pub fn find_closest(problem: Problem, edit budget: Budget) -> Closest {
 }
 
 // The pairings that a search tries: those that pair the most look-alikes, or all of them.
-type Scope = most_alike | all_pairings
+// The wide one pays for all three visits to a cell: to weigh it, to count it and to take it out.
+// It runs even on large tables of distinct rows, whose reports are otherwise the quickest.
+table Scope    | steps_per_cell: Size {
+  most_alike   | 1
+  all_pairings | 3
+}
+
+fn Scope.allows(self, problem: Problem, pairing: Pairing, row: Int, fate: Fate) -> Bool {
+  if self is :most_alike { return pairing.keeps_most_alike(problem, row, fate) }
+
+  // To be missing is never better than to take a row that would be left unexpected.
+  if fate is :missing {
+    return pairing.leftovers.lacks_room(problem.expected[row].table_id)
+  }
+
+  pairing.allows(problem, row, fate)
+}
 
 // Returns true if there's no better pairing than the one that it leaves. A narrow search can end
 // where a wide one would use up the budget, and it's often enough.
@@ -80,10 +96,15 @@ fn FreeRows.option(self, problem: Problem, row: Int, n: Int, may_be_unlike: Bool
   :paired(try @unlike[expected.table_id].get(n - alike.size - 1))
 }
 
+// Whether the nth fate is a look-alike that has come up again among all the rows of its table.
+fn FreeRows.is_repeat(self, problem: Problem, row: Int, n: Int, fate: Fate) -> Bool {
+  look = problem.expected[row].look
+  n >= @by_look[look].size and fate is :paired(partner) and problem.actual[partner].look == look
+}
+
 // Returns the least that it would cost for a row that isn't left over to go without a look-alike.
 fn cost_of_parting(pairing: Pairing, table_id: Int) -> Cost {
-  // With no leftovers, the row that it takes is another's look-alike. It could go missing, but
-  // that's no better than taking the row that would then be left.
+  // With no leftovers, the row that it takes is another's look-alike.
   pairing.cost().plus_unlike_rows(if pairing.leftovers.are_in(table_id) { 1 } else { 2 })
 }
 
@@ -153,10 +174,10 @@ fn improve(
       continue
     }
 
+    is_repeat = free.is_repeat(problem, row, tried[depth], fate)
     tried[depth] += 1
-    if not pairing.allows(problem, row, fate) { continue }
-    if scope is :most_alike and not pairing.keeps_most_alike(problem, row, fate) { continue }
-    budget.spend(expected.cells.size + pairing.referrers[row].size)
+    if is_repeat or not scope.allows(problem, pairing, row, fate) { continue }
+    budget.spend(scope.steps_per_cell * (expected.cells.size + pairing.referrers[row].size))
     if fate is :paired(partner) and pairing.least_cost_with(problem, row, partner) >= to_beat {
       continue
     }

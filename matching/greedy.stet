@@ -302,9 +302,9 @@ fn wrong_values(problem: Problem, row: Int, partner: Int) -> Int {
 fn Greedy.wrong_cells(edit self, problem: Problem, row: Int, partner: Int) -> Int {
   var count = @pairing.blame_with(problem, row, partner)
   for column, want in problem.expected[row].cells {
-    if want is :key_of(home) and @pairing.fates[home] is :open {
+    if want is :key_of(home) and home != row and @pairing.fates[home] is :open {
       target = problem.referent(home, problem.actual[partner].cells[column])
-      if target is not some(at) or @pairing.owners[at] is not none { count += 1 }
+      if target is not some(at) or at == partner or @pairing.owners[at] is not none { count += 1 }
     }
   }
 

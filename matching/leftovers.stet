@@ -29,6 +29,11 @@ pub fn Leftovers.are_in(self, table_id: Int) -> Bool {
   @open_counts[table_id] > 0 or @free_counts[table_id] > 0
 }
 
+// Whether a table has more open rows than free ones.
+pub fn Leftovers.lacks_room(self, table_id: Int) -> Bool {
+  @open_counts[table_id] > @free_counts[table_id]
+}
+
 // Adds to a look's surplus.
 pub fn Leftovers.add(edit self, problem: Problem, table_id: Int, look: Int, change: Int) {
   before = @surplus[look]

@@ -104,3 +104,19 @@ test "a lone fault among distinct rows needs hardly any budget to be the best" {
   actual = "orders id customer total: {orders}"
   expect best(expected, [stored_ann_and_bob, actual], 5) == shown
 }
+
+test "eight mistakes in eleven rows are settled with a tenth of the default budget" {
+  expected = [
+    "t id x y: @a @c -, @b - @p, @c - @r, @d @b 0",
+    "u id x y: 0 1 @r, @j @p @k, 2 - @d, @k @p @a",
+    "v id x y: @p - 1, @q 0 @r, @r @p 1",
+  ]
+
+  actual = [
+    "t id x y: 0 2 -, 1 3 0, 2 - 2, 3 1 0, 4 - 2",
+    "u id x y: 0 1 3, 1 0 2, 2 - 0, 3 0 3",
+    "v id x y: 0 - 1, 1 0 1, 2 2 2",
+  ]
+
+  _ = best(expected, actual, default_budget / 10)
+}

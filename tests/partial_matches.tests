@@ -98,13 +98,25 @@ test "with many faults too, a pairing that's called the best beats every other" 
   }
 }
 
-// A search that didn't look for a lone fault first ran out of budget on these.
-test "a lone fault that takes a search to find is shown as one difference, and as the best" {
-  (seed, max_rows, budget) = each((42, 16, 3000), (1479, 40, 3000), (2997, 8, 200_000))
+fn expect_lone_fault(seed: Int, max_rows: Int, budget: Size) {
   var rng = random.new(seed)
   world = damaged_world(edit rng, max_rows)
   :mismatched(partial) = compare(world.expected, world.actual, budget) else panic("no mismatch")
   expect difference_count(partial) == 1 and partial.is_best
+}
+
+// A search that didn't look for a lone fault first ran out of budget on these.
+test "a lone fault that takes a search to find is shown as one difference, and as the best" {
+  expect_lone_fault(42, 16, 3000)
+  expect_lone_fault(1479, 40, 3000)
+  expect_lone_fault(2997, 8, 200_000)
+}
+
+// These need the greedy pairing to weigh a row that refers to itself correctly.
+test "a lone fault in a table that refers to itself needs no search" {
+  for (seed, max_rows) in [(348, 4), (1814, 16), (3554, 16), (3925, 8)] {
+    expect_lone_fault(seed, max_rows, 0)
+  }
 }
 
 test "rows are only paired if they have something in common" (seed: u32, budget: u8) {
