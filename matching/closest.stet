@@ -160,15 +160,15 @@ fn improve(
     budget.spend(1)
     if pairing.fates[row] is not :open { pairing.reopen(problem, row) }
     expected = problem.expected[row]
+    is_left_over = pairing.leftovers.surplus[expected.look] > 0
     may_part = scope is :all_pairings and cost_of_parting(pairing, expected.table_id) < to_beat
 
-    // A row that may take any row of its table is charged for their cells before it tries one. That
-    // soon stops a search that's far too large to end.
-    if may_part and tried[depth] == 0 {
-      budget.spend(free.unlike[expected.table_id].size * expected.cells.size)
+    // Each row that it could take sends another through the whole table. If the budget is too small
+    // for that, spending it would only make the report slower.
+    if may_part and not is_left_over and free.unlike[expected.table_id].size.pow(2) > budget.left {
+      break
     }
 
-    is_left_over = pairing.leftovers.surplus[expected.look] > 0
     fate = free.option(problem, row, tried[depth], is_left_over or may_part) else {
       tried.truncate(depth)
       continue
