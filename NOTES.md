@@ -27,6 +27,8 @@
 - Where look-alikes allow several bindings, one is returned, and it's the same one on every call.
 - Work is charged after each guess, so a search can overrun its budget by one guess, and a verdict
   from that guess stands.
+- The search for the best partial match stops early, with `is_best` false, if the budget is plainly
+  too small for it.
 - Two rows have the same values if they agree in every column in which no expected row has a label.
 - Two paired rows have nothing in common if they don't have the same values, and have no right cell
   and no right reference to them.

@@ -66,6 +66,24 @@ mismatch or an undecided search. `compare(expected, actual)` returns one of thes
 Both fail with `Invalid` if the tables can't be compared: a table or column that's missing or
 repeated, a row of the wrong width, a null or repeated key, or a label that names no row.
 
+## The best partial match
+Any two rows of a table may be paired, and the best pairing is the one with the fewest mistakes:
+- Each wrong value is one mistake, and so is each miswired reference.
+- But if all the cells of one table's column that should refer to a certain label hold the same
+  wrong value, together they're one mistake. If any of them is right, holds something else or is in a
+  missing row, each wrong one counts by itself.
+- A missing row is one mistake for each of its cells but its own label. An unexpected row adds none.
+- A tie goes to the most rows paired with rows of the same values, and then to the most right cells.
+
+Mistakes only choose the pairing. Every wrong cell is then listed by itself, and two rows with nothing
+in common are shown as a missing row and an unexpected one.
+
+The tables alone can't always tell swapped values from swapped references. Say that Ann has a paid
+order and an open one, with three lines each, and the two statuses are stored swapped. That's just
+what would be stored if the orders had each other's lines. Either reading is two mistakes, so the tie
+shows six miswired references in the lines, and no wrong status. If one of the orders were Bob's,
+you'd be shown the two statuses.
+
 ## The budget
 Both calls take an optional `budget`, which limits the backtracking among look-alikes. It counts
 visits to a row, a reference or a cell, and the default is 20 million. Narrowing by values and
@@ -74,14 +92,15 @@ check a column that tells the rows apart. A larger budget seldom helps in these 
 - One column refers to several tables whose keys overlap, and no other column says which.
 - A many-to-many table should join every pair of look-alikes, and has two references swapped.
 
-Once a match is ruled out, what's left of the budget goes to finding the best partial match. That
-pairs as many rows as it can with rows of the same values, and then gets as many cells right as it
-can. If the budget runs out there, `is_best` is false. The mismatch is still certain, but it may be
-shown with more differences than it needs. Past a few dozen look-alikes, no budget is likely to
-shorten it, and it's better to check a column that tells them apart.
+Once a match is ruled out, what's left of the budget goes to finding the best partial match. If it
+isn't enough, `is_best` is false. The mismatch is still certain, but it may be shown with more
+mistakes than it needs. That's usual with several faults among hundreds of rows, even distinct ones,
+though the report is often the best anyway. Past a few dozen look-alikes, no budget is likely to
+improve it, and it's better to check a column that tells them apart. Where a fault touches most of
+the rows around look-alikes, right references may still be blamed, more so past 20,000 rows.
 
 In an optimized build, 100,000 rows took under a second to match, up to 3 seconds to report one
-miswired reference, and up to 14 seconds when every row was wrong.
+miswired reference, and up to 15 seconds when every row was wrong.
 
 ## What's proved, and what's only tested
 The proofs are about calls that return. None says that a call ends, or that it can't panic.
@@ -115,9 +134,12 @@ tables and columns, and different orders on the two sides.
   tables, and tried on rings and timetables that need deep backtracking.
 - A partial match pairs no row twice, and lists exactly its own differences. Every field of each is
   compared with a plain model, and the text has a line for each.
-- When `is_best` is true, no pairing is closer. This is compared with trying every pairing.
+- When `is_best` is true, no pairing has fewer mistakes than the one that was chosen, or as few and
+  wins the tie. This is compared with trying every pairing.
 - When it's false, the report is usually still short. One fault among 200 look-alikes in a join, a
   tree, a chain or a ring averages fewer than five differences, though one report can have more.
+  Two swapped statuses among 1,000 orders, and 3,000 quantities that are each one too high, are shown
+  as just those wrong values.
 - Row order doesn't change a partial match, apart from the positions of its rows.
 - The default budget decides ordinary tables, including some of 100,000 rows, and tables that share
   keys, in any order.

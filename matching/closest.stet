@@ -9,7 +9,7 @@ import ./pairing { Fate, Pairing }
 import ./problem { Problem }
 import ./trades { trade_partners }
 
-// `is_best` is false if the budget ran out before every closer pairing was ruled out.
+// `is_best` is false if the budget wasn't enough to rule out every better pairing.
 pub data Closest { pairing: Pairing, is_best: Bool }
 
 // The problem has to be one that has no match.

@@ -13,7 +13,7 @@ pub data PartialMatch {
   wrong_values: List<WrongValue> = [],
   missing_rows: List<MissingRow> = [],
   unexpected_rows: List<UnexpectedRow> = [],
-  // False if the budget ran out before every closer pairing was ruled out.
+  // False if the budget wasn't enough to rule out every better pairing.
   is_best: Bool,
 }
 
