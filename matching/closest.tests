@@ -83,3 +83,15 @@ test "the search of all pairings finds the best with no help from trades" (
   expect improve(problem, edit pairing, :all_pairings, Cost {}, pairing.cost(), edit budget)
   expect pairing.cost() == least_cost(problem, edit open, 0)
 }
+
+test "the search parts two look-alikes where that saves just one mistake" {
+  problem = problem_of(
+    ["users id name: @a Ann", "notes by to: @a @a"],
+    ["users id name: 1 Ann, 2 Bob", "notes by to: 2 2"],
+  )
+
+  var pairing = pair_greedily(problem), budget = Budget(1000)
+  expect pairing.cost().mistakes == 2
+  expect improve(problem, edit pairing, :all_pairings, Cost {}, pairing.cost(), edit budget)
+  expect pairing.cost().mistakes == 1
+}
