@@ -62,7 +62,7 @@ pub fn compare(
   budget: Size = default_budget,
 ) -> Outcome fails Invalid {
   // It refuses just the tables that can't be compared.
-  claim succeeds == comparable.are_comparable(expected, actual)
+  claim succeeds == comparable.are_comparable(expected, actual, none)
 
   claim if succeeds and result is :matched(found) {
     rules.is_match(expected, actual, found) and rules.labels_are_apart(expected, found.bindings)

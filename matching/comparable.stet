@@ -1,8 +1,19 @@
 // Which tables can be compared. Validation is proved to accept these, and no others.
 
-import ./tables { ActualTable, Cell, ExpectedTable, Value }
+import ./tables { ActualTable, Cell, ExpectedTable, Snapshot, Value }
 
-pub spec fn are_comparable(expected: [ExpectedTable], actual: [ActualTable]) -> Bool {
+pub spec fn are_comparable(
+  expected: [ExpectedTable],
+  actual: [ActualTable],
+  snapshot: Snapshot?,
+) -> Bool {
+  have_no_fault(expected, actual)
+    and if snapshot is some(before) {
+      every wanted in expected { is_stored(wanted, before.tables) }
+    }
+}
+
+pub spec fn have_no_fault(expected: [ExpectedTable], actual: [ActualTable]) -> Bool {
   expected.all_distinct(wanted => wanted.name) and every wanted in expected {
     is_well_formed(wanted) and has_known_labels(wanted, expected) and is_stored(wanted, actual)
   }
@@ -61,10 +72,10 @@ pub proof fn reordered_tables_are_comparable(
   other_expected: [ExpectedTable],
   other_actual: [ActualTable],
 ) {
-  require are_comparable(expected, actual)
+  require have_no_fault(expected, actual)
   require tables.is_expected_reordered(expected, other_expected)
   require tables.is_actual_reordered(actual, other_actual)
-  claim are_comparable(other_expected, other_actual)
+  claim have_no_fault(other_expected, other_actual)
 
   prove every t, other in other_expected {
     is_well_formed(other)

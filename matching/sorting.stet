@@ -4,7 +4,7 @@
 part sorting_proofs
 
 import ./comparable
-import ./tables { ActualTable, Cell, ExpectedTable, Value }
+import ./tables { ActualTable, Cell, ExpectedTable, Snapshot, Value }
 import ./validation
 
 // Both sides of one table. The actual rows have just the expected columns, in their order.
@@ -15,10 +15,19 @@ pub data SortedTable {
   actual: List<List<Value>>,
 }
 
-// For each sorted row, counted across all tables, its index in the caller's table.
-pub data Positions { expected: List<Int> = [], actual: List<Int> = [] }
+// A table of the snapshot. It keeps all its columns, and `checked` has the positions of the
+// expected ones among them.
+pub data OldTable { stored: ActualTable, checked: List<Int> }
 
-pub data Sorted { tables: List<SortedTable> = [], positions: Positions = Positions {} }
+// For each sorted row, counted across all tables, its index in the caller's table.
+pub data Positions { expected: List<Int> = [], actual: List<Int> = [], old_rows: List<Int> = [] }
+
+// `old_tables` has one for each of `tables`, or none at all if there's no snapshot.
+pub data Sorted {
+  tables: List<SortedTable> = [],
+  old_tables: List<OldTable> = [],
+  positions: Positions = Positions {},
+}
 
 pub spec fn are_sortings_of(
   sorted: [SortedTable],
@@ -36,8 +45,12 @@ spec fn is_sorted_table(sides: SortedTable, wanted: ExpectedTable, actual: [Actu
     and is_sorting_of(sides.actual, validation.checked_rows(wanted, actual), is_value_before)
 }
 
-pub fn sort_tables(expected: [ExpectedTable], actual: [ActualTable]) -> Sorted {
-  claim succeeds == comparable.are_comparable(expected, actual)
+pub fn sort_tables(
+  expected: [ExpectedTable],
+  actual: [ActualTable],
+  snapshot: Snapshot? = none,
+) -> Sorted {
+  claim succeeds == comparable.are_comparable(expected, actual, snapshot)
   claim if succeeds { are_sortings_of(result.tables, expected, actual) }
 
   proof cells_have_one_order()
@@ -52,7 +65,29 @@ pub fn sort_tables(expected: [ExpectedTable], actual: [ActualTable]) -> Sorted {
     })
   }
 
+  if snapshot is some(before) {
+    validation.validate_snapshot(expected, before.tables)
+    for wanted in expected {
+      sorted.old_tables.push(sort_old_table(wanted, before.tables, edit sorted.positions.old_rows))
+    }
+  }
+
   sorted
+}
+
+fn sort_old_table(
+  wanted: ExpectedTable,
+  old_tables: [ActualTable],
+  edit positions: List<Int>,
+) -> OldTable {
+  stored = old_tables[
+    old_tables.find_where(each => each.name == wanted.name) else panic("it was validated")
+  ]
+  rows = sort_rows(stored.rows, edit positions, is_value_before)
+  OldTable {
+    stored: ActualTable { name: stored.name, columns: stored.columns, rows },
+    checked: wanted.columns.map(name => stored.columns.find(name) else panic("it was validated")),
+  }
 }
 
 // Returns the rows in order, and adds to `positions` where each one came from.

@@ -11,6 +11,25 @@ test "each table's rows are sorted, and their positions are kept" {
   expect sorted.positions == Positions { expected: [1, 0, 0], actual: [1, 2, 0, 0] }
 }
 
+test "a snapshot's tables are put in the expected order, and keep all their columns" {
+  snapshot = Snapshot {
+    tables: [stored("tags word: x"), stored("logs n: 1"), stored("users age id: 40 7, 30 8")],
+  }
+
+  sorted = sort_tables(
+    [wanted("users id:"), wanted("tags word:")],
+    [stored("users id:"), stored("tags word:")],
+    snapshot,
+  )
+
+  expect sorted.old_tables == [
+    OldTable { stored: stored("users age id: 30 8, 40 7"), checked: [1] },
+    OldTable { stored: stored("tags word: x"), checked: [0] },
+  ]
+
+  expect sorted.positions.old_rows == [1, 0, 0]
+}
+
 test "any two different cells have one order" (a: Cell, b: Cell, c: Cell) {
   expect [is_cell_before(a, b), a == b, is_cell_before(b, a)].count(holds => holds) == 1
   expect is_cell_before(a, c) or not (is_cell_before(a, b) and is_cell_before(b, c))

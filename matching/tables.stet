@@ -21,7 +21,10 @@ pub data ExpectedTable {
 // The rows that a table does hold. It may have more columns than the expected one, in any order.
 pub data ActualTable { name: Text, columns: List<Text>, rows: List<List<Value>> }
 
-pub type Side = expected | actual
+// What the tables held before the code ran. Its rows are the old rows.
+pub data Snapshot { tables: List<ActualTable> }
+
+pub type Side = expected | actual | snapshot
 
 // Returns the exact value that the cell asks for, or none if it's a label.
 pub fn Cell.value(self) -> Value? {

@@ -7,6 +7,7 @@ import ./tables { ActualTable, Cell, ExpectedTable, Side, Value }
 // A `row` is an index into the rows of the table on that side.
 pub type Fault =
   | missing_table
+  | missing_snapshot_table
   | repeated_table(Side)
   | missing_column(Side, Text)
   | repeated_column(Side, Text)
@@ -21,6 +22,7 @@ pub Invalid is Shown {
   fn text(self) -> Text {
     problem = match @fault {
       :missing_table => "there's no actual table of this name"
+      :missing_snapshot_table => "there's no snapshot table of this name"
       :repeated_table(side) => "two {side.name} tables have this name"
       :missing_column(side, column) => "the {side.name} table has no column {column}"
       :repeated_column(side, column) => "the {side.name} table has two columns named {column}"
@@ -54,7 +56,7 @@ pub fn validate(expected: [ExpectedTable], actual: [ActualTable]) -> List<List<L
       and every t, wanted in expected { identical(result[t], checked_rows(wanted, actual)) }
   }
 
-  claim succeeds == comparable.are_comparable(expected, actual)
+  claim succeeds == comparable.have_no_fault(expected, actual)
 
   var names = Set<Text>(), labels = Set<Text>()
   for t, wanted in expected {
@@ -74,7 +76,16 @@ pub fn validate(expected: [ExpectedTable], actual: [ActualTable]) -> List<List<L
   }
 
   for wanted in expected { check_labels(wanted, labels) }
-  expected.map(wanted => actual_rows(wanted, actual))
+  expected.map(wanted => stored_rows(wanted, actual, :actual))
+}
+
+// The expected tables have to be valid.
+pub fn validate_snapshot(expected: [ExpectedTable], old_tables: [ActualTable]) {
+  claim if expected.all(wanted => comparable.is_well_formed(wanted)) {
+    succeeds == every wanted in expected { comparable.is_stored(wanted, old_tables) }
+  }
+
+  for wanted in expected { _ = stored_rows(wanted, old_tables, :snapshot) }
 }
 
 fn add_labels(wanted: ExpectedTable, edit labels: Set<Text>) {
@@ -121,24 +132,25 @@ fn check_expected(wanted: ExpectedTable) {
   check_keys(wanted, :expected, wanted.rows, Cell.null)
 }
 
-fn actual_rows(wanted: ExpectedTable, actual: [ActualTable]) -> List<List<Value>> {
+fn stored_rows(wanted: ExpectedTable, actual: [ActualTable], side: Side) -> List<List<Value>> {
   claim if succeeds { identical(result, checked_rows(wanted, actual)) }
   claim if comparable.is_well_formed(wanted) { succeeds == comparable.is_stored(wanted, actual) }
 
-  stored = actual.first_where(each => each.name == wanted.name) else refuse(wanted, :missing_table)
-  if actual.count(each => each.name == wanted.name) > 1 { refuse(wanted, :repeated_table(:actual)) }
+  stored = actual.first_where(each => each.name == wanted.name)
+    else refuse(wanted, if side is :snapshot { :missing_snapshot_table } else { :missing_table })
+  if actual.count(each => each.name == wanted.name) > 1 { refuse(wanted, :repeated_table(side)) }
   if stored.rows.find_where(row => row.size != stored.columns.size) is some(row) {
-    refuse(wanted, :wrong_width(:actual, row))
+    refuse(wanted, :wrong_width(side, row))
   }
 
   positions = wanted.columns.map(column => {
-    at = stored.columns.find(column) else refuse(wanted, :missing_column(:actual, column))
-    if stored.columns[at + 1..].has(column) { refuse(wanted, :repeated_column(:actual, column)) }
+    at = stored.columns.find(column) else refuse(wanted, :missing_column(side, column))
+    if stored.columns[at + 1..].has(column) { refuse(wanted, :repeated_column(side, column)) }
     at
   })
 
   rows = stored.rows.map(row => positions.map(at => row[at]))
-  check_keys(wanted, :actual, rows, Value.null)
+  check_keys(wanted, side, rows, Value.null)
   rows
 }
 

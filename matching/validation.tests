@@ -63,3 +63,23 @@ test "a misspelled label is refused, and one that's defined further down isn't" 
   expect refusal([users([[:label("ann"), :label("bob")], [:label("bob"), :null]])], [stored([])])
     == "accepted"
 }
+
+fn snapshot_refusal(old_tables: [ActualTable]) -> Text {
+  validate_snapshot([users([])], old_tables) catch invalid { return "{invalid}" }
+  "accepted"
+}
+
+test "a snapshot is refused for the same faults as the actual tables, as a side of its own" {
+  expect snapshot_refusal([stored([[:int(1), :null]])]) == "accepted"
+  expect snapshot_refusal([]) == "users: there's no snapshot table of this name"
+  expect snapshot_refusal([stored([]), stored([])]) == "users: two snapshot tables have this name"
+  expect snapshot_refusal([ActualTable { ..stored([]), columns: ["id"] }])
+    == "users: the snapshot table has no column boss"
+  expect snapshot_refusal([ActualTable { ..stored([]), columns: ["id", "boss", "boss"] }])
+    == "users: the snapshot table has two columns named boss"
+  expect snapshot_refusal([stored([[:int(1)]])])
+    == "users: snapshot row 0 doesn't have one cell for each column"
+  expect snapshot_refusal([stored([[:null, :null]])]) == "users: snapshot row 0 has a null key"
+  expect snapshot_refusal([stored([[:int(1), :null], [:int(1), :int(1)]])])
+    == "users: snapshot row 1 has the same key as an earlier row"
+}
