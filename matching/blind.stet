@@ -19,7 +19,10 @@ pub fn pair_blindly(problem: Problem) -> Pairing? {
   (table_id, column) = try suspect_column(problem)
   blind = pair_greedily(problem.without_values(table_id, column))
   var pairing = Pairing(problem)
-  for row, fate in blind.fates { pairing.decide(problem, row, fate) }
+  for row, fate in blind.fates {
+    if not problem.pinned.has(row) { pairing.decide(problem, row, fate) }
+  }
+
   pairing
 }
 

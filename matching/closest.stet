@@ -4,7 +4,6 @@ import ./blind { pair_blindly }
 import ./budget { Budget }
 import ./cost { Cost }
 import ./greedy { pair_greedily }
-import ./leftovers { Leftovers }
 import ./pairing { Fate, Pairing }
 import ./problem { Problem }
 import ./trades { trade_partners }
@@ -42,11 +41,11 @@ fn Scope.allows(self, problem: Problem, pairing: Pairing, row: Int, fate: Fate) 
 // Returns true if there's no better pairing than the one that it leaves. A narrow search can end
 // where a wide one would use up the budget, and it's often enough.
 fn search_ever_wider(problem: Problem, edit pairing: Pairing, edit budget: Budget) -> Bool {
-  leftovers = Leftovers(problem)
-  forced = Cost { unlike_rows: leftovers.row_count }.plus_cells(leftovers.cell_count)
+  forced = Pairing(problem).cost()
 
   // With a look-alike for every row and no wrong cell, it would be a match.
-  floor = if leftovers.surplus.all(rows => rows == 0) { forced.plus_cells(1) } else { forced }
+  has_look_alikes = problem.look_counts.all(((expected, actual)) => expected == actual)
+  floor = if has_look_alikes and forced.mistakes == 0 { forced.plus_cells(1) } else { forced }
 
   // A lone fault is sought first. It has at most one wrong cell beyond those that are forced.
   past_lone = Cost { ..forced.plus_cells(2), mistakes: forced.mistakes + 1 }
@@ -110,7 +109,8 @@ fn cost_of_parting(pairing: Pairing, table_id: Int) -> Cost {
 
 // Returns the rows whose fates a search has to choose, in the order that it should.
 fn rows_to_search(problem: Problem, pairing: Pairing, scope: Scope) -> List<Int> {
-  rows = List.filled_by(problem.expected.size, row => row)
+  rows =
+    List.filled_by(problem.expected.size, row => row).filter(row => not problem.pinned.has(row))
   if scope is :most_alike {
     return rows.filter(row => not problem.is_one_of_a_kind(problem.expected[row].look))
   }
@@ -127,7 +127,8 @@ fn rows_to_search(problem: Problem, pairing: Pairing, scope: Scope) -> List<Int>
 
   ordered.extend(rows)
   linked = problem.linked_tables()
-  ordered.keys().filter(row => linked[problem.expected[row].table_id])
+  ordered.keys()
+    .filter(row => linked[problem.expected[row].table_id] and not problem.pinned.has(row))
 }
 
 // Changes to the best pairing that it finds, if that's better and costs less than `ceiling`.
@@ -207,7 +208,7 @@ fn improve(
 fn drop_unrelated_pairs(problem: Problem, edit pairing: Pairing) {
   for row, expected in problem.expected {
     partner = pairing.partner(row) else continue
-    if problem.actual[partner].look == expected.look { continue }
+    if problem.actual[partner].look == expected.look or problem.pinned.has(row) { continue }
 
     wrong_count = pairing.wrong_count
     pairing.reopen(problem, row)

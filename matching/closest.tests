@@ -1,8 +1,8 @@
 import ./samples { problem_of }
 
-fn closest(expected: [Str], actual: [Str], steps: Size = 10_000) -> Closest {
+fn closest(expected: [Str], actual: [Str], steps: Size = 10_000, old_keys: [Int] = []) -> Closest {
   var budget = Budget(steps)
-  find_closest(problem_of(expected, actual), edit budget)
+  find_closest(problem_of(expected, actual, old_keys), edit budget)
 }
 
 const orders_and_lines = ["orders id: @a, @b", "lines order sku: @a w, @a x, @b y, @b z"]
@@ -94,4 +94,29 @@ test "the search parts two look-alikes where that saves just one mistake" {
   expect pairing.cost().mistakes == 2
   expect improve(problem, edit pairing, :all_pairings, Cost {}, pairing.cost(), edit budget)
   expect pairing.cost().mistakes == 1
+}
+
+test "a row with an old key is paired with the row of that key, however they differ" {
+  expected = ["users id name age: 1 Ann 30, 2 Bob 40"]
+  actual = ["users id name age: 1 Bob 40, 2 Ann 30"]
+  expect closest(expected, actual).pairing.fates == [:paired(1), :paired(0)]
+
+  found = closest(expected, actual, old_keys: [1, 2])
+  expect found.pairing.fates == [:paired(0), :paired(1)] and found.is_best
+}
+
+test "a row with an old key takes no new row, and gives its own to none" {
+  expected = ["users id name: 1 Ann, @b Bob", "notes by to: @b @b"]
+  lost = closest(expected, ["users id name: 2 Ann", "notes by to: 2 2"], old_keys: [1])
+  expect lost.pairing.fates == [:missing, :paired(0), :paired(1)] and lost.is_best
+
+  renamed = closest(expected, ["users id name: 1 Bob", "notes by to: 1 1"], old_keys: [1])
+  expect renamed.pairing.fates == [:paired(0), :missing, :paired(1)] and renamed.is_best
+}
+
+test "it takes no search to know that what's wrong in a row with an old key has to be" {
+  expected = ["users id name age: 1 Ann 30, @b Bob 40, @c Bob 40", "notes by: @b, @c"]
+  actual = ["users id name age: 1 Al 31, 2 Bob 40, 3 Bob 40", "notes by: 2, 3"]
+  found = closest(expected, actual, 0, old_keys: [1])
+  expect found.pairing.wrong_count == 2 and found.is_best
 }

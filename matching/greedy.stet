@@ -96,7 +96,7 @@ fn Greedy.pair_certain_rows(edit self, problem: Problem) {
   var actual_of_look = List.filled(problem.looks.size, 0)
   for at, actual in problem.actual { actual_of_look[actual.look] = at }
   for row, expected in problem.expected {
-    if problem.is_one_of_a_kind(expected.look) {
+    if problem.is_one_of_a_kind(expected.look) and not problem.pinned.has(row) {
       @decide(problem, row, :paired(actual_of_look[expected.look]))
     }
   }

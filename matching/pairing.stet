@@ -23,6 +23,7 @@ pub type Pairing {
   pub readonly bundles: Bundles,
 }
 
+// Every row starts open, apart from the pinned ones.
 pub fn Pairing.new(problem: Problem) -> Pairing {
   var referrers = List.filled(problem.expected.size, List<Referrer>())
   for row, expected in problem.expected {
@@ -31,13 +32,19 @@ pub fn Pairing.new(problem: Problem) -> Pairing {
     }
   }
 
-  Pairing {
+  var pairing = Pairing {
     fates: List.filled(problem.expected.size, Fate.open),
     owners: List.filled_by(problem.actual.size, _ => none),
     leftovers: Leftovers(problem),
     referrers,
     bundles: Bundles(problem),
   }
+
+  for row, partner in problem.pinned {
+    pairing.decide(problem, row, if partner is some(at) { :paired(at) } else { :missing })
+  }
+
+  pairing
 }
 
 // While some rows are open, this is a cost that no fates for them can beat.
@@ -100,7 +107,7 @@ pub fn Pairing.decide(edit self, problem: Problem, row: Int, fate: Fate) {
 }
 
 pub fn Pairing.reopen(edit self, problem: Problem, row: Int) {
-  require @fates[row] is not :open
+  require @fates[row] is not :open and not problem.pinned.has(row)
 
   @count_row(problem, row, -1)
   if replace(edit @fates[row], :open) is :paired(partner) { @owners[partner] = none }

@@ -15,6 +15,9 @@ pub data Table {
   key_column: Int?,
   // A column is plain if no expected row has a label in it.
   is_plain: List<Bool>,
+  plain_count: Int,
+  // The expected row that has each old key.
+  old_keys: Map<Int, Int> = Map(),
   // The actual row that has each key.
   row_by_key: Map<Int, Int> = Map(),
 }
@@ -24,7 +27,7 @@ pub data Problem {
   expected: List<Row<Want>> = [],
   actual: List<Row<Int>> = [],
   // A value's number is its position here, and the same goes for looks. A look is a table's number,
-  // followed by the values in its plain columns.
+  // followed by the values in its plain columns, and then by the key if that's an old one.
   values: Set<Value> = Set(),
   looks: Set<List<Int>> = Set(),
   // How many expected rows and actual rows have each look.
@@ -32,14 +35,20 @@ pub data Problem {
   // The expected row that each label names. If the label is a key in several tables, this is the
   // first of those rows, and the others refer to it.
   homes: Map<Text, Int> = Map(),
+  // The expected rows that have old keys, each with the actual row of that key if there is one.
+  // They can't be paired in any other way.
+  pinned: Map<Int, Int?> = Map(),
 }
 
-pub fn Problem.new(sorted: [SortedTable]) -> Problem {
+// `old_keys` has each key from a snapshot that an expected row has, with its table. No actual row
+// may have any other old key.
+pub fn Problem.new(sorted: [SortedTable], old_keys: Set<(Int, Value)> = Set()) -> Problem {
   var problem = Problem { homes: find_homes(sorted) }
   for table_id, sides in sorted {
     is_plain = List.filled_by(sides.width, c => sides.expected.all(row => row[c] is not :label(_)))
-    problem.tables.push(Table { key_column: sides.key_column, is_plain })
-    for row in sides.expected { problem.add_expected(table_id, row) }
+    plain_count = is_plain.count(each => each)
+    problem.tables.push(Table { key_column: sides.key_column, is_plain, plain_count })
+    for row in sides.expected { problem.add_expected(table_id, row, old_keys) }
     for row in sides.actual { problem.add_actual(table_id, row) }
   }
 
@@ -79,7 +88,9 @@ fn Problem.count_looks(edit self) {
 
 pub fn Problem.table_of_look(self, look: Int) -> Int { @looks.key_at(look)[0] }
 
-pub fn Problem.values_of_look(self, look: Int) -> [Int] { @looks.key_at(look)[1..] }
+pub fn Problem.values_of_look(self, look: Int) -> [Int] {
+  @looks.key_at(look)[1..1 + @tables[@table_of_look(look)].plain_count]
+}
 
 // Whether each side has just one row of this look, so that they have to be paired.
 pub fn Problem.is_one_of_a_kind(self, look: Int) -> Bool { @look_counts[look] == (1, 1) }
@@ -125,7 +136,7 @@ fn find_homes(sorted: [SortedTable]) -> Map<Text, Int> {
   homes
 }
 
-fn Problem.add_expected(edit self, table_id: Int, row: [Cell]) {
+fn Problem.add_expected(edit self, table_id: Int, row: [Cell], old_keys: Set<(Int, Value)>) {
   var cells = List<Want>(), look: List<Int> = [table_id]
   for c, cell in row {
     if cell is :label(label) {
@@ -137,6 +148,14 @@ fn Problem.add_expected(edit self, table_id: Int, row: [Cell]) {
       cells.push(:value(value))
       if @tables[table_id].is_plain[c] { look.push(value) }
     }
+  }
+
+  if @tables[table_id].key_column is some(c)
+      and cells[c] is :value(key)
+      and old_keys.has((table_id, @values.key_at(key))) {
+    look.push(key)
+    @tables[table_id].old_keys[key] = @expected.size
+    @pinned[@expected.size] = none
   }
 
   @expected.push(Row { table_id, look: number(edit @looks, look), cells })
@@ -151,6 +170,10 @@ fn Problem.add_actual(edit self, table_id: Int, row: [Value]) {
 
   if @tables[table_id].key_column is some(key) {
     @tables[table_id].row_by_key[cells[key]] = @actual.size
+    if @tables[table_id].old_keys.get(cells[key]) is some(owner) {
+      look.push(cells[key])
+      @pinned[owner] = @actual.size
+    }
   }
 
   @actual.push(Row { table_id, look: number(edit @looks, look), cells })

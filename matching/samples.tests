@@ -18,8 +18,10 @@ pub fn stored(text: Str) -> ActualTable {
   ActualTable { name, columns, rows }
 }
 
-pub fn problem_of(expected: [Str], actual: [Str]) -> Problem {
-  Problem(sort_tables(expected.map(wanted), actual.map(stored)).tables)
+// `old_keys` are in the first table.
+pub fn problem_of(expected: [Str], actual: [Str], old_keys: [Int] = []) -> Problem {
+  sorted = sort_tables(expected.map(wanted), actual.map(stored))
+  Problem(sorted.tables, Set.of(old_keys.map(key => (0, Value.int(key)))))
 }
 
 fn parse(text: Str) -> (Text, List<Text>, List<List<Text>>) {

@@ -34,8 +34,9 @@ type Trader {
   allowance: Budget,
   // How many of an attempt's trades are made even if they fit no better, since followers may gain.
   boldness: Int = 0,
-  // The rows that have a new partner in this round, which nothing may take from them.
-  has_moved: List<Bool> = [],
+  // The rows that are pinned or have a new partner in this round. Nothing may take theirs from
+  // them.
+  is_fixed: List<Bool> = [],
   // The rows that were moved in this round, even if that was undone. No attempt starts from them.
   was_tried: List<Bool> = [],
   // The rows that this attempt has moved, with their old fates, and those that may want to follow.
@@ -64,8 +65,9 @@ pub fn trade_partners(problem: Problem, edit pairing: Pairing) {
 fn Trader.run_round(edit self, problem: Problem, edit pairing: Pairing, rows: [Int]) -> Bool {
   before = pairing.cost()
   @allowance.spend(rows.size)
-  @has_moved = List.filled(problem.expected.size, false)
-  @was_tried = @has_moved
+  @is_fixed = List.filled(problem.expected.size, false)
+  for row, _ in problem.pinned { @is_fixed[row] = true }
+  @was_tried = @is_fixed
   for row in rows.sorted_by(each => pairing.is_with_look_alike(problem, each)) {
     if @allowance.is_spent() { return false }
     if not @was_tried[row] and pairing.blame(problem, row) > 0 {
@@ -84,7 +86,7 @@ fn Trader.attempt(edit self, problem: Problem, edit pairing: Pairing, first: Int
     row = @followers.key_at(next)
     next += 1
     is_too_busy = row != first and pairing.referrers[row].size > referrers_per_move * @moves.size
-    if @has_moved[row] or is_too_busy { continue }
+    if @is_fixed[row] or is_too_busy { continue }
 
     if @trade(problem, edit pairing, row, trade_count < @boldness) { trade_count += 1 }
     if pairing.cost() < lowest {
@@ -98,7 +100,7 @@ fn Trader.attempt(edit self, problem: Problem, edit pairing: Pairing, first: Int
   for (row, _) in @moves[kept_count..] { pairing.reopen(problem, row) }
   for (row, fate) in @moves[kept_count..] {
     pairing.decide(problem, row, fate)
-    @has_moved[row] = false
+    @is_fixed[row] = false
   }
 
   @moves.clear()
@@ -145,7 +147,7 @@ fn Trader.lift(edit self, problem: Problem, edit pairing: Pairing, row: Int) {
   }
 
   @moves.push((row, pairing.fates[row]))
-  @has_moved[row] = true
+  @is_fixed[row] = true
   @was_tried[row] = true
   pairing.reopen(problem, row)
 }
@@ -197,7 +199,7 @@ fn Trader.options(
   old_fate: Fate,
 ) -> Set<Int> {
   led_to = pairing.led_to_by_referrers(problem, row).filter(partner => {
-    pairing.owners[partner] is not some(owner) or (owner != row and not @has_moved[owner])
+    pairing.owners[partner] is not some(owner) or (owner != row and not @is_fixed[owner])
   })
 
   var options = Set.of(led_to.first_items(few)), steps = 0
@@ -217,7 +219,7 @@ fn Trader.options(
     if not wrong.is_empty() and wrong.all(column => found[column] != cells[column]) { return false }
     owner = pairing.owners[partner] else return true
     owner != row
-      and not @has_moved[owner]
+      and not @is_fixed[owner]
       and columns.any(column => pairing.is_wrong(problem, owner, column))
   })
 
