@@ -6,8 +6,8 @@ import ./matching/budget { Budget }
 import ./matching/closest
 import ./matching/comparable
 import ./matching/differences
+import ./matching/old_rows { Remainder }
 import ./matching/partial_rules
-import ./matching/problem { Problem }
 import ./matching/report { Reporter }
 import ./matching/rules
 import ./matching/search
@@ -19,6 +19,7 @@ pub type Value = tables.Value
 pub type Cell = tables.Cell
 pub type ExpectedTable = tables.ExpectedTable
 pub type ActualTable = tables.ActualTable
+pub type Snapshot = tables.Snapshot
 pub type Bindings = rules.Bindings
 pub type Match = rules.Match
 pub type PartialMatch = differences.PartialMatch
@@ -27,6 +28,8 @@ pub type Miswired = differences.Miswired
 pub type WrongValue = differences.WrongValue
 pub type MissingRow = differences.MissingRow
 pub type UnexpectedRow = differences.UnexpectedRow
+pub type ChangedCell = differences.ChangedCell
+pub type LostRow = differences.LostRow
 pub type Side = tables.Side
 pub type Invalid = validation.Invalid
 pub type Fault = validation.Fault
@@ -55,17 +58,21 @@ pub const default_budget = 20_000_000
 // and narrowing are free, so with a budget of 0 it still decides whatever needs no guess. After a
 // mismatch, what's left of it is spent on finding the best partial match.
 //
+// With a `snapshot` from before the code ran, `expected` only says what should have changed.
+//
 // The order of the rows doesn't change the verdict. That's claimed in proved.stet.
 pub fn compare(
   expected: [ExpectedTable],
   actual: [ActualTable],
   budget: Size = default_budget,
+  snapshot: Snapshot? = none,
 ) -> Outcome fails Invalid {
   // It refuses just the tables that can't be compared.
-  claim succeeds == comparable.are_comparable(expected, actual, none)
+  claim succeeds == comparable.are_comparable(expected, actual, snapshot)
 
   claim if succeeds and result is :matched(found) {
-    rules.is_match(expected, actual, found) and rules.labels_are_apart(expected, found.bindings)
+    (snapshot is not none or rules.is_match(expected, actual, found))
+      and rules.labels_are_apart(expected, found.bindings)
   }
 
   claim if succeeds and result is :mismatched(partial) {
@@ -77,11 +84,21 @@ pub fn compare(
   claim if succeeds and result is :mismatched(partial) {
     partial.miswired.size + partial.wrong_values.size > 0
       or partial.missing_rows.size + partial.unexpected_rows.size > 0
+      or partial.changed_cells.size + partial.lost_rows.size > 0
   }
 
-  // It's undecided exactly when the budget is too small for the search to end. Any other outcome is
-  // the one that the search reaches with no limit.
-  claim if succeeds and unlimited_search(expected, actual) returns ending {
+  // Damage to the old rows is a mismatch, whatever the budget.
+  claim if succeeds { remainder_of(expected, actual, snapshot) returns _ }
+  claim if succeeds and remainder_of(expected, actual, snapshot) returns rest {
+    rest.damage.is_empty() or (snapshot is not none and result is :mismatched(_))
+  }
+
+  // Otherwise it's undecided exactly when the budget is too small for the search to end. Any other
+  // outcome is the one that the search reaches with no limit.
+  claim if succeeds
+      and remainder_of(expected, actual, snapshot) returns rest
+      and rest.damage.is_empty()
+      and unlimited_search(expected, actual, snapshot) returns ending {
     match result {
       :undecided => budget < ending.budget_needed
       :matched(_) => budget >= ending.budget_needed and ending.verdict is :found(_)
@@ -89,16 +106,22 @@ pub fn compare(
     }
   }
 
-  claim if succeeds and result is not :undecided { unlimited_search(expected, actual) returns _ }
+  claim if succeeds
+      and result is not :undecided
+      and remainder_of(expected, actual, snapshot) returns rest
+      and rest.damage.is_empty() {
+    unlimited_search(expected, actual, snapshot) returns _
+  }
 
-  sorted = sorting.sort_tables(expected, actual)
-  problem = Problem(sorted.tables)
-  reporter = Reporter { expected, problem, positions: sorted.positions }
+  sorted = sorting.sort_tables(expected, actual, snapshot)
+  remainder = old_rows.set_aside(take sorted.tables, sorted.old_tables)
+  reporter = Reporter(expected, remainder, sorted.positions)
   var allowance = Budget(budget)
-  match search.find_match(problem, edit allowance) {
-    :found(partners) => {
+  verdict = search.find_match(remainder.problem, edit allowance)
+  match verdict {
+    :found(partners) if remainder.damage.is_empty() => {
       found = reporter.describe_match(partners)
-      if not rules.confirm_match(expected, actual, found) {
+      if snapshot is none and not rules.confirm_match(expected, actual, found) {
         panic("the search found a false match")
       }
 
@@ -108,8 +131,10 @@ pub fn compare(
 
       :matched(found)
     }
-    :impossible => {
-      partial = reporter.describe_mismatch(closest.find_closest(problem, edit allowance))
+    :out_of_budget if remainder.damage.is_empty() => :undecided
+    else => {
+      partial =
+        reporter.describe_mismatch(closest.find_closest(remainder.problem, edit allowance, verdict))
       if not rules.confirm_labels_apart(expected, partial.bindings) {
         panic("two labels share a key")
       }
@@ -121,12 +146,24 @@ pub fn compare(
       if not differences.shows_a_difference(partial) { panic("the search missed a match") }
       :mismatched(partial)
     }
-    :out_of_budget => :undecided
   }
 }
 
-fn unlimited_search(expected: [ExpectedTable], actual: [ActualTable]) -> search.Ending {
-  search.search_to_the_end(Problem(sorting.sort_tables(expected, actual).tables))
+fn unlimited_search(
+  expected: [ExpectedTable],
+  actual: [ActualTable],
+  snapshot: Snapshot? = none,
+) -> search.Ending {
+  search.search_to_the_end(remainder_of(expected, actual, snapshot).problem)
+}
+
+fn remainder_of(
+  expected: [ExpectedTable],
+  actual: [ActualTable],
+  snapshot: Snapshot?,
+) -> Remainder {
+  sorted = sorting.sort_tables(expected, actual, snapshot)
+  old_rows.set_aside(take sorted.tables, sorted.old_tables)
 }
 
 // Returns the bindings, or fails if the tables don't match or it's undecided whether they do.
@@ -134,18 +171,19 @@ pub fn expect_match(
   expected: [ExpectedTable],
   actual: [ActualTable],
   budget: Size = default_budget,
+  snapshot: Snapshot? = none,
 ) -> Bindings fails Invalid | NoMatch {
   // The keys are those of a real match of these tables, and no two in one table are the same.
   claim if succeeds {
     any compare returned :matched(found) {
       identical(result, found.bindings)
-        and rules.is_match(expected, actual, found)
+        and (snapshot is not none or rules.is_match(expected, actual, found))
         and rules.labels_are_apart(expected, result)
     }
   }
 
   // A match is never refused, and a mismatch and an undecided search are never confused.
-  claim compare(expected, actual, budget) called and compare.calls.size == 1
+  claim compare(expected, actual, budget, snapshot) called and compare.calls.size == 1
   claim every compare returned outcome {
     match outcome {
       :matched(_) => succeeds
@@ -154,7 +192,7 @@ pub fn expect_match(
     }
   }
 
-  match compare(expected, actual, budget) {
+  match compare(expected, actual, budget, snapshot) {
     :matched(found) => found.bindings
     :mismatched(partial) => fail NoMatch.mismatched("{partial}")
     :undecided => fail NoMatch.undecided(budget)

@@ -6,15 +6,30 @@ import ./cost { Cost }
 import ./greedy { pair_greedily }
 import ./pairing { Fate, Pairing }
 import ./problem { Problem }
+import ./search { Verdict }
 import ./trades { trade_partners }
 
 // `is_best` is false if the budget wasn't enough to rule out every better pairing.
 pub data Closest { pairing: Pairing, is_best: Bool }
 
-// The problem has to be one that has no match.
-pub fn find_closest(problem: Problem, edit budget: Budget) -> Closest {
+// `verdict` is that of the search for a match. Even a match is only a partial one if the old rows
+// that were set aside are damaged.
+pub fn find_closest(
+  problem: Problem,
+  edit budget: Budget,
+  verdict: Verdict = :impossible,
+) -> Closest {
+  if verdict is :found(partners) {
+    var matched = Pairing(problem)
+    for row, partner in partners {
+      if not problem.pinned.has(row) { matched.decide(problem, row, :paired(partner)) }
+    }
+
+    return Closest { pairing: matched, is_best: true }
+  }
+
   var pairing = pair_greedily(problem)
-  is_best = search_ever_wider(problem, edit pairing, edit budget)
+  is_best = search_ever_wider(problem, edit pairing, edit budget, verdict is :out_of_budget)
   drop_unrelated_pairs(problem, edit pairing)
   Closest { pairing, is_best }
 }
@@ -40,12 +55,21 @@ fn Scope.allows(self, problem: Problem, pairing: Pairing, row: Int, fate: Fate) 
 
 // Returns true if there's no better pairing than the one that it leaves. A narrow search can end
 // where a wide one would use up the budget, and it's often enough.
-fn search_ever_wider(problem: Problem, edit pairing: Pairing, edit budget: Budget) -> Bool {
+fn search_ever_wider(
+  problem: Problem,
+  edit pairing: Pairing,
+  edit budget: Budget,
+  may_match: Bool,
+) -> Bool {
   forced = Pairing(problem).cost()
 
   // With a look-alike for every row and no wrong cell, it would be a match.
   has_look_alikes = problem.look_counts.all(((expected, actual)) => expected == actual)
-  floor = if has_look_alikes and forced.mistakes == 0 { forced.plus_cells(1) } else { forced }
+  floor = if has_look_alikes and forced.mistakes == 0 and not may_match {
+    forced.plus_cells(1)
+  } else {
+    forced
+  }
 
   // A lone fault is sought first. It has at most one wrong cell beyond those that are forced.
   past_lone = Cost { ..forced.plus_cells(2), mistakes: forced.mistakes + 1 }

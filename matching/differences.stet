@@ -13,6 +13,8 @@ pub data PartialMatch {
   wrong_values: List<WrongValue> = [],
   missing_rows: List<MissingRow> = [],
   unexpected_rows: List<UnexpectedRow> = [],
+  changed_cells: List<ChangedCell> = [],
+  lost_rows: List<LostRow> = [],
   // False if the budget wasn't enough to rule out every better pairing.
   is_best: Bool,
 }
@@ -38,11 +40,26 @@ pub data MissingRow { table_name: Text, expected_row: Int, cells: List<Cell> }
 // `values` has just the columns that were checked.
 pub data UnexpectedRow { table_name: Text, actual_row: Int, values: List<Value> }
 
+// A cell of an old row that should have stayed as it was.
+pub data ChangedCell {
+  table_name: Text,
+  old_row: Int,
+  actual_row: Int,
+  column: Text,
+  was: Value,
+  found: Value,
+}
+
+// An old row that should have stayed. `values` has just the columns that were checked.
+pub data LostRow { table_name: Text, old_row: Int, values: List<Value> }
+
 pub fn shows_a_difference(partial: PartialMatch) -> Bool {
   partial.miswired.size > 0
     or partial.wrong_values.size > 0
     or partial.missing_rows.size > 0
     or partial.unexpected_rows.size > 0
+    or partial.changed_cells.size > 0
+    or partial.lost_rows.size > 0
 }
 
 pub PartialMatch is Shown {
@@ -51,6 +68,8 @@ pub PartialMatch is Shown {
     for each in @wrong_values { lines.push("{each}") }
     for each in @missing_rows { lines.push("{each}") }
     for each in @unexpected_rows { lines.push("{each}") }
+    for each in @changed_cells { lines.push("{each}") }
+    for each in @lost_rows { lines.push("{each}") }
     if not @is_best {
       lines.push("There's no match, but a larger budget may find a closer one.")
     }
@@ -88,4 +107,15 @@ pub UnexpectedRow is Shown {
   fn text(self) -> Text {
     "{@table_name}: actual row {@actual_row} wasn't expected: {@values}"
   }
+}
+
+pub ChangedCell is Shown {
+  fn text(self) -> Text {
+    row = "{@table_name} old row {@old_row} (actual row {@actual_row})"
+    "{row}: {@column} was {@was}, but is {@found}"
+  }
+}
+
+pub LostRow is Shown {
+  fn text(self) -> Text { "{@table_name}: old row {@old_row} is lost: {@values}" }
 }

@@ -1,19 +1,44 @@
 // Puts a pairing of numbered rows back into the caller's terms.
 
 import ./closest { Closest }
-import ./differences { MissingRow, Miswired, PartialMatch, Place, UnexpectedRow, WrongValue }
+import ./differences {
+  ChangedCell, LostRow, MissingRow, Miswired, PartialMatch, Place, UnexpectedRow, WrongValue,
+}
+import ./old_rows { Damage, NumberedRow, Remainder }
 import ./pairing { Pairing }
 import ./problem { Problem, Row }
 import ./rules { Bindings, Match }
 import ./sorting { Positions }
 import ./tables { ExpectedTable, Value }
 
-pub data Reporter { expected: [ExpectedTable], problem: read Problem, positions: read Positions }
+pub type Reporter {
+  expected: [ExpectedTable],
+  problem: read Problem,
+  damage: read Damage,
+  positions: read Positions,
+  // For each of the problem's actual rows, its index in the caller's table.
+  actual_positions: List<Int>,
+}
+
+pub fn Reporter.new(
+  expected: [ExpectedTable],
+  remainder: Remainder,
+  positions: Positions,
+) -> Reporter {
+  actual_positions = remainder.numbers.map(number => positions.actual[number])
+  Reporter {
+    expected,
+    problem: remainder.problem,
+    damage: remainder.damage,
+    positions,
+    actual_positions,
+  }
+}
 
 pub fn Reporter.describe_match(self, partners: [Int]) -> Match {
   var rows = @expected.map(wanted => List.filled(wanted.rows.size, 0))
   for at, row in @problem.expected {
-    rows[row.table_id][@positions.expected[at]] = @positions.actual[partners[at]]
+    rows[row.table_id][@positions.expected[at]] = @actual_positions[partners[at]]
   }
 
   Match { bindings: match_bindings(@problem, partners), rows }
@@ -37,7 +62,7 @@ pub fn Reporter.describe_mismatch(self, closest: Closest) -> PartialMatch {
     table_id = @problem.expected[at].table_id
     expected_row = @positions.expected[at]
     if pairing.partner(at) is some(partner) {
-      partial.rows[table_id][expected_row] = @positions.actual[partner]
+      partial.rows[table_id][expected_row] = @actual_positions[partner]
       @add_wrong_cells(edit partial, pairing, at, partner)
     } else {
       wanted = @expected[table_id]
@@ -46,17 +71,45 @@ pub fn Reporter.describe_mismatch(self, closest: Closest) -> PartialMatch {
     }
   }
 
-  for at in callers_order(@problem.actual, @positions.actual) {
+  for at in callers_order(@problem.actual, @actual_positions) {
     if pairing.owners[at] is not none { continue }
     row = @problem.actual[at]
     partial.unexpected_rows.push(UnexpectedRow {
       table_name: @expected[row.table_id].name,
-      actual_row: @positions.actual[at],
+      actual_row: @actual_positions[at],
       values: row.cells.map(value => @problem.values.key_at(value)),
     })
   }
 
+  @add_damage(edit partial)
   partial
+}
+
+fn Reporter.add_damage(self, edit partial: PartialMatch) {
+  for (was, now) in @damage.changed.sorted_by(each => @old_place(each.0)) {
+    wanted = @expected[was.table_id]
+    for c, column in wanted.columns {
+      if was.values[c] == now.values[c] { continue }
+      partial.changed_cells.push(ChangedCell {
+        table_name: wanted.name,
+        old_row: @positions.old_rows[was.number],
+        actual_row: @positions.actual[now.number],
+        column,
+        was: was.values[c],
+        found: now.values[c],
+      })
+    }
+  }
+
+  partial.lost_rows = @damage.lost.sorted_by(was => @old_place(was)).map(was => LostRow {
+    table_name: @expected[was.table_id].name,
+    old_row: @positions.old_rows[was.number],
+    values: was.values,
+  })
+}
+
+fn Reporter.old_place(self, was: NumberedRow) -> (Int, Int) {
+  (was.table_id, @positions.old_rows[was.number])
 }
 
 // Returns the numbers of one side's rows, in the order that the caller gave them.
@@ -79,7 +132,7 @@ fn Reporter.add_wrong_cells(
     place = Place {
       table_name: wanted.name,
       expected_row: @positions.expected[at],
-      actual_row: @positions.actual[partner],
+      actual_row: @actual_positions[partner],
       row_label: @label_of(at),
       column: wanted.columns[c],
     }

@@ -1,0 +1,93 @@
+// Checks the old rows that no expected row speaks for, and sets them aside. That takes no guess, so
+// the searches never see them, and they can't pass for new rows.
+
+import ./problem { Problem }
+import ./sorting { OldTable, SortedTable }
+import ./tables { Value }
+
+// A row's checked values, and its number among the sorted rows of its side.
+pub data NumberedRow { table_id: Int, number: Int, values: List<Value> }
+
+// What went wrong with the rows that were set aside. A changed row is given as it was and as it is.
+pub data Damage { changed: List<(NumberedRow, NumberedRow)> = [], lost: List<NumberedRow> = [] }
+
+pub fn Damage.is_empty(self) -> Bool { @changed.is_empty() and @lost.is_empty() }
+
+// What's left to search. `numbers` has the sorted number of each of the problem's actual rows.
+pub data Remainder { problem: Problem, numbers: List<Int>, damage: Damage }
+
+// Works through the tables in order. The counts are of the rows in the earlier ones.
+type Sifter {
+  old_count: Int = 0,
+  actual_count: Int = 0,
+  old_keys: Set<(Int, Value)> = Set(),
+  damage: Damage = Damage {},
+}
+
+pub fn set_aside(take sorted: List<SortedTable>, old_tables: [OldTable]) -> Remainder {
+  var sifter = Sifter {}, numbers = List<Int>()
+  for table_id, edit sides in sorted {
+    var is_aside = List.filled(sides.actual.size, false)
+    if old_tables.get(table_id) is some(before) {
+      sifter.sift(table_id, sides, before, edit is_aside)
+      sifter.old_count += before.stored.rows.size
+    }
+
+    for at, row in take replace(edit sides.actual, []) {
+      if is_aside[at] { continue }
+      sides.actual.push(row)
+      numbers.push(sifter.actual_count + at)
+    }
+
+    sifter.actual_count += is_aside.size
+  }
+
+  Remainder { problem: Problem(sorted, sifter.old_keys), numbers, damage: sifter.damage }
+}
+
+fn Sifter.sift(
+  edit self,
+  table_id: Int,
+  sides: SortedTable,
+  before: OldTable,
+  edit is_aside: [Bool],
+) {
+  expected_keys = Set.of(sides.expected.filter_map(row => row[try sides.key_column].value()))
+
+  // Equal rows are next to each other, so this only has to hold the first of them that's free.
+  var next_free = Map<List<Value>, Int>()
+  for at, row in reverse sides.actual { next_free[identity(sides, row)] = at }
+
+  for r, row in before.stored.rows {
+    values = before.checked.map(c => row[c])
+    if sides.key_column is some(c) and expected_keys.has(values[c]) {
+      @old_keys.add((table_id, values[c]))
+      continue
+    }
+
+    was = NumberedRow { table_id, number: @old_count + r, values }
+    at = take_successor(sides, edit next_free, was.values) else {
+      @damage.lost.push(was)
+      continue
+    }
+
+    is_aside[at] = true
+    if sides.actual[at] != was.values {
+      now = NumberedRow { table_id, number: @actual_count + at, values: sides.actual[at] }
+      @damage.changed.push((was, now))
+    }
+  }
+}
+
+// Returns what makes a row the same one before and after: its key, or else all that's checked.
+fn identity(sides: SortedTable, row: [Value]) -> [Value] {
+  if sides.key_column is some(c) { row[c..c + 1] } else { row }
+}
+
+// Returns the actual row that an old one accounts for, which no other can then have.
+fn take_successor(sides: SortedTable, edit next_free: Map<List<Value>, Int>, was: [Value]) -> Int? {
+  edit next = next_free.get(identity(sides, was)) else return none
+  if identity(sides, try sides.actual.get(next)) != identity(sides, was) { return none }
+  next += 1
+  next - 1
+}

@@ -1,0 +1,84 @@
+import unknownkeys { Outcome, Snapshot, compare, default_budget }
+import /matching/samples { stored, wanted }
+
+fn outcome(
+  before: [Str],
+  expected: [Str],
+  actual: [Str],
+  budget: Size = default_budget,
+) -> Outcome {
+  compare(expected.map(wanted), actual.map(stored), budget, Snapshot { tables: before.map(stored) })
+}
+
+fn shown(
+  before: [Str],
+  expected: [Str],
+  actual: [Str],
+  budget: Size = default_budget,
+) -> List<Text> {
+  match outcome(before, expected, actual, budget) {
+    :matched(_) => []
+    :mismatched(partial) => "{partial}".lines().map(line => "{line}")
+    :undecided => ["undecided"]
+  }
+}
+
+test "old rows needn't be expected, and positions count them" {
+  found = outcome(
+    ["users id name: 5 Ann", "notes user: 5"],
+    ["users id name: @a Ann", "notes user: @a, 5"],
+    ["users id name: 5 Ann, 3 Ann", "notes user: 5, 3, 5"],
+  )
+
+  :matched(matched) = found else panic("it should match")
+  expect matched.bindings["a"] == :int(3) and matched.rows == [[1], [1, 2]]
+}
+
+test "no old row passes for a new one" {
+  expect shown(["users id name: 5 Ann"], ["users id name: @a Ann"], ["users id name: 5 Ann"])
+    == [`users: expected row 0 is missing: [<a>, "Ann"]`]
+  expect shown(["users id name: 5 Bob"], ["users id name: @a Ann"], ["users id name: 5 Ann"]) == [
+    `users: expected row 0 is missing: [<a>, "Ann"]`,
+    `users old row 0 (actual row 0): name was "Bob", but is "Ann"`,
+  ]
+}
+
+test "an old key that's spelled out says what its row should hold now" {
+  before = ["users id name: 5 Ann"]
+  expected = ["users id name: 5 Anne"]
+  expect shown(before, expected, ["users id name: 5 Anne"]).is_empty()
+  expect shown(before, expected, ["users id name: 6 Anne"]) == [
+    `users: expected row 0 is missing: [5, "Anne"]`,
+    `users: actual row 0 wasn't expected: [6, "Anne"]`,
+  ]
+}
+
+test "changed cells and then lost rows come last, by table, old row and column" {
+  before = ["a id x y: 4 0 0, 3 0 0, 2 0 0, 1 0 0", "b id x: 1 0, 0 0"]
+  expect shown(before, ["b id x:", "a id y x:"], ["a id x y: 1 0 5, 3 6 7", "b id x: 1 8, 2 0"])
+    == [
+      "b: actual row 1 wasn't expected: [2, 0]",
+      "b old row 0 (actual row 0): x was 0, but is 8",
+      "a old row 1 (actual row 1): y was 0, but is 7",
+      "a old row 1 (actual row 1): x was 0, but is 6",
+      "a old row 3 (actual row 0): y was 0, but is 5",
+      "b: old row 1 is lost: [0, 0]",
+      "a: old row 0 is lost: [4, 0, 0]",
+      "a: old row 2 is lost: [2, 0, 0]",
+    ]
+}
+
+test "without a key, each old row accounts for one row that's equal in the checked columns" {
+  before = ["tags word seen: x 1, x 2, y 3"]
+  expect shown(before, ["tags word:"], ["tags word seen: y 0, x 0, x 0"]).is_empty()
+  expect shown(before, ["tags word:"], ["tags word: x, y, y"])
+    == [`tags: actual row 2 wasn't expected: ["y"]`, `tags: old row 1 is lost: ["x"]`]
+}
+
+test "a lost row is a mismatch even if the rest is undecided" {
+  expected = ["n id next: @a @b, @b @c, @c @d, @d @a", "tags word:"]
+  actual = ["n id next: 1 3, 2 1, 3 4, 4 2", "tags word:"]
+  expect shown(["n id next:", "tags word:"], expected, actual, 0) == ["undecided"]
+  expect shown(["n id next:", "tags word: x"], expected, actual, each(0, default_budget))
+    == [`tags: old row 0 is lost: ["x"]`]
+}
