@@ -15,6 +15,12 @@ import ./matching/sorting
 import ./matching/tables
 import ./matching/validation
 
+pub type PickFault = validation.PickFault
+
+pub type PickKind = tables.PickKind
+
+pub type Pick = tables.Pick
+
 pub type Value = tables.Value
 pub type Cell = tables.Cell
 pub type ExpectedTable = tables.ExpectedTable

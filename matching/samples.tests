@@ -2,7 +2,7 @@
 
 import ./problem { Problem }
 import ./sorting { sort_tables }
-import ./tables { ActualTable, Cell, ExpectedTable, Value }
+import ./tables { ActualTable, Cell, ExpectedTable, Pick, Value }
 
 // Reads a table such as "users id name: @ann A, @bob B". A first column named id is the key. A cell
 // is a label if it starts with @, null if it's -, and otherwise a number or a word.
@@ -16,6 +16,16 @@ pub fn stored(text: Str) -> ActualTable {
   (name, columns, words) = parse(text)
   rows = words.map(row => row.map(word => cell(word).value() else panic("a stored label")))
   ActualTable { name, columns, rows }
+}
+
+// Reads a pick such as "@ann users: name Ann, age 30" or "gone notes: user @ann".
+pub fn pick(text: Str) -> Pick {
+  (first, names, pairs) = parse(text)
+  Pick {
+    table_name: names[0],
+    values: pairs.map(pair => (pair[0], cell(pair[1]))),
+    kind: if first.strip_prefix("@") is some(label) { :label(label) } else { :gone },
+  }
 }
 
 // `old_keys` are in the first table.

@@ -22,7 +22,15 @@ pub data ExpectedTable {
 pub data ActualTable { name: Text, columns: List<Text>, rows: List<List<Value>> }
 
 // What the tables held before the code ran. Its rows are the old rows.
-pub data Snapshot { tables: List<ActualTable> }
+pub data Snapshot { tables: List<ActualTable>, picks: List<Pick> = [] }
+
+// Fits the old rows of an expected table that have all of `values`, each in the column that's named
+// with it. The columns needn't be checked ones, and a label has to come from an earlier pick.
+pub data Pick { table_name: Text, values: List<(Text, Cell)>, kind: PickKind }
+
+// A pick gives a label to the one row that it fits, or says that all the rows it fits should be
+// gone.
+pub type PickKind = label(Text) | gone
 
 pub type Side = expected | actual | snapshot
 

@@ -15,6 +15,23 @@ pub type Fault =
   | null_key(Side, Int)
   | repeated_key(Side, Int)
   | undefined_label(Text)
+  // This has an index into the picks.
+  | bad_pick(Int, PickFault)
+
+// The last three are clashes, which may be in another table than the pick's own.
+pub type PickFault =
+  | no_values
+  | unknown_table
+  | unknown_column(Text)
+  | repeated_column(Text)
+  | unknown_label(Text)
+  | fits_no_row
+  | fits_several(Int)
+  | no_key
+  | repeated_label(Text)
+  | key_has_label(Text)
+  | repeated_key(Value)
+  | expected_and_gone(Value)
 
 pub data Invalid { table_name: Text, fault: Fault }
 
@@ -30,9 +47,29 @@ pub Invalid is Shown {
       :null_key(side, row) => "{side.name} row {row} has a null key"
       :repeated_key(side, row) => "{side.name} row {row} has the same key as an earlier row"
       :undefined_label(label) => "<{label}> isn't in the key column of any expected table"
+      :bad_pick(at, fault) => "pick {at} {fault}"
     }
 
     "{@table_name}: {problem}"
+  }
+}
+
+pub PickFault is Shown {
+  fn text(self) -> Text {
+    match self {
+      :no_values => "has no values"
+      :unknown_table => "is for a table that isn't expected"
+      :unknown_column(column) => "names {column}, which isn't a column of the snapshot table"
+      :repeated_column(column) => "names {column}, which the snapshot table has twice"
+      :unknown_label(label) => "has <{label}>, which no earlier pick gives"
+      :fits_no_row => "fits no old row"
+      :fits_several(count) => "gives a label to one row, but {count} rows fit"
+      :no_key => "gives a label, but the table has no key"
+      :repeated_label(label) => "gives <{label}>, which an earlier pick gave"
+      :key_has_label(label) => "gives another label the same key as <{label}>"
+      :repeated_key(key) => "gives two expected rows the key {key}"
+      :expected_and_gone(key) => "makes the row with key {key} both expected and gone"
+    }
   }
 }
 
