@@ -34,7 +34,7 @@ pub proof fn row_order_causes_no_refusal(
   require compare(expected, actual, budget) returns _
   claim not (compare(other_expected, other_actual, budget) fails _)
 
-  comparable.reordered_tables_are_comparable(expected, actual, other_expected, other_actual)
+  comparable.reordered_tables_are_comparable(expected, actual, other_expected, other_actual, [])
 }
 
 // Once a call has decided, any larger budget gives the same verdict, in the same row order or any

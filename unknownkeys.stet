@@ -83,7 +83,13 @@ pub fn compare(
 
   claim if succeeds and result is :mismatched(partial) {
     rules.labels_are_apart(expected, partial.bindings)
-      and partial_rules.bindings_follow_rows(expected, actual, partial.rows, partial.bindings)
+      and partial_rules.bindings_follow_rows(
+        expected,
+        actual,
+        partial.rows,
+        partial.bindings,
+        tables.picks_of(snapshot),
+      )
   }
 
   // Nobody is told that their tables don't match, and then shown nothing that's wrong with them.
@@ -119,13 +125,15 @@ pub fn compare(
     unlimited_search(expected, actual, snapshot) returns _
   }
 
+  picks = tables.picks_of(snapshot)
   sorted = sorting.sort_tables(expected, actual, snapshot)
-  remainder = old_rows.set_aside(take sorted.tables, sorted.old_tables)
-  reporter = Reporter(expected, remainder, sorted.positions)
+  Remainder { problem, numbers, damage } =
+    old_rows.set_aside(take sorted.tables, sorted.old_tables, picks)
+  reporter = Reporter { expected, problem, numbers, damage, positions: sorted.positions }
   var allowance = Budget(budget)
-  verdict = search.find_match(remainder.problem, edit allowance)
+  verdict = search.find_match(problem, edit allowance)
   match verdict {
-    :found(partners) if remainder.damage.is_empty() => {
+    :found(partners) if damage.is_empty() => {
       found = reporter.describe_match(partners)
       if snapshot is none and not rules.confirm_match(expected, actual, found) {
         panic("the search found a false match")
@@ -137,15 +145,16 @@ pub fn compare(
 
       :matched(found)
     }
-    :out_of_budget if remainder.damage.is_empty() => :undecided
+    :out_of_budget if damage.is_empty() => :undecided
     else => {
-      partial =
-        reporter.describe_mismatch(closest.find_closest(remainder.problem, edit allowance, verdict))
+      partial = reporter.describe_mismatch(closest.find_closest(problem, edit allowance, verdict))
       if not rules.confirm_labels_apart(expected, partial.bindings) {
         panic("two labels share a key")
       }
 
-      if not partial_rules.confirm_bindings(expected, actual, partial.rows, partial.bindings) {
+      if not partial_rules.confirm_bindings(
+        expected, actual, partial.rows, partial.bindings, picks,
+      ) {
         panic("the bindings aren't those of the paired rows")
       }
 
@@ -169,7 +178,7 @@ fn remainder_of(
   snapshot: Snapshot?,
 ) -> Remainder {
   sorted = sorting.sort_tables(expected, actual, snapshot)
-  old_rows.set_aside(take sorted.tables, sorted.old_tables)
+  old_rows.set_aside(take sorted.tables, sorted.old_tables, tables.picks_of(snapshot))
 }
 
 // Returns the bindings, or fails if the tables don't match or it's undecided whether they do.

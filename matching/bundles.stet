@@ -35,9 +35,9 @@ pub fn Bundles.new(problem: Problem) -> Bundles {
   var bundles = Bundles {}, ids = Map<(Int, Int, Int), Int>()
   for row, expected in problem.expected {
     bundles.first_cells.push(bundles.by_cell.size)
-    for column, want in expected.cells {
-      if want is :key_of(home) {
-        id = ids.get_or_insert((expected.table_id, column, home), bundles.all.size)
+    for column in 0..expected.cells.size {
+      if problem.label_number(row, column) is some(label) {
+        id = ids.get_or_insert((expected.table_id, column, label), bundles.all.size)
         if id == bundles.all.size { bundles.all.push(Bundle { first_row: row }) }
         bundles.by_cell.push(id)
       } else {
@@ -76,6 +76,10 @@ pub fn Bundles.count_wrong(edit self, row: Int, column: Int, sign: Int) {
 pub fn Bundles.is_repeat(self, row: Int, column: Int) -> Bool {
   bundle = @all[@id_of(row, column)]
   row != bundle.first_row and bundle.is_uniform()
+}
+
+pub fn Bundles.has(self, row: Int, column: Int) -> Bool {
+  @by_cell[@first_cells[row] + column] is not none
 }
 
 pub fn Bundles.id_of(self, row: Int, column: Int) -> Int {

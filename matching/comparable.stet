@@ -1,21 +1,22 @@
 // Which tables can be compared. Validation is proved to accept these, and no others.
 
-import ./tables { ActualTable, Cell, ExpectedTable, Snapshot, Value }
+import ./tables { ActualTable, Cell, ExpectedTable, Pick, Snapshot, Value }
 
 pub spec fn are_comparable(
   expected: [ExpectedTable],
   actual: [ActualTable],
   snapshot: Snapshot?,
 ) -> Bool {
-  have_no_fault(expected, actual)
-    and if snapshot is some(before) {
-      every wanted in expected { is_stored(wanted, before.tables) }
-    }
+  before = snapshot else return have_no_fault(expected, actual, [])
+  have_no_fault(expected, actual, before.picks)
+    and every wanted in expected { is_stored(wanted, before.tables) }
 }
 
-pub spec fn have_no_fault(expected: [ExpectedTable], actual: [ActualTable]) -> Bool {
+pub spec fn have_no_fault(expected: [ExpectedTable], actual: [ActualTable], picks: [Pick]) -> Bool {
   expected.all_distinct(wanted => wanted.name) and every wanted in expected {
-    is_well_formed(wanted) and has_known_labels(wanted, expected) and is_stored(wanted, actual)
+    is_well_formed(wanted)
+      and has_known_labels(wanted, expected, picks)
+      and is_stored(wanted, actual)
   }
 }
 
@@ -33,11 +34,15 @@ pub spec fn has_keys<T: Exact>(rows: [List<T>], c: Int, null: T) -> Bool {
     and rows.all_distinct(row => row.get(c))
 }
 
-pub spec fn has_known_labels(wanted: ExpectedTable, expected: [ExpectedTable]) -> Bool {
+pub spec fn has_known_labels(
+  wanted: ExpectedTable,
+  expected: [ExpectedTable],
+  picks: [Pick],
+) -> Bool {
   every row in wanted.rows {
     every cell in row {
       if cell is :label(label) {
-        any home in expected { names_a_row(label, home) }
+        tables.is_picked(label, picks) or any home in expected { names_a_row(label, home) }
       }
     }
   }
@@ -71,26 +76,32 @@ pub proof fn reordered_tables_are_comparable(
   actual: [ActualTable],
   other_expected: [ExpectedTable],
   other_actual: [ActualTable],
+  picks: [Pick],
 ) {
-  require have_no_fault(expected, actual)
+  require have_no_fault(expected, actual, picks)
   require tables.is_expected_reordered(expected, other_expected)
   require tables.is_actual_reordered(actual, other_actual)
-  claim have_no_fault(other_expected, other_actual)
+  claim have_no_fault(other_expected, other_actual, picks)
 
   prove every t, other in other_expected {
     is_well_formed(other)
-      and has_known_labels(other, other_expected)
+      and has_known_labels(other, other_expected, picks)
       and is_stored(other, other_actual)
   } by {
-    reordered_labels_are_known(expected, other_expected, t)
+    reordered_labels_are_known(expected, other_expected, picks, t)
     reordered_table_is_stored(expected[t], other, actual, other_actual)
   }
 }
 
-proof fn reordered_labels_are_known(expected: [ExpectedTable], others: [ExpectedTable], t: Int) {
+proof fn reordered_labels_are_known(
+  expected: [ExpectedTable],
+  others: [ExpectedTable],
+  picks: [Pick],
+  t: Int,
+) {
   require tables.is_expected_reordered(expected, others)
-  require 0 <= t < expected.size, has_known_labels(expected[t], expected)
-  claim has_known_labels(others[t], others)
+  require 0 <= t < expected.size, has_known_labels(expected[t], expected, picks)
+  claim has_known_labels(others[t], others, picks)
 }
 
 proof fn reordered_table_is_stored(

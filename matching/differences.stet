@@ -5,7 +5,7 @@ import ./tables { Cell, Value }
 
 // The closest pairing that was found, and all that's wrong with it.
 pub data PartialMatch {
-  // The labels whose rows were found.
+  // The labels of the picks, and those whose rows were found.
   bindings: Bindings,
   // As in a Match, but none for a missing row.
   rows: List<List<Int?>>,
@@ -29,8 +29,8 @@ pub data Place {
 }
 
 // A cell that should refer to `label`, and holds `found`. `key` is what it should hold, or none if
-// the label's row is missing. `found_label` names the row of that table whose key `found` is,
-// provided that its label stands for that key.
+// the label's row is missing and no pick gave it a key. `found_label` names the row of that table
+// whose key `found` is, provided that its label stands for that key.
 pub data Miswired { place: Place, label: Text, key: Value?, found: Value, found_label: Text? }
 
 pub data WrongValue { place: Place, wanted: Value, found: Value }

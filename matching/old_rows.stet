@@ -1,31 +1,44 @@
 // Checks the old rows that no expected row speaks for, and sets them aside. That takes no guess, so
 // the searches never see them, and they can't pass for new rows.
 
+import ./picks { Picked, resolve }
 import ./problem { Problem }
 import ./sorting { OldTable, SortedTable }
-import ./tables { Value }
+import ./tables { Pick, Value }
 
 // A row's checked values, and its number among the sorted rows of its side.
 pub data NumberedRow { table_id: Int, number: Int, values: List<Value> }
 
 // What went wrong with the rows that were set aside. A changed row is given as it was and as it is.
-pub data Damage { changed: List<(NumberedRow, NumberedRow)> = [], lost: List<NumberedRow> = [] }
+pub data Damage {
+  changed: List<(NumberedRow, NumberedRow)> = [],
+  lost: List<NumberedRow> = [],
+  // The actual rows that have the keys of rows that should be gone.
+  not_gone: List<NumberedRow> = [],
+}
 
-pub fn Damage.is_empty(self) -> Bool { @changed.is_empty() and @lost.is_empty() }
+pub fn Damage.is_empty(self) -> Bool {
+  @changed.is_empty() and @lost.is_empty() and @not_gone.is_empty()
+}
 
 // What's left to search. `numbers` has the sorted number of each of the problem's actual rows.
 pub data Remainder { problem: Problem, numbers: List<Int>, damage: Damage }
 
 // Works through the tables in order. The counts are of the rows in the earlier ones.
 type Sifter {
+  picked: Picked,
   old_count: Int = 0,
   actual_count: Int = 0,
   old_keys: Set<(Int, Value)> = Set(),
   damage: Damage = Damage {},
 }
 
-pub fn set_aside(take sorted: List<SortedTable>, old_tables: [OldTable]) -> Remainder {
-  var sifter = Sifter {}, numbers = List<Int>()
+pub fn set_aside(
+  take sorted: List<SortedTable>,
+  old_tables: [OldTable],
+  picks: [Pick],
+) -> Remainder {
+  var sifter = Sifter { picked: resolve(picks, sorted, old_tables) }, numbers = List<Int>()
   for table_id, edit sides in sorted {
     var is_aside = List.filled(sides.actual.size, false)
     if old_tables.get(table_id) is some(before) {
@@ -42,7 +55,11 @@ pub fn set_aside(take sorted: List<SortedTable>, old_tables: [OldTable]) -> Rema
     sifter.actual_count += is_aside.size
   }
 
-  Remainder { problem: Problem(sorted, sifter.old_keys), numbers, damage: sifter.damage }
+  Remainder {
+    problem: Problem(sorted, sifter.old_keys, take sifter.picked),
+    numbers,
+    damage: sifter.damage,
+  }
 }
 
 fn Sifter.sift(
@@ -52,29 +69,31 @@ fn Sifter.sift(
   before: OldTable,
   edit is_aside: [Bool],
 ) {
-  expected_keys = Set.of(sides.expected.filter_map(row => row[try sides.key_column].value()))
-
   // Equal rows are next to each other, so this only has to hold the first of them that's free.
   var next_free = Map<List<Value>, Int>()
   for at, row in reverse sides.actual { next_free[identity(sides, row)] = at }
 
   for r, row in before.stored.rows {
     values = before.checked.map(c => row[c])
-    if sides.key_column is some(c) and expected_keys.has(values[c]) {
+    if sides.key_column is some(c) and @picked.expected_keys.has((table_id, values[c])) {
       @old_keys.add((table_id, values[c]))
       continue
     }
 
+    // Without a key, a row that should be gone can't be told from a new one, so it isn't set aside.
+    is_gone = @picked.gone.has((table_id, r))
+    if is_gone and sides.key_column is none { continue }
+
     was = NumberedRow { table_id, number: @old_count + r, values }
     at = take_successor(sides, edit next_free, was.values) else {
-      @damage.lost.push(was)
+      if not is_gone { @damage.lost.push(was) }
       continue
     }
 
     is_aside[at] = true
-    if sides.actual[at] != was.values {
+    if is_gone or sides.actual[at] != was.values {
       now = NumberedRow { table_id, number: @actual_count + at, values: sides.actual[at] }
-      @damage.changed.push((was, now))
+      if is_gone { @damage.not_gone.push(now) } else { @damage.changed.push((was, now)) }
     }
   }
 }

@@ -176,10 +176,10 @@ fn Pairing.count_row(edit self, problem: Problem, row: Int, sign: Int) {
 
 // Counts the cells that wouldn't be known if this row were open.
 fn Pairing.count_cells(edit self, problem: Problem, row: Int, sign: Int) {
-  for column, want in problem.expected[row].cells {
+  for column in 0..problem.expected[row].cells.size {
     is_wrong = @is_wrong(problem, row, column)
     if is_wrong { @wrong_count += sign }
-    if want is :key_of(_) {
+    if @bundles.has(row, column) {
       held = @partner(row).map(partner => problem.actual[partner].cells[column])
       @bundles.count_held(row, column, held, sign)
       if is_wrong { @bundles.count_wrong(row, column, sign) }

@@ -2,7 +2,7 @@
 // a match, it reads the caller's own tables.
 
 import ./rules { Bindings }
-import ./tables { ActualTable, ExpectedTable, Value }
+import ./tables { ActualTable, ExpectedTable, Pick, Value, is_picked }
 
 // The label that names an expected row, and the key of the actual row that it's paired with.
 pub data Naming { label: Text?, key: Value? }
@@ -12,27 +12,30 @@ pub spec fn bindings_follow_rows(
   actual: [ActualTable],
   rows: [List<Int?>],
   bindings: Bindings,
+  picks: [Pick],
 ) -> Bool {
   if rows.size != expected.size { return false }
   namings = range_list(0, rows.size).flat_map(t => namings_of(expected[t], actual, rows[t]))
-  has_first_keys(namings, bindings) and binds_agreed_labels(namings, bindings)
+  has_first_keys(namings, bindings, picks) and binds_agreed_labels(namings, bindings, picks)
 }
 
-// Each binding is the key of the first row that its label names.
-pub spec fn has_first_keys(namings: [Naming], bindings: Bindings) -> Bool {
+// Each binding that isn't a pick's is the key of the first row that its label names.
+pub spec fn has_first_keys(namings: [Naming], bindings: Bindings, picks: [Pick]) -> Bool {
   every label, key in bindings {
-    any at, naming in namings {
+    is_picked(label, picks) or any at, naming in namings {
       naming.label == label and naming.key == key and every i in 0..at { namings[i].label != label }
     }
   }
 }
 
-// A label whose row is paired is bound, unless it names another row that doesn't have that key.
-pub spec fn binds_agreed_labels(namings: [Naming], bindings: Bindings) -> Bool {
+// A label whose row is paired is bound, unless it names another row that doesn't have that key, or
+// a pick's label has it.
+pub spec fn binds_agreed_labels(namings: [Naming], bindings: Bindings, picks: [Pick]) -> Bool {
   every naming in namings {
     if naming.label is some(label) and naming.key is not none {
       bindings.has(label)
         or any other in namings { other.label == label and other.key != naming.key }
+        or any other, key in bindings { is_picked(other, picks) and naming.key == key }
     }
   }
 }
@@ -64,13 +67,16 @@ pub fn confirm_bindings(
   actual: [ActualTable],
   rows: [List<Int?>],
   bindings: Bindings,
+  picks: [Pick] = [],
 ) -> Bool {
-  claim if result { bindings_follow_rows(expected, actual, rows, bindings) }
+  claim if result {
+    bindings_follow_rows(expected, actual, rows, bindings, picks)
+  }
 
   if rows.size != expected.size { return false }
   var namings = List<Naming>()
   for t in 0..rows.size { namings.append(list_namings(expected[t], actual, rows[t])) }
-  confirm_namings(namings, bindings)
+  confirm_namings(namings, bindings, picks)
 }
 
 fn list_namings(wanted: ExpectedTable, actual: [ActualTable], partners: [Int?]) -> List<Naming> {
@@ -87,9 +93,9 @@ fn list_namings(wanted: ExpectedTable, actual: [ActualTable], partners: [Int?]) 
   })
 }
 
-fn confirm_namings(namings: [Naming], bindings: Bindings) -> Bool {
+fn confirm_namings(namings: [Naming], bindings: Bindings, picks: [Pick]) -> Bool {
   claim if result {
-    has_first_keys(namings, bindings) and binds_agreed_labels(namings, bindings)
+    has_first_keys(namings, bindings, picks) and binds_agreed_labels(namings, bindings, picks)
   }
 
   var firsts = Map<Text, Int>(), disputed = Set<Text>()
@@ -114,8 +120,20 @@ fn confirm_namings(namings: [Naming], bindings: Bindings) -> Bool {
     if naming.key != namings[first].key { disputed.add(label) }
   }
 
-  bindings.all((label, key) => firsts.get(label) is some(first) and namings[first].key == key)
+  picked = tables.picked_labels(picks)
+  var picked_keys = Set<Value>()
+  for label, key in bindings {
+    if picked.has(label) { picked_keys.add(key) }
+  }
+
+  bindings.all(
+    (label, key) => picked.has(label)
+      or (firsts.get(label) is some(first) and namings[first].key == key)
+  )
     and firsts.all((label, first) => {
-      namings[first].key is none or bindings.has(label) or disputed.has(label)
+      namings[first].key is not some(key)
+        or bindings.has(label)
+        or disputed.has(label)
+        or picked_keys.has(key)
     })
 }

@@ -1,10 +1,12 @@
 // The tables in the form that the searches use. Values are numbered, each label is replaced by the
 // row that it names, and each side's rows are numbered across all tables.
 
+import ./picks { Picked }
 import ./sorting { SortedTable }
 import ./tables { Cell, Value }
 
-// What an expected cell asks for: a value, the key of another row, or any key for its own row.
+// What an expected cell asks for: a value, the key of another row, or any key for its own row. A
+// pick's label asks for a value, since its key is known.
 pub type Want = value(Int) | key_of(Int) | own_key
 
 // Two rows have the same `look` if they're in the same table and agree in all of its plain columns.
@@ -38,12 +40,20 @@ pub data Problem {
   // The expected rows that have old keys, each with the actual row of that key if there is one.
   // They can't be paired in any other way.
   pinned: Map<Int, Int?> = Map(),
+  picked: Picked,
+  // By row and column, the expected cells that have a pick's label, and its position in
+  // `picked.keys`.
+  picked_cells: Map<(Int, Int), Int> = Map(),
 }
 
 // `old_keys` has each key from a snapshot that an expected row has, with its table. No actual row
 // may have any other old key.
-pub fn Problem.new(sorted: [SortedTable], old_keys: Set<(Int, Value)> = Set()) -> Problem {
-  var problem = Problem { homes: find_homes(sorted) }
+pub fn Problem.new(
+  sorted: [SortedTable],
+  old_keys: Set<(Int, Value)> = Set(),
+  take picked: Picked = Picked {},
+) -> Problem {
+  var problem = Problem { homes: find_homes(sorted, picked), picked }
   for table_id, sides in sorted {
     is_plain = List.filled_by(sides.width, c => sides.expected.all(row => row[c] is not :label(_)))
     plain_count = is_plain.count(each => each)
@@ -95,6 +105,12 @@ pub fn Problem.values_of_look(self, look: Int) -> [Int] {
 // Whether each side has just one row of this look, so that they have to be paired.
 pub fn Problem.is_one_of_a_kind(self, look: Int) -> Bool { @look_counts[look] == (1, 1) }
 
+// Returns a number for the label that an expected cell refers to, or none if it isn't a reference.
+pub fn Problem.label_number(self, row: Int, column: Int) -> Int? {
+  if @expected[row].cells[column] is :key_of(home) { return home }
+  @expected.size + try @picked_cells.get((row, column))
+}
+
 // Returns the key of an actual row, which has to be in a table that has keys.
 pub fn Problem.key(self, actual_row: Int) -> Int {
   row = @actual[actual_row]
@@ -121,12 +137,14 @@ pub fn Problem.linked_tables(self) -> List<Bool> {
   linked
 }
 
-fn find_homes(sorted: [SortedTable]) -> Map<Text, Int> {
+fn find_homes(sorted: [SortedTable], picked: Picked) -> Map<Text, Int> {
   var homes = Map<Text, Int>(), first_row = 0
   for sides in sorted {
     if sides.key_column is some(key) {
       for at, row in sides.expected {
-        if row[key] is :label(label) and not homes.has(label) { homes[label] = first_row + at }
+        if row[key] is :label(label) and not homes.has(label) and not picked.keys.has(label) {
+          homes[label] = first_row + at
+        }
       }
     }
 
@@ -139,7 +157,10 @@ fn find_homes(sorted: [SortedTable]) -> Map<Text, Int> {
 fn Problem.add_expected(edit self, table_id: Int, row: [Cell], old_keys: Set<(Int, Value)>) {
   var cells = List<Want>(), look: List<Int> = [table_id]
   for c, cell in row {
-    if cell is :label(label) {
+    if cell is :label(label) and @picked.keys.position(label) is some(at) {
+      cells.push(:value(number(edit @values, @picked.keys[label])))
+      @picked_cells[(@expected.size, c)] = at
+    } else if cell is :label(label) {
       home = @homes[label]
       is_own = home == @expected.size and @tables[table_id].key_column == c
       cells.push(if is_own { :own_key } else { :key_of(home) })

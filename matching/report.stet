@@ -4,48 +4,36 @@ import ./closest { Closest }
 import ./differences {
   ChangedCell, LostRow, MissingRow, Miswired, PartialMatch, Place, UnexpectedRow, WrongValue,
 }
-import ./old_rows { Damage, NumberedRow, Remainder }
+import ./old_rows { Damage, NumberedRow }
 import ./pairing { Pairing }
-import ./problem { Problem, Row }
+import ./problem { Problem }
 import ./rules { Bindings, Match }
 import ./sorting { Positions }
 import ./tables { ExpectedTable, Value }
 
-pub type Reporter {
+// `problem`, `numbers` and `damage` are those of a Remainder.
+pub data Reporter {
   expected: [ExpectedTable],
   problem: read Problem,
+  numbers: [Int],
   damage: read Damage,
   positions: read Positions,
-  // For each of the problem's actual rows, its index in the caller's table.
-  actual_positions: List<Int>,
 }
 
-pub fn Reporter.new(
-  expected: [ExpectedTable],
-  remainder: Remainder,
-  positions: Positions,
-) -> Reporter {
-  actual_positions = remainder.numbers.map(number => positions.actual[number])
-  Reporter {
-    expected,
-    problem: remainder.problem,
-    damage: remainder.damage,
-    positions,
-    actual_positions,
-  }
-}
+// Returns the index in the caller's table of one of the problem's actual rows.
+fn Reporter.actual_position(self, at: Int) -> Int { @positions.actual[@numbers[at]] }
 
 pub fn Reporter.describe_match(self, partners: [Int]) -> Match {
   var rows = @expected.map(wanted => List.filled(wanted.rows.size, 0))
   for at, row in @problem.expected {
-    rows[row.table_id][@positions.expected[at]] = @actual_positions[partners[at]]
+    rows[row.table_id][@positions.expected[at]] = @actual_position(partners[at])
   }
 
   Match { bindings: match_bindings(@problem, partners), rows }
 }
 
 pub fn match_bindings(problem: Problem, partners: [Int]) -> Bindings {
-  var bindings: Bindings = Map()
+  var bindings = copy problem.picked.keys
   for label, home in problem.homes { bindings[label] = key_value(problem, partners[home]) }
   bindings
 }
@@ -58,11 +46,11 @@ pub fn Reporter.describe_mismatch(self, closest: Closest) -> PartialMatch {
     is_best: closest.is_best,
   }
 
-  for at in callers_order(@problem.expected, @positions.expected) {
+  for at in @callers_order() {
     table_id = @problem.expected[at].table_id
     expected_row = @positions.expected[at]
     if pairing.partner(at) is some(partner) {
-      partial.rows[table_id][expected_row] = @actual_positions[partner]
+      partial.rows[table_id][expected_row] = @actual_position(partner)
       @add_wrong_cells(edit partial, pairing, at, partner)
     } else {
       wanted = @expected[table_id]
@@ -71,18 +59,25 @@ pub fn Reporter.describe_mismatch(self, closest: Closest) -> PartialMatch {
     }
   }
 
-  for at in callers_order(@problem.actual, @actual_positions) {
-    if pairing.owners[at] is not none { continue }
-    row = @problem.actual[at]
-    partial.unexpected_rows.push(UnexpectedRow {
-      table_name: @expected[row.table_id].name,
-      actual_row: @actual_positions[at],
-      values: row.cells.map(value => @problem.values.key_at(value)),
-    })
-  }
-
+  partial.unexpected_rows = @unexpected_rows(pairing)
   @add_damage(edit partial)
   partial
+}
+
+fn Reporter.unexpected_rows(self, pairing: Pairing) -> List<UnexpectedRow> {
+  var rows = copy @damage.not_gone
+  for at, row in @problem.actual {
+    if pairing.owners[at] is not none { continue }
+    values = row.cells.map(value => copy @problem.values.key_at(value))
+    rows.push(NumberedRow { table_id: row.table_id, number: @numbers[at], values })
+  }
+
+  rows.sort_by(row => (row.table_id, @positions.actual[row.number]))
+  rows.map(row => UnexpectedRow {
+    table_name: @expected[row.table_id].name,
+    actual_row: @positions.actual[row.number],
+    values: row.values,
+  })
 }
 
 fn Reporter.add_damage(self, edit partial: PartialMatch) {
@@ -112,9 +107,10 @@ fn Reporter.old_place(self, was: NumberedRow) -> (Int, Int) {
   (was.table_id, @positions.old_rows[was.number])
 }
 
-// Returns the numbers of one side's rows, in the order that the caller gave them.
-fn callers_order<C: Owned>(rows: [Row<C>], positions: [Int]) -> List<Int> {
-  List.filled_by(rows.size, at => at).sorted_by(at => (rows[at].table_id, positions[at]))
+// Returns the numbers of the expected rows, in the order that the caller gave them.
+fn Reporter.callers_order(self) -> List<Int> {
+  rows = List.filled_by(@problem.expected.size, at => at)
+  rows.sorted_by(at => (@problem.expected[at].table_id, @positions.expected[at]))
 }
 
 fn Reporter.add_wrong_cells(
@@ -132,28 +128,30 @@ fn Reporter.add_wrong_cells(
     place = Place {
       table_name: wanted.name,
       expected_row: @positions.expected[at],
-      actual_row: @actual_positions[partner],
+      actual_row: @actual_position(partner),
       row_label: @label_of(at),
       column: wanted.columns[c],
     }
 
     value = @problem.actual[partner].cells[c]
     found = @problem.values.key_at(value)
-    match want {
-      :value(right) => partial.wrong_values.push(WrongValue {
+    right = pairing.wanted_value(@problem, want).map(number => copy @problem.values.key_at(number))
+    if wanted.rows[place.expected_row][c] is :label(label) {
+      found_label = @label_with_key(pairing, @table_of(label), value)
+      partial.miswired.push(Miswired { place, label, key: right, found, found_label })
+    } else {
+      partial.wrong_values.push(WrongValue {
         place,
-        wanted: @problem.values.key_at(right),
+        wanted: right else panic("it's not a label"),
         found,
       })
-      :key_of(home) => {
-        label = @label_of(home) else panic("only a labeled row is referred to")
-        key = pairing.partner(home).map(target => key_value(@problem, target))
-        found_label = @label_with_key(pairing, home, value)
-        partial.miswired.push(Miswired { place, label, key, found, found_label })
-      }
-      :own_key => panic("any key will do for a row's own label")
     }
   }
+}
+
+// Returns the table that a label takes its key from.
+fn Reporter.table_of(self, label: Text) -> Int {
+  @problem.picked.table_ids.get(label) else @problem.expected[@problem.homes[label]].table_id
 }
 
 fn Reporter.label_of(self, at: Int) -> Text? {
@@ -162,17 +160,23 @@ fn Reporter.label_of(self, at: Int) -> Text? {
   if cells[try @problem.tables[table_id].key_column] is :label(label) { label } else { none }
 }
 
-// Returns the label of the row that has this key, in the table of `home`. A label that's a key in
-// an earlier table too may stand for another key, and then it can't be shown with this one.
-fn Reporter.label_with_key(self, pairing: Pairing, home: Int, key: Int) -> Text? {
-  owner = try pairing.owners[try @problem.referent(home, key)]
-  key_column = try @problem.tables[@problem.expected[owner].table_id].key_column
+// Returns the label of a table's row that has this key. A label that's a key in an earlier table
+// too may stand for another key, and then it can't be shown with this one.
+fn Reporter.label_with_key(self, pairing: Pairing, table_id: Int, key: Int) -> Text? {
+  if picked_label(@problem, table_id, key) is some(label) { return label }
+  owner = try pairing.owners[try @problem.tables[table_id].row_by_key.get(key)]
+  key_column = try @problem.tables[table_id].key_column
   if pairing.is_wrong(@problem, owner, key_column) { none } else { @label_of(owner) }
+}
+
+// Returns the label from a pick that has this key in a table, if there is one.
+fn picked_label(problem: Problem, table_id: Int, key: Int) -> Text? {
+  copy try problem.picked.labels.get((table_id, problem.values.key_at(key)))
 }
 
 fn partial_bindings(problem: Problem, pairing: Pairing) -> Bindings {
   disputed = disputed_homes(problem, pairing)
-  var bindings: Bindings = Map()
+  var bindings = copy problem.picked.keys
   for label, home in problem.homes {
     if pairing.partner(home) is some(partner) and not disputed.has(home) {
       bindings[label] = key_value(problem, partner)
@@ -184,6 +188,7 @@ fn partial_bindings(problem: Problem, pairing: Pairing) -> Bindings {
 
 // A label that's a key in two tables gets its key from the first. In a mismatch, another label of
 // the second table may have the same key, and then whichever doesn't have it there stays unbound.
+// A pick's label is always bound, so any other gives way to it.
 fn disputed_homes(problem: Problem, pairing: Pairing) -> Set<Int> {
   var holders = Map<(Int, Int), Int>(), doubtful = List<(Int, (Int, Int))>()
   for at, row in problem.expected {
@@ -195,8 +200,9 @@ fn disputed_homes(problem: Problem, pairing: Pairing) -> Set<Int> {
     }
 
     key = (row.table_id, problem.key(pairing.partner(home) else continue))
-    holders.increment(key)
-    if pairing.is_wrong(problem, at, c) { doubtful.push((home, key)) }
+    is_picked = picked_label(problem, key.0, key.1) is not none
+    holders.get_or_insert(key, Int(is_picked)) += 1
+    if is_picked or pairing.is_wrong(problem, at, c) { doubtful.push((home, key)) }
   }
 
   Set.of(doubtful.filter_map(((home, key)) => if holders[key] > 1 { home } else { none }))

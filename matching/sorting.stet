@@ -54,7 +54,7 @@ pub fn sort_tables(
   claim if succeeds { are_sortings_of(result.tables, expected, actual) }
 
   proof cells_have_one_order()
-  actual_rows = validation.validate(expected, actual)
+  actual_rows = validation.validate(expected, actual, tables.picks_of(snapshot))
   var sorted = Sorted {}
   for t, wanted in expected {
     sorted.tables.push(SortedTable {

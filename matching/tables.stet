@@ -34,6 +34,25 @@ pub type PickKind = label(Text) | gone
 
 pub type Side = expected | actual | snapshot
 
+pub fn picks_of(snapshot: Snapshot?) -> [Pick] {
+  if snapshot is some(before) { before.picks } else { [] }
+}
+
+pub spec fn is_picked(label: Text, picks: [Pick]) -> Bool {
+  any pick in picks { pick.kind is :label(name) and name == label }
+}
+
+pub fn picked_labels(picks: [Pick]) -> Set<Text> {
+  claim every label: Text { result.has(label) == is_picked(label, picks) }
+
+  var labels = Set<Text>()
+  for pick in picks {
+    if pick.kind is :label(label) { labels.add(label) }
+  }
+
+  labels
+}
+
 // Returns the exact value that the cell asks for, or none if it's a label.
 pub fn Cell.value(self) -> Value? {
   match self {

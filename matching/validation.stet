@@ -2,7 +2,7 @@
 // pass without checking what its author meant.
 
 import ./comparable
-import ./tables { ActualTable, Cell, ExpectedTable, Side, Value }
+import ./tables { ActualTable, Cell, ExpectedTable, Pick, Side, Value }
 
 // A `row` is an index into the rows of the table on that side.
 pub type Fault =
@@ -87,15 +87,19 @@ pub spec fn checked_cells(row: [Value], stored: [Text], wanted: [Text]) -> List<
   })
 }
 
-pub fn validate(expected: [ExpectedTable], actual: [ActualTable]) -> List<List<List<Value>>> {
+pub fn validate(
+  expected: [ExpectedTable],
+  actual: [ActualTable],
+  picks: [Pick] = [],
+) -> List<List<List<Value>>> {
   claim if succeeds {
     result.size == expected.size
       and every t, wanted in expected { identical(result[t], checked_rows(wanted, actual)) }
   }
 
-  claim succeeds == comparable.have_no_fault(expected, actual)
+  claim succeeds == comparable.have_no_fault(expected, actual, picks)
 
-  var names = Set<Text>(), labels = Set<Text>()
+  var names = Set<Text>(), labels = tables.picked_labels(picks)
   for t, wanted in expected {
     invariant every name: Text {
       names.has(name) == any i in 0..t { expected[i].name == name }
@@ -104,7 +108,9 @@ pub fn validate(expected: [ExpectedTable], actual: [ActualTable]) -> List<List<L
     invariant expected[..t].all_distinct(each => each.name)
     invariant every i in 0..t { comparable.is_well_formed(expected[i]) }
     invariant every label: Text {
-      labels.has(label) == any i in 0..t { comparable.names_a_row(label, expected[i]) }
+      labels.has(label)
+        == (tables.is_picked(label, picks)
+          or any i in 0..t { comparable.names_a_row(label, expected[i]) })
     }
 
     if not names.add(wanted.name) { refuse(wanted, :repeated_table(:expected)) }

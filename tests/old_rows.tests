@@ -1,5 +1,5 @@
-import unknownkeys { Outcome, Snapshot, compare, default_budget }
-import /matching/samples { stored, wanted }
+import unknownkeys { Outcome, PartialMatch, Snapshot, Value, compare, default_budget }
+import /matching/samples { pick, stored, wanted }
 
 fn outcome(
   before: [Str],
@@ -81,4 +81,56 @@ test "a lost row is a mismatch even if the rest is undecided" {
   expect shown(["n id next:", "tags word:"], expected, actual, 0) == ["undecided"]
   expect shown(["n id next:", "tags word: x"], expected, actual, each(0, default_budget))
     == [`tags: old row 0 is lost: ["x"]`]
+}
+
+fn partial(before: [Str], picks: [Str], expected: [Str], actual: [Str]) -> PartialMatch {
+  snapshot = Snapshot { tables: before.map(stored), picks: picks.map(pick) }
+  :mismatched(found) = compare(expected.map(wanted), actual.map(stored), snapshot: snapshot)
+    else panic("it should be a mismatch")
+  found
+}
+
+test "a reference to a pick's label is right even if the row is missing" {
+  found = partial(
+    ["users id name: 5 Ann", "notes user:"],
+    ["@a users: id 5"],
+    ["users id name: @a Anne", "notes user: @a"],
+    ["users id name:", "notes user: 5"],
+  )
+  expect "{found}" == `users: expected row 0 is missing: [<a>, "Anne"]`
+  expect found.bindings["a"] == :int(5)
+}
+
+test "no new row is paired with one that should be gone, and unexpected rows stay in order" {
+  found = partial(
+    ["users id name: 5 Ann"],
+    ["gone users: id 5"],
+    ["users id name: @a Ann"],
+    ["users id name: 7 Bob, 5 Ann, 6 Ann, 4 Cy"],
+  )
+  expect found.bindings["a"] == :int(6)
+  expect found.unexpected_rows.map(row => row.actual_row) == [0, 1, 3]
+}
+
+test "references to a pick's label that all hold one wrong key are one mistake" {
+  // The notes that do refer to <a> have two wrong values, which are two mistakes.
+  found = partial(
+    ["users id: 1, 2", "notes by n:"],
+    ["@a users: id 1"],
+    ["users id:", "notes by n: @a 1, @a 2"],
+    ["users id: 1, 2", "notes by n: 2 1, 2 2, 1 3, 1 4"],
+  )
+
+  expect found.rows[1] == [0, 1] and found.miswired.size == 2 and found.is_best
+}
+
+test "a new label gives way to a pick's label that has its key in the same table" {
+  found = partial(
+    ["users id: 7", "profiles id bio:"],
+    ["@ann users: id 7"],
+    ["users id:", "profiles id bio: @ann x, @p y"],
+    ["users id: 7", "profiles id bio: 7 y, 9 x"],
+  )
+  expect "{found}" == "profiles <ann> (actual row 1): id should refer to <ann> = 7, but is 9"
+  expect found.bindings == Map.of_pairs([("ann", Value.int(7))])
 }
