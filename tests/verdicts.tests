@@ -1,6 +1,7 @@
 import random
 import unknownkeys {
-  MissingRow, Miswired, Outcome, Place, UnexpectedRow, WrongValue, compare, expect_match,
+  ChangedCell, LostRow, MissingRow, Miswired, Outcome, Place, UnexpectedRow, WrongValue, compare,
+  expect_match,
 }
 import ./disguises { disguised }
 import ./model
@@ -35,7 +36,7 @@ test "larger tables that were built to match do" (seed: u32) {
 }
 
 // Leaves out the positions of rows, which are all that may depend on their order.
-fn summary(outcome: Outcome) -> Text {
+pub fn summary(outcome: Outcome) -> Text {
   match outcome {
     :matched(found) => "{found.bindings}"
     :mismatched(partial) => {
@@ -43,6 +44,8 @@ fn summary(outcome: Outcome) -> Text {
         + partial.wrong_values.map(each => "{WrongValue { ..each, place: unnumbered(each.place) }}")
         + partial.missing_rows.map(each => "{MissingRow { ..each, expected_row: 0 }}")
         + partial.unexpected_rows.map(each => "{UnexpectedRow { ..each, actual_row: 0 }}")
+        + partial.changed_cells.map(each => "{ChangedCell { ..each, old_row: 0, actual_row: 0 }}")
+        + partial.lost_rows.map(each => "{LostRow { ..each, old_row: 0 }}")
       "{partial.bindings} {lines.sorted()} {partial.is_best}"
     }
     :undecided => "undecided"

@@ -1,0 +1,212 @@
+import random
+import unknownkeys { Bindings, ChangedCell, LostRow, PartialMatch, Value, default_budget }
+import ./histories { outcome, random_history, reordered }
+import ./history_model { History }
+import ./model { Rows, key_at }
+import ./reports { model_report }
+import ./verdicts { summary }
+
+// Returns the actual row that has a key.
+fn row_with_key(history: History, t: Int, key: Value) -> Int? {
+  c = key_at(history.world.expected[t])
+  model.stored_rows(history.world)[t].find_where(row => row[c] == key)
+}
+
+// Returns each old row that should stay, with the actual row that it accounts for.
+fn successors(history: History, t: Int) -> List<(Int, Int?)> {
+  wanted = history.world.expected[t]
+  stored = model.stored_rows(history.world)[t]
+  var found = List<(Int, Int?)>()
+  for r in history.staying(t) {
+    was = history.old_rows()[t][r]
+    found.push(
+      (
+        r,
+        if wanted.key is none {
+          indexes(stored.size)
+            .filter(at => stored[at] == was and found.all(each => each.1 != at))
+            .min()
+        } else {
+          row_with_key(history, t, was[key_at(wanted)])
+        },
+      )
+    )
+  }
+
+  found
+}
+
+fn indexes(size: Size) -> List<Int> { List.filled_by(size, at => at) }
+
+// Returns the ways to pair a table's rows that the rules allow.
+fn allowed_pairings(history: History, t: Int) -> List<List<Int?>> {
+  wanted = history.world.expected[t]
+  var old_keys = List<Value>(), taken = successors(history, t).map(each => each.1)
+  if wanted.key is not none {
+    old_keys = history.old_rows()[t].map(row => copy row[key_at(wanted)])
+    taken = old_keys.map(key => row_with_key(history, t, key))
+  }
+
+  all = indexes(model.stored_rows(history.world)[t].size).map(at => some(at))
+  var pairings: List<List<Int?>> = [[]]
+  for r in 0..wanted.rows.size {
+    options: List<Int?> = if history.known_key(t, r) is some(key) and old_keys.has(key) {
+      [row_with_key(history, t, key)]
+    } else {
+      all.filter(at => not taken.has(at)) + [none]
+    }
+
+    pairings = pairings.flat_map(start => {
+      options.filter(at => at is none or not start.has(at)).map(at => start + [at])
+    })
+  }
+
+  pairings
+}
+
+// Adds the rows of the tables that `with_picked_tables` puts first.
+fn with_picked_rows(history: History, rows: Rows) -> Rows {
+  List.filled(history.picked_keys().size, [some(0)].list()) + rows
+}
+
+// Returns the label of the table that `label` comes from that stands for `found`.
+fn rival(history: History, rows: Rows, keys: Bindings, label: Text, found: Value) -> Text? {
+  expected = history.world.expected
+  t = if history.snapshot.picks.first_where(pick => pick.kind == :label(label)) is some(pick) {
+    expected.find_where(wanted => wanted.name == pick.table_name) else panic("no such table")
+  } else {
+    expected.find_where(wanted => model.labels_of(wanted).has(label)) else panic("no such label")
+  }
+
+  for other in history.labels_of(t) {
+    if history.picked_keys().get(other) == found { return other }
+  }
+
+  r = try rows[t].find(try row_with_key(history, t, found))
+  other = try model.label_of(expected[t], expected[t].rows[r])
+  if keys.get(other) == found { other } else { none }
+}
+
+// What a partial match should say, worked out from its `rows` and the caller's tables alone.
+fn history_report(history: History, rows: Rows, is_best: Bool) -> PartialMatch {
+  world = history.with_picked_tables()
+  all_rows = with_picked_rows(history, rows)
+  keys = model.paired_keys(world.expected, model.stored_rows(world), all_rows)
+  var report = PartialMatch { ..model_report(world, all_rows, is_best), rows }
+  for edit each in report.miswired {
+    each.found_label = rival(history, rows, keys, each.label, each.found)
+  }
+
+  picked = history.picked_keys()
+  for t, wanted in history.world.expected {
+    labels = history.labels_of(t)
+    report.bindings.retain((label, key) => {
+      not (labels.has(label) and labels.any(other => picked.get(other) == key))
+    })
+
+    table_name = wanted.name
+    for (old_row, successor) in successors(history, t) {
+      values = history.old_rows()[t][old_row]
+      actual_row = successor else {
+        report.lost_rows.push(LostRow { table_name, old_row, values })
+        continue
+      }
+
+      report.unexpected_rows.retain(
+        row => row.table_name != table_name or row.actual_row != actual_row
+      )
+      for c, found in model.stored_rows(history.world)[t][actual_row] {
+        if found == values[c] { continue }
+        column = wanted.columns[c]
+        report.changed_cells.push(ChangedCell {
+          table_name,
+          old_row,
+          actual_row,
+          column,
+          was: values[c],
+          found,
+        })
+      }
+    }
+  }
+
+  for label, key in picked { report.bindings[label] = key }
+  report
+}
+
+fn expect_accurate(history: History, partial: PartialMatch) {
+  right = history_report(history, partial.rows, partial.is_best)
+  expect partial.bindings == right.bindings
+  expect partial.miswired == right.miswired
+  expect partial.wrong_values == right.wrong_values
+  expect partial.missing_rows == right.missing_rows
+  expect partial.unexpected_rows == right.unexpected_rows
+  expect partial.changed_cells == right.changed_cells
+  expect partial.lost_rows == right.lost_rows
+  for t, partners in partial.rows { expect allowed_pairings(history, t).has(partners) }
+}
+
+test "with a snapshot, the differences are exactly those of an allowed pairing" (
+  seed: u32,
+  budget: u8,
+) {
+  var rng = random.new(seed)
+  for fault_count in 1..=5 {
+    history = random_history(edit rng, 5, fault_count)
+    if outcome(history, Int(budget) * 10) is :mismatched(partial) {
+      expect_accurate(history, partial)
+    }
+  }
+}
+
+// Returns the closeness of each allowed pairing that keeps the pairs in `shown`. Pairing one more
+// row never makes it less close, so this only tries those with no room for one.
+fn closenesses(history: History, shown: Rows) -> List<model.Closeness> {
+  var pairings: List<Rows> = [[]]
+  for t, partners in shown {
+    var options = allowed_pairings(history, t)
+    fewest = options.map(option => option.count(at => at is none)).min()
+    options.retain(option => {
+      option.count(at => at is none) == fewest
+        and indexes(option.size).all(r => partners[r] is none or partners[r] == option[r])
+    })
+
+    pairings = pairings.flat_map(rows => options.map(option => rows + [option]))
+  }
+
+  world = history.with_picked_tables()
+  stored = model.stored_rows(world)
+  pairings.map(rows => model.closeness(world.expected, stored, with_picked_rows(history, rows)))
+}
+
+test "a pairing that's called the best beats every other that's allowed" (seed: u32) {
+  var rng = random.new(seed)
+  for fault_count in [1, 2, 4, 8] {
+    history = random_history(edit rng, 3, fault_count)
+    best =
+      closenesses(history, history.world.expected.map(wanted => wanted.rows.map(_ => none))).max()
+    world = history.with_picked_tables()
+    for budget in [0, 10, 100, default_budget] {
+      :mismatched(partial) = outcome(history, budget) else continue
+      expect partial.is_best or budget < default_budget
+      if not partial.is_best { continue }
+
+      // A report leaves out the pairs that have nothing in common.
+      agreed = model.agreement(
+        world.expected,
+        model.stored_rows(world),
+        with_picked_rows(history, partial.rows),
+      )
+      expect closenesses(history, partial.rows).filter(each => each.1 == agreed).max() == best
+    }
+  }
+}
+
+test "row order, in the snapshot too, changes only the positions" (seed: u32, budget: u8) {
+  var rng = random.new(seed)
+  for fault_count in 0..5 {
+    history = random_history(edit rng, 8, fault_count)
+    expect summary(outcome(history, budget))
+      == summary(outcome(reordered(edit rng, history), budget))
+  }
+}
