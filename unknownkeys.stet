@@ -8,6 +8,7 @@ import ./matching/comparable
 import ./matching/differences
 import ./matching/old_rows { Remainder }
 import ./matching/partial_rules
+import ./matching/pick_rules
 import ./matching/report { Reporter }
 import ./matching/rules
 import ./matching/search
@@ -92,6 +93,15 @@ pub fn compare(
       )
   }
 
+  // A pick's label always has the key of its old row, and no other label of that table has it.
+  claim if succeeds and snapshot is some(before) {
+    match result {
+      :matched(found) => pick_rules.bindings_follow_picks(expected, before, found.bindings)
+      :mismatched(partial) => pick_rules.bindings_follow_picks(expected, before, partial.bindings)
+      :undecided => true
+    }
+  }
+
   // Nobody is told that their tables don't match, and then shown nothing that's wrong with them.
   claim if succeeds and result is :mismatched(partial) {
     partial.miswired.size + partial.wrong_values.size > 0
@@ -139,18 +149,14 @@ pub fn compare(
         panic("the search found a false match")
       }
 
-      if not rules.confirm_labels_apart(expected, found.bindings) {
-        panic("two labels share a key")
-      }
+      check_bindings(expected, snapshot, found.bindings)
 
       :matched(found)
     }
     :out_of_budget if damage.is_empty() => :undecided
     else => {
       partial = reporter.describe_mismatch(closest.find_closest(problem, edit allowance, verdict))
-      if not rules.confirm_labels_apart(expected, partial.bindings) {
-        panic("two labels share a key")
-      }
+      check_bindings(expected, snapshot, partial.bindings)
 
       if not partial_rules.confirm_bindings(
         expected, actual, partial.rows, partial.bindings, picks,
@@ -161,6 +167,14 @@ pub fn compare(
       if not differences.shows_a_difference(partial) { panic("the search missed a match") }
       :mismatched(partial)
     }
+  }
+}
+
+// Panics unless they keep the rules that hold in a match and a partial match alike.
+fn check_bindings(expected: [ExpectedTable], snapshot: Snapshot?, bindings: Bindings) {
+  if not rules.confirm_labels_apart(expected, bindings) { panic("two labels share a key") }
+  if snapshot is some(before) and not pick_rules.confirm_picks(expected, before, bindings) {
+    panic("the bindings don't follow the picks")
   }
 }
 

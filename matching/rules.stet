@@ -149,7 +149,7 @@ fn confirm_column(
   true
 }
 
-fn confirm_cell(cell: Cell, value: Value, bindings: Bindings) -> Bool {
+pub fn confirm_cell(cell: Cell, value: Value, bindings: Bindings) -> Bool {
   claim result == stands_for(cell, value, bindings)
 
   if cell is :label(label) { bindings.get(label) == value } else { cell.value() == value }

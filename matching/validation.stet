@@ -131,7 +131,7 @@ pub fn validate_snapshot(expected: [ExpectedTable], old_tables: [ActualTable]) {
   for wanted in expected { _ = stored_rows(wanted, old_tables, :snapshot) }
 }
 
-fn add_labels(wanted: ExpectedTable, edit labels: Set<Text>) {
+pub fn add_labels(wanted: ExpectedTable, edit labels: Set<Text>) {
   claim every label: Text {
     labels.has(label) == ((old labels).has(label) or comparable.names_a_row(label, wanted))
   }
