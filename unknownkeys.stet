@@ -3,6 +3,7 @@
 pub module
 
 import ./matching/budget { Budget }
+import ./matching/change_rules
 import ./matching/closest
 import ./matching/comparable
 import ./matching/differences
@@ -78,8 +79,7 @@ pub fn compare(
   claim succeeds == comparable.are_comparable(expected, actual, snapshot)
 
   claim if succeeds and result is :matched(found) {
-    (snapshot is not none or rules.is_match(expected, actual, found))
-      and rules.labels_are_apart(expected, found.bindings)
+    is_match(expected, actual, snapshot, found) and rules.labels_are_apart(expected, found.bindings)
   }
 
   claim if succeeds and result is :mismatched(partial) {
@@ -93,13 +93,9 @@ pub fn compare(
       )
   }
 
-  // A pick's label always has the key of its old row, and no other label of that table has it.
-  claim if succeeds and snapshot is some(before) {
-    match result {
-      :matched(found) => pick_rules.bindings_follow_picks(expected, before, found.bindings)
-      :mismatched(partial) => pick_rules.bindings_follow_picks(expected, before, partial.bindings)
-      :undecided => true
-    }
+  // As in a match, a pick's label has the key of its old row, and no other of that table has it.
+  claim if succeeds and result is :mismatched(partial) and snapshot is some(before) {
+    pick_rules.bindings_follow_picks(expected, before, partial.bindings)
   }
 
   // Nobody is told that their tables don't match, and then shown nothing that's wrong with them.
@@ -145,7 +141,7 @@ pub fn compare(
   match verdict {
     :found(partners) if damage.is_empty() => {
       found = reporter.describe_match(partners)
-      if snapshot is none and not rules.confirm_match(expected, actual, found) {
+      if not confirm_match(expected, actual, snapshot, found) {
         panic("the search found a false match")
       }
 
@@ -168,6 +164,27 @@ pub fn compare(
       :mismatched(partial)
     }
   }
+}
+
+spec fn is_match(
+  expected: [ExpectedTable],
+  actual: [ActualTable],
+  snapshot: Snapshot?,
+  found: Match,
+) -> Bool {
+  before = snapshot else return rules.is_match(expected, actual, found)
+  change_rules.is_match_since(before, expected, actual, found)
+    and pick_rules.bindings_follow_picks(expected, before, found.bindings)
+}
+
+fn confirm_match(
+  expected: [ExpectedTable],
+  actual: [ActualTable],
+  snapshot: Snapshot?,
+  found: Match,
+) -> Bool {
+  before = snapshot else return rules.confirm_match(expected, actual, found)
+  change_rules.confirm_match_since(before, expected, actual, found)
 }
 
 // Panics unless they keep the rules that hold in a match and a partial match alike.
@@ -206,7 +223,7 @@ pub fn expect_match(
   claim if succeeds {
     any compare returned :matched(found) {
       identical(result, found.bindings)
-        and (snapshot is not none or rules.is_match(expected, actual, found))
+        and is_match(expected, actual, snapshot, found)
         and rules.labels_are_apart(expected, result)
     }
   }

@@ -58,8 +58,7 @@ fn Finder.rows_with(self, column: Text, cell: Cell, keys: Bindings) -> [Int] {
   }
 
   c = @stored.columns.find(column) else return []
-  value = (if cell is :label(label) { keys.get(label).map(key => copy key) } else { cell.value() })
-    else return []
+  value = rules.value_of(cell, keys) else return []
   if @indexes[c].get(value) is some(rows) { rows } else { [] }
 }
 

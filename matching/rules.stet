@@ -105,7 +105,7 @@ fn confirm_table(
 
   if wanted.name != stored.name { return false }
   if wanted.rows.size != stored.rows.size or partners.size != wanted.rows.size { return false }
-  if not is_one_for_one(partners) { return false }
+  if not are_distinct_rows(partners, partners.size) { return false }
   for c, name in wanted.columns {
     s = stored.columns.find(name) else return false
     if not confirm_column(wanted, c, stored, s, partners, bindings) { return false }
@@ -114,16 +114,14 @@ fn confirm_table(
   true
 }
 
-fn is_one_for_one(partners: [Int]) -> Bool {
+pub fn are_distinct_rows(partners: [Int], row_count: Size) -> Bool {
   claim if result {
-    every r, partner in partners {
-      0 <= partner < partners.size and not partners[..r].has(partner)
-    }
+    every r, partner in partners { 0 <= partner < row_count and not partners[..r].has(partner) }
   }
 
-  var is_taken = List.filled(partners.size, false)
+  var is_taken = List.filled(row_count, false)
   for partner in partners {
-    if not (0 <= partner < partners.size) or is_taken[partner] { return false }
+    if not (0 <= partner < row_count) or is_taken[partner] { return false }
     is_taken[partner] = true
   }
 
@@ -153,6 +151,11 @@ pub fn confirm_cell(cell: Cell, value: Value, bindings: Bindings) -> Bool {
   claim result == stands_for(cell, value, bindings)
 
   if cell is :label(label) { bindings.get(label) == value } else { cell.value() == value }
+}
+
+// Returns what a cell stands for, or none if it's a label that isn't bound.
+pub fn value_of(cell: Cell, bindings: Bindings) -> Value? {
+  if cell is :label(label) { copy try bindings.get(label) } else { cell.value() }
 }
 
 pub fn confirm_labels_apart(expected: [ExpectedTable], bindings: Bindings) -> Bool {

@@ -1,0 +1,259 @@
+// What it means for tables to match when there's a snapshot, and a check of a proposed match
+// against that meaning. It reads the caller's own tables.
+
+import ./finder { Finder, fits }
+import ./rules { Bindings, Match, stands_for }
+import ./tables { ActualTable, ExpectedTable, Pick, Snapshot, Value, is_picked }
+import ./validation { checked_cells, checked_rows }
+
+pub spec fn is_match_since(
+  snapshot: Snapshot,
+  expected: [ExpectedTable],
+  actual: [ActualTable],
+  found: Match,
+) -> Bool {
+  found.rows.size == expected.size and every t, wanted in expected {
+    snapshot.tables.find_where(each => each.name == wanted.name) is some(at)
+      and table_follows(
+        wanted,
+        snapshot.tables[at],
+        snapshot.picks,
+        checked_rows(wanted, actual),
+        found.rows[t],
+        found.bindings,
+      )
+  }
+}
+
+// The stored rows are exactly the expected ones and the old ones that should stay. An expected row
+// only has an old key if that's spelled out or picked, and never has that of a row that's gone.
+pub spec fn table_follows(
+  wanted: ExpectedTable,
+  before: ActualTable,
+  picks: [Pick],
+  stored: [List<Value>],
+  partners: [Int],
+  bindings: Bindings,
+) -> Bool {
+  staying = before.rows.filter(row => should_stay(row, before, wanted, picks, bindings))
+  are_stored_as(wanted, stored, partners, bindings)
+    and is_permutation(
+      stored,
+      partners.map(at => stored.get(at) else [])
+        + staying.map(row => checked_cells(row, before.columns, wanted.columns)),
+    )
+    and every row in before.rows {
+      if key_in(row, before.columns, wanted) is some(key) {
+        not has_new_key(wanted, key, picks, bindings)
+          and not (has_key(wanted, key, bindings) and is_gone(row, before, picks, bindings))
+      }
+    }
+}
+
+pub spec fn should_stay(
+  row: [Value],
+  before: ActualTable,
+  wanted: ExpectedTable,
+  picks: [Pick],
+  bindings: Bindings,
+) -> Bool {
+  not is_gone(row, before, picks, bindings)
+    and not (key_in(row, before.columns, wanted) is some(key) and has_key(wanted, key, bindings))
+}
+
+// Each expected row is what a stored row of its own holds.
+pub spec fn are_stored_as(
+  wanted: ExpectedTable,
+  stored: [List<Value>],
+  partners: [Int],
+  bindings: Bindings,
+) -> Bool {
+  partners.size == wanted.rows.size and every r, partner in partners {
+    0 <= partner < stored.size
+      and not partners[..r].has(partner)
+      and every c, cell in wanted.rows[r] {
+        stored[partner].get(c) is some(value) and stands_for(cell, value, bindings)
+      }
+  }
+}
+
+pub spec fn is_gone(row: [Value], before: ActualTable, picks: [Pick], bindings: Bindings) -> Bool {
+  any pick in picks {
+    pick.table_name == before.name
+      and pick.kind is :gone
+      and fits(pick, before.columns, row, bindings)
+  }
+}
+
+// Some expected row has this key.
+pub spec fn has_key(wanted: ExpectedTable, key: Value, bindings: Bindings) -> Bool {
+  any cells in wanted.rows {
+    key_in(cells, wanted.columns, wanted) is some(cell) and stands_for(cell, key, bindings)
+  }
+}
+
+// One has it through a label that no pick gave.
+pub spec fn has_new_key(
+  wanted: ExpectedTable,
+  key: Value,
+  picks: [Pick],
+  bindings: Bindings,
+) -> Bool {
+  any cells in wanted.rows {
+    key_in(cells, wanted.columns, wanted) is some(:label(label))
+      and not is_picked(label, picks)
+      and bindings.get(label) == key
+  }
+}
+
+pub spec fn key_in<T: Exact>(row: [T], columns: [Text], wanted: ExpectedTable) -> T? {
+  row.get(try columns.find(try wanted.key))
+}
+
+pub fn confirm_match_since(
+  snapshot: Snapshot,
+  expected: [ExpectedTable],
+  actual: [ActualTable],
+  found: Match,
+) -> Bool {
+  claim if result { is_match_since(snapshot, expected, actual, found) }
+
+  if found.rows.size != expected.size { return false }
+  for t, wanted in expected {
+    at = snapshot.tables.find_where(each => each.name == wanted.name) else return false
+    now = actual.find_where(each => each.name == wanted.name) else return false
+    stored = cut_down(actual[now].rows, actual[now].columns, wanted)
+    prove identical(stored, checked_rows(wanted, actual))
+    if not confirm_table(
+      wanted,
+      snapshot.tables[at],
+      snapshot.picks,
+      stored,
+      found.rows[t],
+      found.bindings,
+    ) {
+      return false
+    }
+  }
+
+  true
+}
+
+fn confirm_table(
+  wanted: ExpectedTable,
+  before: ActualTable,
+  picks: [Pick],
+  stored: [List<Value>],
+  partners: [Int],
+  bindings: Bindings,
+) -> Bool {
+  claim if result {
+    table_follows(wanted, before, picks, stored, partners, bindings)
+  }
+
+  if not confirm_rows(wanted, stored, partners, bindings) { return false }
+  gone = gone_rows(before, picks, bindings)
+  keys = expected_keys(wanted, bindings)
+  new_keys = unpicked_keys(wanted, picks, bindings)
+  c = if wanted.key is some(name) { before.columns.find(name) } else { none }
+  if c is some(at)
+      and before.rows.any(row => new_keys.has(row[at]) or (keys.has(row[at]) and gone.has(row))) {
+    return false
+  }
+
+  staying =
+    before.rows.filter(row => not gone.has(row) and not (c is some(at) and keys.has(row[at])))
+  are_same_rows(stored, partners.map(at => stored[at]) + cut_down(staying, before.columns, wanted))
+}
+
+fn confirm_rows(
+  wanted: ExpectedTable,
+  stored: [List<Value>],
+  partners: [Int],
+  bindings: Bindings,
+) -> Bool {
+  claim if result { are_stored_as(wanted, stored, partners, bindings) }
+
+  if partners.size != wanted.rows.size or not rules.are_distinct_rows(partners, stored.size) {
+    return false
+  }
+
+  for r, partner in partners {
+    for c, cell in wanted.rows[r] {
+      if not rules.confirm_cell(cell, stored[partner][c], bindings) { return false }
+    }
+  }
+
+  true
+}
+
+fn gone_rows(before: ActualTable, picks: [Pick], bindings: Bindings) -> Set<List<Value>> {
+  claim every row in before.rows { result.has(row) == is_gone(row, before, picks, bindings) }
+
+  var old_rows = Finder(before), gone = Set<List<Value>>()
+  for at, pick in picks {
+    invariant identical(old_rows.stored, before)
+    invariant every row in before.rows {
+      gone.has(row) == is_gone(row, before, picks[..at], bindings)
+    }
+
+    if pick.table_name == before.name and pick.kind is :gone {
+      gone.extend(old_rows.rows_that_fit(pick, bindings).map(r => before.rows[r]))
+    }
+  }
+
+  gone
+}
+
+fn expected_keys(wanted: ExpectedTable, bindings: Bindings) -> Set<Value> {
+  claim every key: Value { result.has(key) == has_key(wanted, key, bindings) }
+
+  var keys = Set<Value>()
+  c = wanted.key_column() else return keys
+  for cells in wanted.rows {
+    if rules.value_of(cells[c], bindings) is some(key) { keys.add(key) }
+  }
+
+  keys
+}
+
+fn unpicked_keys(wanted: ExpectedTable, picks: [Pick], bindings: Bindings) -> Set<Value> {
+  claim every key: Value { result.has(key) == has_new_key(wanted, key, picks, bindings) }
+
+  var keys = Set<Value>()
+  c = wanted.key_column() else return keys
+  picked = tables.picked_labels(picks)
+  for cells in wanted.rows {
+    if cells[c] is :label(label) and not picked.has(label) and bindings.get(label) is some(key) {
+      keys.add(key)
+    }
+  }
+
+  keys
+}
+
+fn cut_down(rows: [List<Value>], columns: [Text], wanted: ExpectedTable) -> List<List<Value>> {
+  claim identical(result, rows.map(row => checked_cells(row, columns, wanted.columns)))
+
+  positions = wanted.columns.map(column => columns.find(column) else panic("it was validated"))
+  rows.map(row => positions.map(at => row[at]))
+}
+
+fn are_same_rows(rows: [List<Value>], others: [List<Value>]) -> Bool {
+  claim if result { is_permutation(rows, others) }
+
+  count_rows(rows) == count_rows(others)
+}
+
+fn count_rows(rows: [List<Value>]) -> Map<List<Value>, Int> {
+  claim every row: List<Value> { (result.get(row) else 0) == rows.count_of(row) }
+
+  var counts = Map<List<Value>, Int>()
+  for at, row in rows {
+    invariant every each: List<Value> { (counts.get(each) else 0) == rows[..at].count_of(each) }
+
+    counts.increment(row)
+  }
+
+  counts
+}
