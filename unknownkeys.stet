@@ -75,8 +75,11 @@ pub fn compare(
   budget: Size = default_budget,
   snapshot: Snapshot? = none,
 ) -> Outcome fails Invalid {
-  // It refuses just the tables that can't be compared.
-  claim succeeds == comparable.are_comparable(expected, actual, snapshot)
+  // It refuses the tables that can't be compared. Beyond those, it only ever refuses a pick.
+  claim if succeeds { comparable.are_comparable(expected, actual, snapshot) }
+  claim if fails and comparable.are_comparable(expected, actual, snapshot) {
+    fails Invalid { fault: :bad_pick(at, _), .. } and 0 <= at < tables.picks_of(snapshot).size
+  }
 
   claim if succeeds and result is :matched(found) {
     is_match(expected, actual, snapshot, found) and rules.labels_are_apart(expected, found.bindings)

@@ -74,6 +74,30 @@ pub spec fn can_be_read_as(stored: ActualTable, wanted: ExpectedTable) -> Bool {
 pub proof fn reordered_tables_are_comparable(
   expected: [ExpectedTable],
   actual: [ActualTable],
+  snapshot: Snapshot?,
+  other_expected: [ExpectedTable],
+  other_actual: [ActualTable],
+  other_snapshot: Snapshot?,
+) {
+  require are_comparable(expected, actual, snapshot)
+  require tables.is_expected_reordered(expected, other_expected)
+  require tables.is_actual_reordered(actual, other_actual)
+  require tables.is_snapshot_reordered(snapshot, other_snapshot)
+  claim are_comparable(other_expected, other_actual, other_snapshot)
+
+  if snapshot is some(before) and other_snapshot is some(again) {
+    reordered_tables_have_no_fault(expected, actual, other_expected, other_actual, before.picks)
+    prove every t, other in other_expected { is_stored(other, again.tables) } by {
+      reordered_table_is_stored(expected[t], other, before.tables, again.tables)
+    }
+  } else {
+    reordered_tables_have_no_fault(expected, actual, other_expected, other_actual, [])
+  }
+}
+
+proof fn reordered_tables_have_no_fault(
+  expected: [ExpectedTable],
+  actual: [ActualTable],
   other_expected: [ExpectedTable],
   other_actual: [ActualTable],
   picks: [Pick],

@@ -38,6 +38,8 @@ pub fn set_aside(
   old_tables: [OldTable],
   picks: [Pick],
 ) -> Remainder {
+  claim if succeeds and old_tables.is_empty() { result.damage.is_empty() }
+
   var sifter = Sifter { picked: resolve(picks, sorted, old_tables) }, numbers = List<Int>()
   for table_id, edit sides in sorted {
     var is_aside = List.filled(sides.actual.size, false)

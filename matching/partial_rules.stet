@@ -32,12 +32,16 @@ pub spec fn has_first_keys(namings: [Naming], bindings: Bindings, picks: [Pick])
 // a pick's label has it.
 pub spec fn binds_agreed_labels(namings: [Naming], bindings: Bindings, picks: [Pick]) -> Bool {
   every naming in namings {
-    if naming.label is some(label) and naming.key is not none {
+    if naming.label is some(label) and naming.key is some(key) {
       bindings.has(label)
         or any other in namings { other.label == label and other.key != naming.key }
-        or any other, key in bindings { is_picked(other, picks) and naming.key == key }
+        or is_picked_key(key, bindings, picks)
     }
   }
+}
+
+pub spec fn is_picked_key(key: Value, bindings: Bindings, picks: [Pick]) -> Bool {
+  any pick in picks { pick.kind is :label(label) and bindings.get(label) == key }
 }
 
 pub spec fn namings_of(wanted: ExpectedTable, actual: [ActualTable], partners: [Int?]) -> [Naming] {
@@ -76,6 +80,10 @@ pub fn confirm_bindings(
   if rows.size != expected.size { return false }
   var namings = List<Naming>()
   for t in 0..rows.size { namings.append(list_namings(expected[t], actual, rows[t])) }
+  prove identical(
+    namings,
+    range_list(0, rows.size).flat_map(t => namings_of(expected[t], actual, rows[t])),
+  )
   confirm_namings(namings, bindings, picks)
 }
 
@@ -121,11 +129,7 @@ fn confirm_namings(namings: [Naming], bindings: Bindings, picks: [Pick]) -> Bool
   }
 
   picked = tables.picked_labels(picks)
-  var picked_keys = Set<Value>()
-  for label, key in bindings {
-    if picked.has(label) { picked_keys.add(key) }
-  }
-
+  picked_keys = keys_of_picks(bindings, picks)
   bindings.all(
     (label, key) => picked.has(label)
       or (firsts.get(label) is some(first) and namings[first].key == key)
@@ -136,4 +140,15 @@ fn confirm_namings(namings: [Naming], bindings: Bindings, picks: [Pick]) -> Bool
         or disputed.has(label)
         or picked_keys.has(key)
     })
+}
+
+fn keys_of_picks(bindings: Bindings, picks: [Pick]) -> Set<Value> {
+  claim every key in result { is_picked_key(key, bindings, picks) }
+
+  var keys = Set<Value>()
+  for pick in picks {
+    if pick.kind is :label(label) and bindings.get(label) is some(key) { keys.add(key) }
+  }
+
+  keys
 }

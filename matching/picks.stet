@@ -81,8 +81,8 @@ fn Picker.give_label(edit self, table_id: Int, rows: [Int], label: Text) {
   @hold_key(table_id, key, label)
   for other_id in @keyed_by.swap_remove(label) else [] {
     @hold_key(other_id, key, label)
-    if not @picked.expected_keys.add((other_id, key)) { @refuse(other_id, :repeated_key(key)) }
-    if @gone_keys.has((other_id, key)) { @refuse(other_id, :expected_and_gone(key)) }
+    if not @picked.expected_keys.add((other_id, copy key)) { @refuse(other_id, :repeated_key(key)) }
+    if @gone_keys.has((other_id, copy key)) { @refuse(other_id, :expected_and_gone(key)) }
   }
 }
 

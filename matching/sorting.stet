@@ -45,6 +45,24 @@ spec fn is_sorted_table(sides: SortedTable, wanted: ExpectedTable, actual: [Actu
     and is_sorting_of(sides.actual, validation.checked_rows(wanted, actual), is_value_before)
 }
 
+pub spec fn are_old_sortings_of(
+  old_tables: [OldTable],
+  expected: [ExpectedTable],
+  snapshot: Snapshot?,
+) -> Bool {
+  before = snapshot else return old_tables.is_empty()
+  old_tables.size == expected.size
+    and every t, wanted in expected { is_sorted_old_table(old_tables[t], wanted, before.tables) }
+}
+
+spec fn is_sorted_old_table(sorted: OldTable, wanted: ExpectedTable, given: [ActualTable]) -> Bool {
+  given.find_where(each => each.name == wanted.name) is some(at)
+    and sorted.stored.name == wanted.name
+    and sorted.stored.columns == given[at].columns
+    and is_sorting_of(sorted.stored.rows, given[at].rows, is_value_before)
+    and sorted.checked == wanted.columns.map(name => given[at].columns.find(name) else -1)
+}
+
 pub fn sort_tables(
   expected: [ExpectedTable],
   actual: [ActualTable],
@@ -52,6 +70,7 @@ pub fn sort_tables(
 ) -> Sorted {
   claim succeeds == comparable.are_comparable(expected, actual, snapshot)
   claim if succeeds { are_sortings_of(result.tables, expected, actual) }
+  claim if succeeds { are_old_sortings_of(result.old_tables, expected, snapshot) }
 
   proof cells_have_one_order()
   actual_rows = validation.validate(expected, actual, tables.picks_of(snapshot))
@@ -80,6 +99,9 @@ fn sort_old_table(
   old_tables: [ActualTable],
   edit positions: List<Int>,
 ) -> OldTable {
+  claim is_sorted_old_table(result, wanted, old_tables)
+
+  proof cells_have_one_order()
   stored = old_tables[
     old_tables.find_where(each => each.name == wanted.name) else panic("it was validated")
   ]

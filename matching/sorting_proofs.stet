@@ -162,3 +162,60 @@ pub proof fn row_order_is_forgotten(
     )
   }
 }
+
+// The same goes for snapshots.
+pub proof fn old_row_order_is_forgotten(
+  sorted: [OldTable],
+  expected: [ExpectedTable],
+  snapshot: Snapshot?,
+  other_sorted: [OldTable],
+  other_expected: [ExpectedTable],
+  other_snapshot: Snapshot?,
+) {
+  require are_old_sortings_of(sorted, expected, snapshot),
+    are_old_sortings_of(other_sorted, other_expected, other_snapshot)
+  require tables.is_expected_reordered(expected, other_expected)
+  require tables.is_snapshot_reordered(snapshot, other_snapshot)
+  claim identical(sorted, other_sorted)
+
+  if snapshot is some(before) and other_snapshot is some(other) {
+    prove every t in 0..sorted.size { identical(sorted[t], other_sorted[t]) } by {
+      old_sortings_agree(
+        sorted[t],
+        expected[t],
+        before.tables,
+        other_sorted[t],
+        other_expected[t],
+        other.tables,
+      )
+    }
+  }
+}
+
+proof fn old_sortings_agree(
+  sorted: OldTable,
+  wanted: ExpectedTable,
+  given: [ActualTable],
+  other_sorted: OldTable,
+  other: ExpectedTable,
+  other_given: [ActualTable],
+) {
+  require is_sorted_old_table(sorted, wanted, given),
+    is_sorted_old_table(other_sorted, other, other_given)
+  require wanted.name == other.name, wanted.columns == other.columns
+  require tables.is_actual_reordered(given, other_given)
+  claim identical(sorted, other_sorted)
+
+  found = given.find_where(each => each.name == wanted.name)
+  prove other_given.find_where(each => each.name == other.name) == found
+  if found is some(at) {
+    cells_have_one_order()
+    sortings_agree(
+      sorted.stored.rows,
+      other_sorted.stored.rows,
+      given[at].rows,
+      other_given[at].rows,
+      is_value_before,
+    )
+  }
+}

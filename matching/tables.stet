@@ -86,6 +86,13 @@ pub spec fn is_actual_reordered(tables: [ActualTable], others: [ActualTable]) ->
   }
 }
 
+pub spec fn is_snapshot_reordered(snapshot: Snapshot?, other: Snapshot?) -> Bool {
+  before = snapshot else return other is none
+  other is some(again)
+    and is_actual_reordered(before.tables, again.tables)
+    and identical(before.picks, again.picks)
+}
+
 pub Value is Shown {
   fn text(self) -> Text {
     match self {
