@@ -4,7 +4,7 @@
 import ./finder { Finder, fits }
 import ./rules { Bindings, Match, stands_for }
 import ./tables { ActualTable, ExpectedTable, Pick, Snapshot, Value, is_picked }
-import ./validation { checked_cells, checked_rows }
+import ./validation { checked_cells, checked_rows, cut_down }
 
 pub spec fn is_match_since(
   snapshot: Snapshot,
@@ -35,19 +35,27 @@ pub spec fn table_follows(
   partners: [Int],
   bindings: Bindings,
 ) -> Bool {
-  staying = before.rows.filter(row => should_stay(row, before, wanted, picks, bindings))
+  staying = staying_rows(before.rows, before, wanted, picks, bindings)
   are_stored_as(wanted, stored, partners, bindings)
-    and is_permutation(
-      stored,
-      partners.map(at => stored.get(at) else [])
-        + staying.map(row => checked_cells(row, before.columns, wanted.columns)),
-    )
+    and is_permutation(stored, partners.map(at => stored.get(at) else []) + staying)
     and every row in before.rows {
       if key_in(row, before.columns, wanted) is some(key) {
         not has_new_key(wanted, key, picks, bindings)
           and not (has_key(wanted, key, bindings) and is_gone(row, before, picks, bindings))
       }
     }
+}
+
+// The checked cells of those of `rows` that should stay.
+pub spec fn staying_rows(
+  rows: [List<Value>],
+  before: ActualTable,
+  wanted: ExpectedTable,
+  picks: [Pick],
+  bindings: Bindings,
+) -> [List<Value>] {
+  staying = rows.filter(row => should_stay(row, before, wanted, picks, bindings))
+  staying.map(row => checked_cells(row, before.columns, wanted.columns))
 }
 
 pub spec fn should_stay(
@@ -122,7 +130,7 @@ pub fn confirm_match_since(
   for t, wanted in expected {
     at = snapshot.tables.find_where(each => each.name == wanted.name) else return false
     now = actual.find_where(each => each.name == wanted.name) else return false
-    stored = cut_down(actual[now].rows, actual[now].columns, wanted)
+    stored = cut_down(actual[now], wanted.columns)
     prove identical(stored, checked_rows(wanted, actual))
     if not confirm_table(
       wanted,
@@ -156,14 +164,17 @@ fn confirm_table(
   keys = expected_keys(wanted, bindings)
   new_keys = unpicked_keys(wanted, picks, bindings)
   c = if wanted.key is some(name) { before.columns.find(name) } else { none }
-  if c is some(at)
-      and before.rows.any(row => new_keys.has(row[at]) or (keys.has(row[at]) and gone.has(row))) {
-    return false
+  var staying = List<List<Value>>()
+  for r, checked in take cut_down(before, wanted.columns) {
+    invariant identical(staying, staying_rows(before.rows[..r], before, wanted, picks, bindings))
+
+    if c is some(at) and new_keys.has(before.rows[r][at]) { return false }
+    is_expected = c is some(at) and keys.has(before.rows[r][at])
+    if is_expected and gone[r] { return false }
+    if not is_expected and not gone[r] { staying.push(checked) }
   }
 
-  staying =
-    before.rows.filter(row => not gone.has(row) and not (c is some(at) and keys.has(row[at])))
-  are_same_rows(stored, partners.map(at => stored[at]) + cut_down(staying, before.columns, wanted))
+  are_same_rows(stored, partners.map(at => stored[at]) + staying)
 }
 
 fn confirm_rows(
@@ -187,22 +198,27 @@ fn confirm_rows(
   true
 }
 
-fn gone_rows(before: ActualTable, picks: [Pick], bindings: Bindings) -> Set<List<Value>> {
-  claim every row in before.rows { result.has(row) == is_gone(row, before, picks, bindings) }
+fn gone_rows(before: ActualTable, picks: [Pick], bindings: Bindings) -> List<Bool> {
+  claim result.size == before.rows.size
+  claim every r, row in before.rows { result[r] == is_gone(row, before, picks, bindings) }
 
-  var old_rows = Finder(before), gone = Set<List<Value>>()
+  var old_rows = Finder(before), gone = List.filled(before.rows.size, false)
   for at, pick in picks {
-    invariant identical(old_rows.stored, before)
-    invariant every row in before.rows {
-      gone.has(row) == is_gone(row, before, picks[..at], bindings)
-    }
+    invariant identical(old_rows.stored, before) and gone.size == before.rows.size
+    invariant every r, row in before.rows { gone[r] == is_gone(row, before, picks[..at], bindings) }
 
     if pick.table_name == before.name and pick.kind is :gone {
-      gone.extend(old_rows.rows_that_fit(pick, bindings).map(r => before.rows[r]))
+      mark_all(edit gone, old_rows.rows_that_fit(pick, bindings))
     }
   }
 
   gone
+}
+
+fn mark_all(edit flags: [Bool], rows: [Int]) {
+  claim every r, flag in flags { flag == ((old flags)[r] or rows.has(r)) }
+
+  for r in rows { flags[r] = true }
 }
 
 fn expected_keys(wanted: ExpectedTable, bindings: Bindings) -> Set<Value> {
@@ -230,13 +246,6 @@ fn unpicked_keys(wanted: ExpectedTable, picks: [Pick], bindings: Bindings) -> Se
   }
 
   keys
-}
-
-fn cut_down(rows: [List<Value>], columns: [Text], wanted: ExpectedTable) -> List<List<Value>> {
-  claim identical(result, rows.map(row => checked_cells(row, columns, wanted.columns)))
-
-  positions = wanted.columns.map(column => columns.find(column) else panic("it was validated"))
-  rows.map(row => positions.map(at => row[at]))
 }
 
 fn are_same_rows(rows: [List<Value>], others: [List<Value>]) -> Bool {

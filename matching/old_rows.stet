@@ -3,8 +3,8 @@
 
 import ./picks { Picked, resolve }
 import ./problem { Problem }
-import ./sorting { OldTable, SortedTable }
-import ./tables { Pick, Value }
+import ./sorting { SortedTable }
+import ./tables { ActualTable, Pick, Value }
 
 // A row's checked values, and its number among the sorted rows of its side.
 pub data NumberedRow { table_id: Int, number: Int, values: List<Value> }
@@ -35,7 +35,7 @@ type Sifter {
 
 pub fn set_aside(
   take sorted: List<SortedTable>,
-  old_tables: [OldTable],
+  old_tables: [ActualTable],
   picks: [Pick],
 ) -> Remainder {
   claim if succeeds and old_tables.is_empty() { result.damage.is_empty() }
@@ -45,7 +45,7 @@ pub fn set_aside(
     var is_aside = List.filled(sides.actual.size, false)
     if old_tables.get(table_id) is some(before) {
       sifter.sift(table_id, sides, before, edit is_aside)
-      sifter.old_count += before.stored.rows.size
+      sifter.old_count += before.rows.size
     }
 
     for at, row in take replace(edit sides.actual, []) {
@@ -68,15 +68,15 @@ fn Sifter.sift(
   edit self,
   table_id: Int,
   sides: SortedTable,
-  before: OldTable,
+  before: ActualTable,
   edit is_aside: [Bool],
 ) {
   // Equal rows are next to each other, so this only has to hold the first of them that's free.
   var next_free = Map<List<Value>, Int>()
   for at, row in reverse sides.actual { next_free[identity(sides, row)] = at }
 
-  for r, row in before.stored.rows {
-    values = before.checked.map(c => row[c])
+  for r, row in before.rows {
+    values = copy row[..sides.width]
     if sides.key_column is some(c) and @picked.expected_keys.has((table_id, values[c])) {
       @old_keys.add((table_id, values[c]))
       continue

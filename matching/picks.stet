@@ -2,8 +2,8 @@
 
 import ./finder { Finder }
 import ./rules { Bindings }
-import ./sorting { OldTable, SortedTable }
-import ./tables { Pick, Value }
+import ./sorting { SortedTable }
+import ./tables { ActualTable, Pick, Value }
 import ./validation { Invalid, PickFault }
 
 pub data Picked {
@@ -20,7 +20,7 @@ pub data Picked {
 
 type Picker {
   sorted: [SortedTable],
-  old_tables: [OldTable],
+  old_tables: [ActualTable],
   picked: Picked = Picked {},
   gone_keys: Set<(Int, Value)> = Set(),
   // The tables that have each label in their key column.
@@ -29,15 +29,15 @@ type Picker {
   at: Int = 0,
 }
 
-pub fn resolve(picks: [Pick], sorted: [SortedTable], old_tables: [OldTable]) -> Picked
+pub fn resolve(picks: [Pick], sorted: [SortedTable], old_tables: [ActualTable]) -> Picked
     fails Invalid {
   var picker = Picker { sorted, old_tables }
   for table_id in 0..old_tables.size { picker.read_keys(table_id) }
 
-  var finders = old_tables.map(before => Finder(before.stored))
+  var finders = old_tables.map(before => Finder(before))
   for at, pick in picks {
     picker.at = at
-    table_id = old_tables.find_where(before => before.stored.name == pick.table_name)
+    table_id = old_tables.find_where(before => before.name == pick.table_name)
       else refuse(pick.table_name, at, :unknown_table)
     picker.check_values(table_id, pick)
     rows = finders[table_id].rows_that_fit(pick, picker.picked.keys)
@@ -62,7 +62,7 @@ fn Picker.read_keys(edit self, table_id: Int) {
 fn Picker.check_values(self, table_id: Int, pick: Pick) {
   if pick.values.is_empty() { @refuse(table_id, :no_values) }
   for (column, cell) in pick.values {
-    count = @old_tables[table_id].stored.columns.count(name => name == column)
+    count = @old_tables[table_id].columns.count(name => name == column)
     if count == 0 { @refuse(table_id, :unknown_column(column)) }
     if count > 1 { @refuse(table_id, :repeated_column(column)) }
     if cell is :label(label) and not @picked.keys.has(label) {
@@ -99,12 +99,11 @@ fn Picker.mark_gone(edit self, table_id: Int, row: Int) {
 }
 
 fn Picker.key_of(self, table_id: Int, row: Int) -> Value? {
-  before = @old_tables[table_id]
-  before.stored.rows[row][before.checked[try @sorted[table_id].key_column]]
+  @old_tables[table_id].rows[row][try @sorted[table_id].key_column]
 }
 
 fn Picker.refuse(self, table_id: Int, take fault: PickFault) -> never {
-  refuse(@old_tables[table_id].stored.name, @at, fault)
+  refuse(@old_tables[table_id].name, @at, fault)
 }
 
 fn refuse(table_name: Text, at: Int, take fault: PickFault) -> never {

@@ -11,8 +11,9 @@ const before = [
 fn resolved(picks: [Str], users: Str = "", teams: Str = "") -> Picked {
   expected = [wanted("users id name: {users}"), wanted("teams id: {teams}"), wanted("notes user:")]
   old_tables = before.map(stored)
-  sorted = sorting.sort_tables(expected, old_tables, Snapshot { tables: old_tables })
-  resolve(picks.map(pick), sorted.tables, sorted.old_tables)
+  snapshot = Snapshot { tables: old_tables, picks: picks.map(pick) }
+  sorted = sorting.sort_tables(expected, old_tables, snapshot)
+  resolve(snapshot.picks, sorted.tables, sorted.old_tables)
 }
 
 fn refusal(picks: [Str], users: Str = "", teams: Str = "") -> Text {

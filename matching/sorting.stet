@@ -4,7 +4,7 @@
 part sorting_proofs
 
 import ./comparable
-import ./tables { ActualTable, Cell, ExpectedTable, Snapshot, Value }
+import ./tables { ActualTable, Cell, ExpectedTable, Pick, Snapshot, Value }
 import ./validation
 
 // Both sides of one table. The actual rows have just the expected columns, in their order.
@@ -15,17 +15,14 @@ pub data SortedTable {
   actual: List<List<Value>>,
 }
 
-// A table of the snapshot. It keeps all its columns, and `checked` has the positions of the
-// expected ones among them.
-pub data OldTable { stored: ActualTable, checked: List<Int> }
-
 // For each sorted row, counted across all tables, its index in the caller's table.
 pub data Positions { expected: List<Int> = [], actual: List<Int> = [], old_rows: List<Int> = [] }
 
-// `old_tables` has one for each of `tables`, or none at all if there's no snapshot.
+// `old_tables` has one for each of `tables`, or none at all if there's no snapshot. Each has the
+// expected columns in their order, and then any others that the picks name.
 pub data Sorted {
   tables: List<SortedTable> = [],
-  old_tables: List<OldTable> = [],
+  old_tables: List<ActualTable> = [],
   positions: Positions = Positions {},
 }
 
@@ -46,21 +43,29 @@ spec fn is_sorted_table(sides: SortedTable, wanted: ExpectedTable, actual: [Actu
 }
 
 pub spec fn are_old_sortings_of(
-  old_tables: [OldTable],
+  old_tables: [ActualTable],
   expected: [ExpectedTable],
   snapshot: Snapshot?,
 ) -> Bool {
   before = snapshot else return old_tables.is_empty()
   old_tables.size == expected.size
-    and every t, wanted in expected { is_sorted_old_table(old_tables[t], wanted, before.tables) }
+    and every t, wanted in expected { is_sorted_old_table(old_tables[t], wanted, before) }
 }
 
-spec fn is_sorted_old_table(sorted: OldTable, wanted: ExpectedTable, given: [ActualTable]) -> Bool {
-  given.find_where(each => each.name == wanted.name) is some(at)
-    and sorted.stored.name == wanted.name
-    and sorted.stored.columns == given[at].columns
-    and is_sorting_of(sorted.stored.rows, given[at].rows, is_value_before)
-    and sorted.checked == wanted.columns.map(name => given[at].columns.find(name) else -1)
+spec fn is_sorted_old_table(sorted: ActualTable, wanted: ExpectedTable, before: Snapshot) -> Bool {
+  before.tables.find_where(each => each.name == wanted.name) is some(at)
+    and sorted.name == wanted.name
+    and sorted.columns
+      == wanted.columns + before.tables[at].columns.filter(
+        column => is_only_picked(column, wanted.name, wanted.columns, before.picks)
+      )
+    and is_sorting_of(
+      sorted.rows,
+      before.tables[at].rows.map(
+        row => validation.checked_cells(row, before.tables[at].columns, sorted.columns)
+      ),
+      is_value_before,
+    )
 }
 
 pub fn sort_tables(
@@ -87,7 +92,7 @@ pub fn sort_tables(
   if snapshot is some(before) {
     validation.validate_snapshot(expected, before.tables)
     for wanted in expected {
-      sorted.old_tables.push(sort_old_table(wanted, before.tables, edit sorted.positions.old_rows))
+      sorted.old_tables.push(sort_old_table(wanted, before, edit sorted.positions.old_rows))
     }
   }
 
@@ -96,20 +101,28 @@ pub fn sort_tables(
 
 fn sort_old_table(
   wanted: ExpectedTable,
-  old_tables: [ActualTable],
+  before: Snapshot,
   edit positions: List<Int>,
-) -> OldTable {
-  claim is_sorted_old_table(result, wanted, old_tables)
+) -> ActualTable {
+  claim is_sorted_old_table(result, wanted, before)
 
   proof cells_have_one_order()
-  stored = old_tables[
-    old_tables.find_where(each => each.name == wanted.name) else panic("it was validated")
+  stored = before.tables[
+    before.tables.find_where(each => each.name == wanted.name) else panic("it was validated")
   ]
-  rows = sort_rows(stored.rows, edit positions, is_value_before)
-  OldTable {
-    stored: ActualTable { name: stored.name, columns: stored.columns, rows },
-    checked: wanted.columns.map(name => stored.columns.find(name) else panic("it was validated")),
-  }
+  columns = wanted.columns + stored.columns.filter(
+    column => is_only_picked(column, wanted.name, wanted.columns, before.picks)
+  )
+  rows = sort_rows(validation.cut_down(stored, columns), edit positions, is_value_before)
+  ActualTable { name: wanted.name, columns, rows }
+}
+
+// Whether a pick names a column that isn't checked.
+fn is_only_picked(column: Text, table_name: Text, checked: [Text], picks: [Pick]) -> Bool {
+  not checked.has(column)
+    and picks.any(
+      pick => pick.table_name == table_name and pick.values.any(each => each.0 == column)
+    )
 }
 
 // Returns the rows in order, and adds to `positions` where each one came from.

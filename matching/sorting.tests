@@ -1,4 +1,4 @@
-import ./samples { stored, wanted }
+import ./samples { pick, stored, wanted }
 
 test "each table's rows are sorted, and their positions are kept" {
   sorted = sort_tables(
@@ -11,9 +11,14 @@ test "each table's rows are sorted, and their positions are kept" {
   expect sorted.positions == Positions { expected: [1, 0, 0], actual: [1, 2, 0, 0] }
 }
 
-test "a snapshot's tables are put in the expected order, and keep all their columns" {
+test "a snapshot's tables are put in the expected order, with the checked and picked columns" {
   snapshot = Snapshot {
-    tables: [stored("tags word: x"), stored("logs n: 1"), stored("users age id: 40 7, 30 8")],
+    tables: [
+      stored("tags age word: 1 x"),
+      stored("logs n: 1"),
+      stored("users age name id: 30 Bob 8, 40 Ann 7"),
+    ],
+    picks: [pick("gone users: age 30, id 8")],
   }
 
   sorted = sort_tables(
@@ -22,11 +27,7 @@ test "a snapshot's tables are put in the expected order, and keep all their colu
     snapshot,
   )
 
-  expect sorted.old_tables == [
-    OldTable { stored: stored("users age id: 30 8, 40 7"), checked: [1] },
-    OldTable { stored: stored("tags word: x"), checked: [0] },
-  ]
-
+  expect sorted.old_tables == [stored("users id age: 7 40, 8 30"), stored("tags word: x")]
   expect sorted.positions.old_rows == [1, 0, 0]
 }
 

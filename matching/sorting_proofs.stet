@@ -165,10 +165,10 @@ pub proof fn row_order_is_forgotten(
 
 // The same goes for snapshots.
 pub proof fn old_row_order_is_forgotten(
-  sorted: [OldTable],
+  sorted: [ActualTable],
   expected: [ExpectedTable],
   snapshot: Snapshot?,
-  other_sorted: [OldTable],
+  other_sorted: [ActualTable],
   other_expected: [ExpectedTable],
   other_snapshot: Snapshot?,
 ) {
@@ -180,41 +180,43 @@ pub proof fn old_row_order_is_forgotten(
 
   if snapshot is some(before) and other_snapshot is some(other) {
     prove every t in 0..sorted.size { identical(sorted[t], other_sorted[t]) } by {
-      old_sortings_agree(
-        sorted[t],
-        expected[t],
-        before.tables,
-        other_sorted[t],
-        other_expected[t],
-        other.tables,
-      )
+      old_sortings_agree(sorted[t], expected[t], before, other_sorted[t], other_expected[t], other)
     }
   }
 }
 
 proof fn old_sortings_agree(
-  sorted: OldTable,
+  sorted: ActualTable,
   wanted: ExpectedTable,
-  given: [ActualTable],
-  other_sorted: OldTable,
+  before: Snapshot,
+  other_sorted: ActualTable,
   other: ExpectedTable,
-  other_given: [ActualTable],
+  again: Snapshot,
 ) {
-  require is_sorted_old_table(sorted, wanted, given),
-    is_sorted_old_table(other_sorted, other, other_given)
+  require is_sorted_old_table(sorted, wanted, before),
+    is_sorted_old_table(other_sorted, other, again)
   require wanted.name == other.name, wanted.columns == other.columns
-  require tables.is_actual_reordered(given, other_given)
+  require tables.is_actual_reordered(before.tables, again.tables),
+    identical(before.picks, again.picks)
   claim identical(sorted, other_sorted)
 
-  found = given.find_where(each => each.name == wanted.name)
-  prove other_given.find_where(each => each.name == other.name) == found
+  found = before.tables.find_where(each => each.name == wanted.name)
+  prove again.tables.find_where(each => each.name == other.name) == found
   if found is some(at) {
+    given = before.tables[at]
+    other_rows = again.tables[at].rows
+    prove sorted.columns == other_sorted.columns
+    permutation_map(
+      given.rows,
+      other_rows,
+      row => validation.checked_cells(row, given.columns, sorted.columns),
+    )
     cells_have_one_order()
     sortings_agree(
-      sorted.stored.rows,
-      other_sorted.stored.rows,
-      given[at].rows,
-      other_given[at].rows,
+      sorted.rows,
+      other_sorted.rows,
+      given.rows.map(row => validation.checked_cells(row, given.columns, sorted.columns)),
+      other_rows.map(row => validation.checked_cells(row, given.columns, sorted.columns)),
       is_value_before,
     )
   }

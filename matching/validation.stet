@@ -87,6 +87,14 @@ pub spec fn checked_cells(row: [Value], stored: [Text], wanted: [Text]) -> List<
   })
 }
 
+// Returns a table's rows with just these columns, which it has to have.
+pub fn cut_down(stored: ActualTable, columns: [Text]) -> List<List<Value>> {
+  claim identical(result, stored.rows.map(row => checked_cells(row, stored.columns, columns)))
+
+  positions = columns.map(column => stored.columns.find(column) else panic("it was validated"))
+  stored.rows.map(row => positions.map(at => row[at]))
+}
+
 pub fn validate(
   expected: [ExpectedTable],
   actual: [ActualTable],
