@@ -53,4 +53,5 @@
   picks clash, the later one is named.
 - A pick is refused if it names a column that its snapshot table has twice.
 - Picks may overlap: a row may be gone twice, or have a label and be gone.
-- Of equal rows in a table with no key, the old rows account for the earliest actual ones.
+- Of equal rows in a table with no key, the old rows account for the earliest actual ones. If
+  there are too few, any of the equal old rows may be the one that's shown as lost.

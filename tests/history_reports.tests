@@ -12,12 +12,14 @@ fn row_with_key(history: History, t: Int, key: Value) -> Int? {
   model.stored_rows(history.world)[t].find_where(row => row[c] == key)
 }
 
-// Returns each old row that should stay, with the actual row that it accounts for.
-fn successors(history: History, t: Int) -> List<(Int, Int?)> {
+// Returns each old row that should stay, with the actual row that it accounts for. Any of several
+// equal rows may be the one that's lost, so those in `lost` get their turn last.
+fn successors(history: History, t: Int, lost: [LostRow] = []) -> List<(Int, Int?)> {
   wanted = history.world.expected[t]
   stored = model.stored_rows(history.world)[t]
   var found = List<(Int, Int?)>()
-  for r in history.staying(t) {
+  lost_here = lost.filter(row => row.table_name == wanted.name).map(row => row.old_row)
+  for r in history.staying(t).sorted_by(each => Int(lost_here.has(each))) {
     was = history.old_rows()[t][r]
     found.push(
       (
@@ -33,7 +35,7 @@ fn successors(history: History, t: Int) -> List<(Int, Int?)> {
     )
   }
 
-  found
+  found.sorted_by(each => each.0)
 }
 
 fn indexes(size: Size) -> List<Int> { List.filled_by(size, at => at) }
@@ -88,7 +90,7 @@ fn rival(history: History, rows: Rows, keys: Bindings, label: Text, found: Value
 }
 
 // What a partial match should say, worked out from its `rows` and the caller's tables alone.
-fn history_report(history: History, rows: Rows, is_best: Bool) -> PartialMatch {
+fn history_report(history: History, rows: Rows, lost: [LostRow], is_best: Bool) -> PartialMatch {
   world = history.with_picked_tables()
   all_rows = with_picked_rows(history, rows)
   keys = model.paired_keys(world.expected, model.stored_rows(world), all_rows)
@@ -105,7 +107,7 @@ fn history_report(history: History, rows: Rows, is_best: Bool) -> PartialMatch {
     })
 
     table_name = wanted.name
-    for (old_row, successor) in successors(history, t) {
+    for (old_row, successor) in successors(history, t, lost) {
       values = history.old_rows()[t][old_row]
       actual_row = successor else {
         report.lost_rows.push(LostRow { table_name, old_row, values })
@@ -135,7 +137,7 @@ fn history_report(history: History, rows: Rows, is_best: Bool) -> PartialMatch {
 }
 
 fn expect_accurate(history: History, partial: PartialMatch) {
-  right = history_report(history, partial.rows, partial.is_best)
+  right = history_report(history, partial.rows, partial.lost_rows, partial.is_best)
   expect partial.bindings == right.bindings
   expect partial.miswired == right.miswired
   expect partial.wrong_values == right.wrong_values

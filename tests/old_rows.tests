@@ -124,6 +124,12 @@ test "references to a pick's label that all hold one wrong key are one mistake" 
   expect found.rows[1] == [0, 1] and found.miswired.size == 2 and found.is_best
 }
 
+test "of old rows that differ only in a column that isn't checked, just one is shown as lost" {
+  found =
+    partial(["tags word n: x 2, x 3, x 1"], ["gone tags: n 3"], ["tags word:"], ["tags word: x"])
+  expect "{found}" == `tags: old row 0 is lost: ["x"]`
+}
+
 test "a new label gives way to a pick's label that has its key in the same table" {
   found = partial(
     ["users id: 7", "profiles id bio:"],
