@@ -117,11 +117,34 @@ test "references to a pick's label that all hold one wrong key are one mistake" 
   found = partial(
     ["users id: 1, 2", "notes by n:"],
     ["@a users: id 1"],
-    ["users id:", "notes by n: @a 1, @a 2"],
-    ["users id: 1, 2", "notes by n: 2 1, 2 2, 1 3, 1 4"],
+    ["users id: @new", "notes by n: @a 1, @a 2, @a 3, @new 4"],
+    ["users id: 1, 2, 3", "notes by n: 2 1, 2 2, 2 3, 3 4, 1 1, 1 8, 1 9"],
   )
 
-  expect found.rows[1] == [0, 1] and found.miswired.size == 2 and found.is_best
+  expect found.rows[1] == [0, 1, 2, 3] and found.miswired.size == 3 and found.is_best
+}
+
+// These match, but only a guess finds that, and the greedy pairing has one wrong cell.
+const tricky_expected = "n id next: @a 0, @b @a"
+const tricky_actual = "n id next: 0 0, 1 0"
+
+test "one wrong cell isn't called the best while the rest may still match" {
+  before = ["n id next:", "tags word: x"]
+  expected = [tricky_expected, "tags word:"]
+  actual = [tricky_actual, "tags word:"]
+  expect outcome(before, expected, actual, 0) is :mismatched(hurried) and not hurried.is_best
+  expect shown(before, expected, actual) == [`tags: old row 0 is lost: ["x"]`]
+}
+
+test "nor is it when a row with an old key is what rules out a match" {
+  found = partial(
+    ["n id next:", "users id boss: 5 -"],
+    ["@u users: id 5"],
+    [tricky_expected, "users id boss: @u @u"],
+    [tricky_actual, "users id boss: 5 -"],
+  )
+
+  expect "{found}" == "users <u> (actual row 0): boss should refer to <u> = 5, but is null"
 }
 
 test "of old rows that differ only in a column that isn't checked, just one is shown as lost" {
