@@ -51,7 +51,66 @@ demo/main.stet is a whole program, with two orders that only their lines tell ap
   user and a profile, says that they have the same key.
 - Leave out `key` if nothing refers to the table. If you do know a key, write its value.
 - Tables and columns that you don't mention are ignored. Rows aren't: every actual row of a table
-  that you mention has to be expected, so filter out the ones that were there before.
+  that you mention has to be expected, unless a snapshot has it.
+
+## A database that wasn't empty
+Give a snapshot from before the code ran, and write only what should have changed:
+
+```stet
+// `before` and `actual` are read in the same way, before and after a checkout.
+snapshot = Snapshot {
+  tables: before,
+  picks: [
+    Pick { table_name: "customers", values: [("phone", :text("111"))], kind: :label("ann") },
+    Pick { table_name: "products", values: [("sku", :text("tea"))], kind: :label("tea") },
+    Pick { table_name: "cart", values: [("customer", :label("ann"))], kind: :gone },
+  ],
+}
+
+expected = [
+  ExpectedTable { name: "customers", key: "id", columns: ["id", "name"], rows: [] },
+  ExpectedTable { name: "cart", columns: ["customer", "product"], rows: [] },
+  ExpectedTable {
+    name: "products",
+    key: "id",
+    columns: ["id", "stock"],
+    rows: [[:label("tea"), :int(8)]],
+  },
+  ExpectedTable {
+    name: "orders",
+    key: "id",
+    columns: ["id", "customer"],
+    rows: [[:label("order"), :label("ann")]],
+  },
+]
+
+keys = expect_match(expected, actual, snapshot: snapshot)
+```
+
+The snapshot's rows are the old rows. A pick fits the old rows of an expected table that have all its
+values, in any columns, checked or not.
+- `:label` names the one row that it fits. The label works wherever labels do, and as a value in later
+  picks. It's bound in every match and partial match, and a reference that holds its key is right,
+  even if the row is no longer stored.
+- `:gone` says that every row that it fits should be gone.
+
+In a table with a key, a key means the same row before and after, so it mustn't be reused.
+- An expected row with an old key, picked or spelled out, says what that row should hold now. It's
+  paired with the actual row of that key, however they differ, or else is missing.
+- Every other expected row is new, and is never paired with an actual row that has an old key.
+- A row that should be gone, and isn't, is an unexpected row.
+- Every other old row has to stay as it was in the checked columns.
+
+In a table with no key, each old row that should stay accounts for one actual row that's equal in the
+checked columns. The remaining actual rows are compared with the expected ones.
+
+An old row that doesn't stay is shown last, as changed cells or as a lost row:
+
+    products old row 1 (actual row 1): stock was 5, but is 3
+    cart: old row 1 is lost: [8, 2]
+
+Either is a mismatch, whatever the budget. If the rest matches within the budget, nothing else is
+shown. Positions count all the rows that you gave.
 
 ## Calls
 `expect_match(expected, actual)` returns the key of each label, and fails with `NoMatch` for a
@@ -60,14 +119,22 @@ mismatch or an undecided search. `compare(expected, actual)` returns one of thes
 | Outcome | What it holds |
 |-|-|
 | `:matched(found)` | `bindings`, and in `rows` the index of each expected row's actual row |
-| `:mismatched(partial)` | The best partial match: `bindings`, `rows`, `miswired`, `wrong_values`, `missing_rows` and `unexpected_rows`. `"{partial}"` has a line for each difference |
+| `:mismatched(partial)` | The best partial match: `bindings`, `rows`, `miswired`, `wrong_values`, `missing_rows`, `unexpected_rows`, `changed_cells` and `lost_rows`. `"{partial}"` has a line for each difference |
 | `:undecided` | Nothing. The budget ran out, so the tables may or may not match |
 
 Both fail with `Invalid` if the tables can't be compared: a table or column that's missing or
-repeated, a row of the wrong width, a null or repeated key, or a label that names no row.
+repeated, a row of the wrong width, a null or repeated key, or a label that names no row. The
+snapshot's tables are held to the same rules as the actual ones.
+
+They also fail with `Invalid` for a bad pick, and its `:bad_pick` says which one and why:
+- It has no values, has an unknown table, column or label, or fits no row.
+- It gives a label, but fits several rows, or its table has no key, or an earlier pick gave that label.
+- It gives a table two labels or two expected rows with one key, or an expected row the key of a
+  gone one.
 
 ## The best partial match
-Any two rows of a table may be paired, and the best pairing is the one with the fewest mistakes:
+Any two rows of a table may be paired, unless a snapshot rules that out as above. The best pairing is
+the one with the fewest mistakes:
 - Each wrong value is one mistake, and so is each miswired reference.
 - But if all the cells of one table's column that should refer to a certain label hold the same
   wrong value, together they're one mistake. If any of them is right, holds something else or is in a
@@ -76,7 +143,8 @@ Any two rows of a table may be paired, and the best pairing is the one with the 
 - A tie goes to the most rows paired with rows of the same values, and then to the most right cells.
 
 Mistakes only choose the pairing. Every wrong cell is then listed by itself, and two rows with nothing
-in common are shown as a missing row and an unexpected one.
+in common are shown as a missing row and an unexpected one. "Best" is about the pairing that was
+chosen, before those rows are parted.
 
 The tables alone can't always tell swapped values from swapped references. Say that Ann has a paid
 order and an open one, with three lines each, and the two statuses are stored swapped. That's just
@@ -100,42 +168,49 @@ improve it, and it's better to check a column that tells them apart. Where a fau
 the rows around look-alikes, right references may still be blamed, more so past 20,000 rows.
 
 In an optimized build, 100,000 rows took under a second to match, up to 3 seconds to report one
-miswired reference, and up to 15 seconds when every row was wrong.
+miswired reference, and up to 15 seconds when every row was wrong. Untouched old rows use no budget,
+and 100,000 of them took about half a second.
 
 ## What's proved, and what's only tested
 The proofs are about calls that return. None says that a call ends, or that it can't panic.
 
 **Proved** (unknownkeys.stet and proved.stet):
-- Reordering the rows of any tables, on either side, changes neither the verdict nor a match's
-  bindings, and never gets the tables refused.
-- The outcome is `:undecided` exactly when the budget runs out before the search for a match has
-  made all its guesses. Any other verdict is the one that it reaches with no limit, and every larger
-  budget gives that verdict too. How the steps are counted is only tested.
-- Tables are refused exactly when they have one of the faults under Calls. Which fault is named is
-  only tested.
+- Reordering the rows of any tables, on either side or in the snapshot, changes neither the verdict
+  nor a match's bindings, and never gets the tables or a pick refused.
+- If a changed cell, a lost row or a key that should be gone is found, it's a mismatch whatever the
+  budget. Finding them is only tested.
+- Otherwise the outcome is `:undecided` exactly when the budget runs out before the search for a
+  match has made all its guesses, and any other verdict is the one that it reaches with no limit.
+  How the steps are counted is only tested.
+- Once there's a verdict, every larger budget gives it too.
+- Tables, the snapshot's included, are refused if they have one of the faults under Calls. The only
+  other refusal is of a pick. Which fault is named, and which picks are refused, is only tested.
 - `expect_match` succeeds exactly when `compare` finds a match, and returns that match's bindings.
   It never reports a mismatch as undecided, or the reverse.
 
 **Checked on every call,** by checks that are proved to imply these rules. If the search ever broke
 one, the call would panic rather than return.
 - In a match, the expected rows with the bindings filled in are the actual rows, one for one, and a
-  label means the same key everywhere.
-- In a match or a partial match, two labels in one table's key column are never bound to the same
-  key.
+  label means the same key everywhere. With a snapshot, the actual rows are exactly those and the old
+  rows that should stay. An expected row only has an old key if that's picked or spelled out, and
+  never has the key of a gone row.
+- In a match or a partial match, two labels of one table, in its key column or picked in it, are never
+  bound to the same key. A pick's label is bound to the key of the old row that it fits.
 - A mismatch shows at least one difference.
-- In a partial match, each binding is the key of the actual row that `rows` pairs with the first row
-  that the label names. A label is bound if all the rows that it names are paired, and with the same
-  key. Whether it's bound when they disagree is only tested.
+- In a partial match, each binding that isn't a pick's is the key of the actual row that `rows` pairs
+  with the first row that the label names. A label is bound if all the rows that it names are paired,
+  and with the same key. Whether it's bound when they disagree, or when a pick's label has that key
+  too, is only tested.
 
 **Only tested.** The random tables have number, text, byte and mixed keys in any column, extra
-tables and columns, and different orders on the two sides.
+tables and columns, and different orders on the two sides. Some have snapshots and picks.
 - A mismatch is reported only when no binding would work. The proofs say that the search gives one
   answer, and not that it misses no match. This is compared with trying every binding on small random
   tables, and tried on rings and timetables that need deep backtracking.
-- A partial match pairs no row twice, and lists exactly its own differences. Every field of each is
-  compared with a plain model, and the text has a line for each.
-- When `is_best` is true, no pairing has fewer mistakes than the one that was chosen, or as few and
-  wins the tie. This is compared with trying every pairing.
+- A partial match pairs no row twice, and none that a snapshot rules out. It lists exactly its own
+  differences. Every field of each is compared with a plain model, and the text has a line for each.
+- When `is_best` is true, no allowed pairing has fewer mistakes than the one that was chosen, or as
+  few and wins the tie. This is compared with trying every pairing.
 - When it's false, the report is usually still short. One fault among 200 look-alikes in a join, a
   tree, a chain or a ring averages fewer than five differences, though one report can have more.
   Two swapped statuses among 1,000 orders, and 3,000 quantities that are each one too high, are shown
@@ -143,5 +218,6 @@ tables and columns, and different orders on the two sides.
 - Row order doesn't change a partial match, apart from the positions of its rows.
 - The default budget decides ordinary tables, including some of 100,000 rows, and tables that share
   keys, in any order.
+- 100,000 untouched old rows need no budget, and take at most three times as long as matching as many.
 - A wide table's report takes about as long as a narrow one's with as many cells.
 - The wording of differences and refusals.
