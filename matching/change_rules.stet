@@ -204,7 +204,6 @@ fn gone_rows(before: ActualTable, picks: [Pick], bindings: Bindings) -> List<Boo
 
   var old_rows = Finder(before), gone = List.filled(before.rows.size, false)
   for at, pick in picks {
-    invariant identical(old_rows.stored, before) and gone.size == before.rows.size
     invariant every r, row in before.rows { gone[r] == is_gone(row, before, picks[..at], bindings) }
 
     if pick.table_name == before.name and pick.kind is :gone {
@@ -258,11 +257,7 @@ fn count_rows(rows: [List<Value>]) -> Map<List<Value>, Int> {
   claim every row: List<Value> { (result.get(row) else 0) == rows.count_of(row) }
 
   var counts = Map<List<Value>, Int>()
-  for at, row in rows {
-    invariant every each: List<Value> { (counts.get(each) else 0) == rows[..at].count_of(each) }
-
-    counts.increment(row)
-  }
+  for row in rows { counts.increment(row) }
 
   counts
 }

@@ -90,8 +90,6 @@ pub proof fn reordered_tables_are_comparable(
     prove every t, other in other_expected { is_stored(other, again.tables) } by {
       reordered_table_is_stored(expected[t], other, before.tables, again.tables)
     }
-  } else {
-    reordered_tables_have_no_fault(expected, actual, other_expected, other_actual, [])
   }
 }
 

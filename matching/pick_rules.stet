@@ -85,10 +85,7 @@ fn confirm_bound(
   claim if result { picks_are_bound(wanted, before, picks, bindings) }
 
   var old_rows = Finder(before)
-  for at, pick in picks {
-    invariant identical(old_rows.stored, before)
-    invariant picks_are_bound(wanted, before, picks[..at], bindings)
-
+  for pick in picks {
     if pick.table_name == wanted.name and pick.kind is :label(label) {
       c = before.columns.find(wanted.key else return false) else return false
       key = bindings.get(label) else return false

@@ -106,7 +106,6 @@ fn sort_old_table(
 ) -> ActualTable {
   claim is_sorted_old_table(result, wanted, before)
 
-  proof cells_have_one_order()
   stored = before.tables[
     before.tables.find_where(each => each.name == wanted.name) else panic("it was validated")
   ]

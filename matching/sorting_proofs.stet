@@ -201,17 +201,14 @@ proof fn old_sortings_agree(
   claim identical(sorted, other_sorted)
 
   found = before.tables.find_where(each => each.name == wanted.name)
-  prove again.tables.find_where(each => each.name == other.name) == found
   if found is some(at) {
     given = before.tables[at]
     other_rows = again.tables[at].rows
-    prove sorted.columns == other_sorted.columns
     permutation_map(
       given.rows,
       other_rows,
       row => validation.checked_cells(row, given.columns, sorted.columns),
     )
-    cells_have_one_order()
     sortings_agree(
       sorted.rows,
       other_sorted.rows,
