@@ -43,9 +43,9 @@ it in quotes, with `\n` between differences. Catch the failure and print it to g
 demo/main.stet is a whole program, with two orders that only their lines tell apart.
 
 ## Writing the tables
-- A cell is `:null`, `:bool`, `:int`, `:text` or `:bytes`, and an expected one may also be a `:label`.
-  Values have to be equal exactly, so `:int(7)` isn't `:text("7")`. Pass dates, decimals and floats as
-  text, in one spelling.
+- A cell is `:null`, `:bool`, `:int`, `:text` or `:bytes`, and an expected one may also be a
+  `:label`. Values have to be equal exactly, so `:int(7)` isn't `:text("7")`. Pass dates, decimals
+  and floats as text, in one spelling.
 - A label in a table's `key` column names that row. Anywhere else it refers to the row of that name,
   in whichever table. Labels are shared by all tables, so one that's the key of two rows, such as a
   user and a profile, says that they have the same key.
@@ -89,9 +89,9 @@ keys = expect_match(expected, actual, snapshot: snapshot)
 
 The snapshot's rows are the old rows. A pick fits the old rows of an expected table that have all its
 values, in any columns, checked or not.
-- `:label` names the one row that it fits. The label works wherever labels do, and as a value in later
-  picks. It's bound in every match and partial match, and a reference that holds its key is right,
-  even if the row is no longer stored.
+- `:label` names the one row that it fits. The label works wherever labels do, and as a value in
+  later picks. It's bound in every match and partial match, and a reference that holds its key is
+  right, even if the row is no longer stored.
 - `:gone` says that every row that it fits should be gone.
 
 In a table with a key, a key means the same row before and after, so it mustn't be reused.
@@ -128,7 +128,8 @@ snapshot's tables are held to the same rules as the actual ones.
 
 They also fail with `Invalid` for a bad pick, and its `:bad_pick` says which one and why:
 - It has no values, has an unknown table, column or label, or fits no row.
-- It gives a label, but fits several rows, or its table has no key, or an earlier pick gave that label.
+- It gives a label, but fits several rows, or its table has no key, or an earlier pick gave that
+  label.
 - It gives a table two labels or two expected rows with one key, or an expected row the key of a
   gone one.
 
@@ -142,9 +143,9 @@ the one with the fewest mistakes:
 - A missing row is one mistake for each of its cells but its own label. An unexpected row adds none.
 - A tie goes to the most rows paired with rows of the same values, and then to the most right cells.
 
-Mistakes only choose the pairing. Every wrong cell is then listed by itself, and two rows with nothing
-in common are shown as a missing row and an unexpected one. "Best" is about the pairing that was
-chosen, before those rows are parted.
+Mistakes only choose the pairing. Every wrong cell is then listed by itself, and two rows with
+nothing in common are shown as a missing row and an unexpected one. "Best" is about the pairing that
+was chosen, before those rows are parted.
 
 The tables alone can't always tell swapped values from swapped references. Say that Ann has a paid
 order and an open one, with three lines each, and the two statuses are stored swapped. That's just
@@ -194,8 +195,8 @@ one, the call would panic rather than return.
   label means the same key everywhere. With a snapshot, the actual rows are exactly those and the old
   rows that should stay. An expected row only has an old key if that's picked or spelled out, and
   never has the key of a gone row.
-- In a match or a partial match, two labels of one table, in its key column or picked in it, are never
-  bound to the same key. A pick's label is bound to the key of the old row that it fits.
+- In a match or a partial match, two labels of one table, in its key column or picked in it, are
+  never bound to the same key. A pick's label is bound to the key of the old row that it fits.
 - A mismatch shows at least one difference.
 - In a partial match, each binding that isn't a pick's is the key of the actual row that `rows` pairs
   with the first row that the label names. A label is bound if all the rows that it names are paired,
@@ -218,6 +219,7 @@ tables and columns, and different orders on the two sides. Some have snapshots a
 - Row order doesn't change a partial match, apart from the positions of its rows.
 - The default budget decides ordinary tables, including some of 100,000 rows, and tables that share
   keys, in any order.
-- 100,000 untouched old rows need no budget, and take at most three times as long as matching as many.
+- 100,000 untouched old rows need no budget, and take at most three times as long as matching as
+  many.
 - A wide table's report takes about as long as a narrow one's with as many cells.
 - The wording of differences and refusals.
