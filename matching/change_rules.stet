@@ -130,6 +130,10 @@ pub fn confirm_match_since(
   for t, wanted in expected {
     at = snapshot.tables.find_where(each => each.name == wanted.name) else return false
     now = actual.find_where(each => each.name == wanted.name) else return false
+    if is_ragged(wanted.rows, wanted.columns) or is_ragged(actual[now].rows, actual[now].columns) {
+      return false
+    }
+
     stored = cut_down(actual[now], wanted.columns)
     prove identical(stored, checked_rows(wanted, actual))
     if not confirm_table(
@@ -145,6 +149,10 @@ pub fn confirm_match_since(
   }
 
   true
+}
+
+fn is_ragged<T: Owned>(rows: [List<T>], columns: [Text]) -> Bool {
+  rows.any(row => row.size != columns.size)
 }
 
 fn confirm_table(

@@ -49,3 +49,8 @@ test "without a key, the rows are counted" {
   expect confirm_match_since(snapshot, expected, [stored("tags word: x, x, x")], found)
   expect not confirm_match_since(snapshot, expected, [stored("tags word: x, x")], found)
 }
+
+test "a row of the wrong width is rejected" {
+  expect not confirms("", "1 Ann, 2", [])
+  expect not confirms("@a", "1 Anne, 2 Bob", [0])
+}
