@@ -1,22 +1,24 @@
 # Notes
 
 ## Open questions about the spec
-- **Which label gives way, if a partial match pairs a new row with a key that a pick's label has in
-  that table?** Say that `<ann>` = 7 is picked in customers, profiles expects new rows `<ann>` and
-  `<p>`, and `<p>` is best paired with profile 7. A pick's label is always bound, and rule 2 always
-  holds, so we keep the pairing and leave `<p>` out of the bindings.
+- **May a new row take the key of a gone row that a pick gave a label?** Say that lines reuses keys,
+  `<old>` = 2 is picked there and is gone, and the new line `<b>` is stored with key 2. A match would
+  bind two labels of one table to one key, against rule 2 and SPEC.md. So a gone row that has a label
+  keeps its key, as in a table that isn't named: `<b>` is missing, and the stored row is unexpected.
+  To allow it, rule 2 would need an exception for the labels of gone rows.
 
 ## Rules that must always hold
 1. If I'm told that my tables match, they do: with the bindings filled in, the expected rows are
    the stored rows, one for one. With a snapshot, the stored rows are exactly the old ones with the
-   deletions, changes and new rows that I wrote, and no old row passes for a new one.
+   deletions, changes and new rows that I wrote. An old row that should stay never passes for a new
+   one, in any table. Nor does an actual row with a gone row's key, unless that key is given up.
 2. Two different labels never bind to the same key in one table.
 3. A label means the same key everywhere.
 4. If I'm told that my tables don't match, no binding would make them match. So row order never
    turns a match into a mismatch.
 5. If the budget stops the search before it has found a match or ruled one out, I'm told that it's
-   undecided. A changed cell, a lost row, or an old key that should be gone and isn't, rules one out
-   whatever the budget.
+   undecided. A changed cell, a lost row, or a gone row's key that's still stored and isn't given up,
+   rules one out whatever the budget.
 6. Every difference that I'm shown is real under the partial match, and none is left out. A mismatch
    always has one.
 7. A partial match's bindings are the keys of the rows that it pairs, but a pick's label is always
@@ -26,6 +28,8 @@
    that was chosen, or as few and wins the tie. README.md says which pairings are allowed, and how
    mistakes are counted.
 10. Untouched old rows use no budget.
+11. Only gone rows give up their keys, and only in the tables that I name as reusing keys. So if I
+    name none, no answer depends on reuse.
 
 ## Other rules
 - Rows and picks are counted from 0, in the order that the caller gave them.
@@ -44,13 +48,15 @@
 - In a partial match, a label that's a key in several tables takes its key from the first of them
   in the expected list. It's left out of the bindings if that would give two labels of a later table
   the same key.
+- If a partial match pairs a new row with a key that a pick's label has in that table, the pairing is
+  kept, and the new row's label is left out of the bindings.
 - A miswired reference has a `found_label` only if that label stands for the key that was found.
 - Each kind of difference is listed by table, then row, then column, in the caller's order.
 - A table's labels are those in its key column, and those that picks give to its old rows.
 - A key is old only in a table whose snapshot has it. So a row that takes its key from a pick in
   another table may be new.
-- Faults in the tables are refused before those in the picks, and picks are read in order. Where two
-  picks clash, the later one is named.
+- Faults in the tables are refused first, then the first bad name of a table that reuses keys, and
+  then faults in the picks, which are read in order. Where two picks clash, the later one is named.
 - A pick is refused if it names a column that its snapshot table has twice.
 - Picks may overlap: a row may be gone twice, or have a label and be gone.
 - Of equal rows in a table with no key, the old rows account for the earliest actual ones. If
