@@ -9,7 +9,14 @@ pub spec fn are_comparable(
 ) -> Bool {
   before = snapshot else return have_no_fault(expected, actual, [])
   have_no_fault(expected, actual, before.picks)
-    and every wanted in expected { is_stored(wanted, before.tables) }
+    and (every wanted in expected { is_stored(wanted, before.tables) })
+    and are_keyed_tables(before.reusing_keys, expected)
+}
+
+pub spec fn are_keyed_tables(names: [Text], expected: [ExpectedTable]) -> Bool {
+  every name in names {
+    any wanted in expected { wanted.name == name and wanted.key is not none }
+  }
 }
 
 pub spec fn have_no_fault(expected: [ExpectedTable], actual: [ActualTable], picks: [Pick]) -> Bool {

@@ -91,6 +91,7 @@ pub fn sort_tables(
 
   if snapshot is some(before) {
     validation.validate_snapshot(expected, before.tables)
+    validation.validate_reuse(expected, before.reusing_keys)
     for wanted in expected {
       sorted.old_tables.push(sort_old_table(wanted, before, edit sorted.positions.old_rows))
     }

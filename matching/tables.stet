@@ -22,7 +22,12 @@ pub data ExpectedTable {
 pub data ActualTable { name: Text, columns: List<Text>, rows: List<List<Value>> }
 
 // What the tables held before the code ran. Its rows are the old rows.
-pub data Snapshot { tables: List<ActualTable>, picks: List<Pick> = [] }
+pub data Snapshot {
+  tables: List<ActualTable>,
+  picks: List<Pick> = [],
+  // The names of the expected tables in which a new row may take the key of a gone one.
+  reusing_keys: List<Text> = [],
+}
 
 // Fits the old rows of an expected table that have all of `values`, each in the column that's named
 // with it. The columns needn't be checked ones, and a label has to come from an earlier pick.
@@ -91,6 +96,7 @@ pub spec fn is_snapshot_reordered(snapshot: Snapshot?, other: Snapshot?) -> Bool
   other is some(again)
     and is_actual_reordered(before.tables, again.tables)
     and identical(before.picks, again.picks)
+    and identical(before.reusing_keys, again.reusing_keys)
 }
 
 pub Value is Shown {

@@ -15,6 +15,9 @@ pub type Fault =
   | null_key(Side, Int)
   | repeated_key(Side, Int)
   | undefined_label(Text)
+  // These two are for a table that's named as reusing keys.
+  | reusing_but_not_expected
+  | reusing_but_no_key
   // This has an index into the picks.
   | bad_pick(Int, PickFault)
 
@@ -47,6 +50,8 @@ pub Invalid is Shown {
       :null_key(side, row) => "{side.name} row {row} has a null key"
       :repeated_key(side, row) => "{side.name} row {row} has the same key as an earlier row"
       :undefined_label(label) => "<{label}> isn't in the key column of any expected table"
+      :reusing_but_not_expected => "it's named as reusing keys, but isn't an expected table"
+      :reusing_but_no_key => "it's named as reusing keys, but has no key"
       :bad_pick(at, fault) => "pick {at} {fault}"
     }
 
@@ -137,6 +142,19 @@ pub fn validate_snapshot(expected: [ExpectedTable], old_tables: [ActualTable]) {
   }
 
   for wanted in expected { _ = stored_rows(wanted, old_tables, :snapshot) }
+}
+
+// The expected tables have to be valid.
+pub fn validate_reuse(expected: [ExpectedTable], reusing_keys: [Text]) {
+  claim if expected.all_distinct(wanted => wanted.name) {
+    succeeds == comparable.are_keyed_tables(reusing_keys, expected)
+  }
+
+  for name in reusing_keys {
+    wanted = expected.first_where(each => each.name == name)
+      else fail Invalid { table_name: name, fault: :reusing_but_not_expected }
+    if wanted.key is none { refuse(wanted, :reusing_but_no_key) }
+  }
 }
 
 pub fn add_labels(wanted: ExpectedTable, edit labels: Set<Text>) {
