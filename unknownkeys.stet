@@ -136,8 +136,12 @@ pub fn compare(
 
   picks = tables.picks_of(snapshot)
   sorted = sorting.sort_tables(expected, actual, snapshot)
-  Remainder { problem, numbers, damage } =
-    old_rows.set_aside(take sorted.tables, sorted.old_tables, picks)
+  Remainder { problem, numbers, damage } = old_rows.set_aside(
+    take sorted.tables,
+    sorted.old_tables,
+    picks,
+    tables.reusing_keys_of(snapshot),
+  )
   reporter = Reporter { expected, problem, numbers, damage, positions: sorted.positions }
   var allowance = Budget(budget)
   verdict = search.find_match(problem, edit allowance)
@@ -212,7 +216,12 @@ fn remainder_of(
   snapshot: Snapshot?,
 ) -> Remainder {
   sorted = sorting.sort_tables(expected, actual, snapshot)
-  old_rows.set_aside(take sorted.tables, sorted.old_tables, tables.picks_of(snapshot))
+  old_rows.set_aside(
+    take sorted.tables,
+    sorted.old_tables,
+    tables.picks_of(snapshot),
+    tables.reusing_keys_of(snapshot),
+  )
 }
 
 // Returns the bindings, or fails if the tables don't match or it's undecided whether they do.

@@ -18,6 +18,7 @@ pub spec fn is_match_since(
         wanted,
         snapshot.tables[at],
         snapshot.picks,
+        snapshot.reusing_keys.has(wanted.name),
         checked_rows(wanted, actual),
         found.rows[t],
         found.bindings,
@@ -26,11 +27,13 @@ pub spec fn is_match_since(
 }
 
 // The stored rows are exactly the expected ones and the old ones that should stay. An expected row
-// only has an old key if that's spelled out or picked, and never has that of a row that's gone.
+// only has the key of a row that isn't gone if that's spelled out or picked. It only has that of a
+// gone row if it's new, and its table reuses keys.
 pub spec fn table_follows(
   wanted: ExpectedTable,
   before: ActualTable,
   picks: [Pick],
+  reuses_keys: Bool,
   stored: [List<Value>],
   partners: [Int],
   bindings: Bindings,
@@ -40,8 +43,11 @@ pub spec fn table_follows(
     and is_permutation(stored, partners.map(at => stored.get(at) else []) + staying)
     and every row in before.rows {
       if key_in(row, before.columns, wanted) is some(key) {
-        not has_new_key(wanted, key, picks, bindings)
-          and not (has_key(wanted, key, bindings) and is_gone(row, before, picks, bindings))
+        if has_new_key(wanted, key, picks, bindings) {
+          reuses_keys and is_gone(row, before, picks, bindings)
+        } else {
+          not (has_key(wanted, key, bindings) and is_gone(row, before, picks, bindings))
+        }
       }
     }
 }
@@ -140,6 +146,7 @@ pub fn confirm_match_since(
       wanted,
       snapshot.tables[at],
       snapshot.picks,
+      snapshot.reusing_keys.has(wanted.name),
       stored,
       found.rows[t],
       found.bindings,
@@ -159,12 +166,13 @@ fn confirm_table(
   wanted: ExpectedTable,
   before: ActualTable,
   picks: [Pick],
+  reuses_keys: Bool,
   stored: [List<Value>],
   partners: [Int],
   bindings: Bindings,
 ) -> Bool {
   claim if result {
-    table_follows(wanted, before, picks, stored, partners, bindings)
+    table_follows(wanted, before, picks, reuses_keys, stored, partners, bindings)
   }
 
   if not confirm_rows(wanted, stored, partners, bindings) { return false }
@@ -176,9 +184,10 @@ fn confirm_table(
   for r, checked in take cut_down(before, wanted.columns) {
     invariant identical(staying, staying_rows(before.rows[..r], before, wanted, picks, bindings))
 
-    if c is some(at) and new_keys.has(before.rows[r][at]) { return false }
+    is_taken = c is some(at) and new_keys.has(before.rows[r][at])
+    if is_taken and not (reuses_keys and gone[r]) { return false }
     is_expected = c is some(at) and keys.has(before.rows[r][at])
-    if is_expected and gone[r] { return false }
+    if is_expected and gone[r] and not is_taken { return false }
     if not is_expected and not gone[r] { staying.push(checked) }
   }
 

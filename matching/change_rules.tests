@@ -1,10 +1,17 @@
 import ./samples { pick, stored, wanted }
 
 // Before, there were Ann, Bob and Cy. <a> is Ann, and Cy should be gone.
-fn confirms(expected: Str, actual: Str, rows: [Int], new_key: Int = 4) -> Bool {
+fn confirms(
+  expected: Str,
+  actual: Str,
+  rows: [Int],
+  new_key: Int = 4,
+  take reusing_keys: List<Text> = [],
+) -> Bool {
   snapshot = Snapshot {
     tables: [stored("users age name id: 30 Ann 1, 40 Bob 2, 50 Cy 3")],
     picks: [pick("@a users: age 30"), pick("gone users: age 50")],
+    reusing_keys,
   }
 
   bindings: Bindings = Map.of_pairs([("a", Value.int(1)), ("new", :int(new_key))])
@@ -40,6 +47,14 @@ test "no old row passes for a new one" {
   expect not confirms("@new Bob", "1 Ann, 2 Bob", [1], new_key: 2)
   expect not confirms("@new Cy", "1 Ann, 2 Bob, 3 Cy", [2], new_key: 3)
   expect not confirms("3 Cy", "1 Ann, 2 Bob, 3 Cy", [2])
+}
+
+test "where keys are reused, a new row may have a gone row's key, and no other old one" {
+  expect confirms("@new Cy", "1 Ann, 2 Bob, 3 Cy", [2], 3, ["users"])
+  expect not confirms("@new Cy", "1 Ann, 2 Bob, 3 Cy", [2], 3, ["teams"])
+  expect not confirms("@new Bob", "1 Ann, 2 Bob", [1], 2, ["users"])
+  expect not confirms("3 Cy", "1 Ann, 2 Bob, 3 Cy", [2], 4, ["users"])
+  expect not confirms("", "1 Ann, 2 Bob, 3 Cy", [], 4, ["users"])
 }
 
 test "without a key, the rows are counted" {

@@ -13,7 +13,7 @@ pub data NumberedRow { table_id: Int, number: Int, values: List<Value> }
 pub data Damage {
   changed: List<(NumberedRow, NumberedRow)> = [],
   lost: List<NumberedRow> = [],
-  // The actual rows that have the keys of rows that should be gone.
+  // The actual rows that have the keys of rows that should be gone, and didn't give them up.
   not_gone: List<NumberedRow> = [],
 }
 
@@ -27,6 +27,7 @@ pub data Remainder { problem: Problem, numbers: List<Int>, damage: Damage }
 // Works through the tables in order. The counts are of the rows in the earlier ones.
 type Sifter {
   picked: Picked,
+  reusing_keys: [Text],
   old_count: Int = 0,
   actual_count: Int = 0,
   old_keys: Set<(Int, Value)> = Set(),
@@ -37,10 +38,12 @@ pub fn set_aside(
   take sorted: List<SortedTable>,
   old_tables: [ActualTable],
   picks: [Pick],
+  reusing_keys: [Text],
 ) -> Remainder {
   claim if succeeds and old_tables.is_empty() { result.damage.is_empty() }
 
-  var sifter = Sifter { picked: resolve(picks, sorted, old_tables) }, numbers = List<Int>()
+  var sifter = Sifter { picked: resolve(picks, sorted, old_tables), reusing_keys }
+  var numbers = List<Int>()
   for table_id, edit sides in sorted {
     var is_aside = List.filled(sides.actual.size, false)
     if old_tables.get(table_id) is some(before) {
@@ -75,6 +78,7 @@ fn Sifter.sift(
   var next_free = Map<List<Value>, Int>()
   for at, row in reverse sides.actual { next_free[identity(sides, row)] = at }
 
+  reuses_keys = @reusing_keys.has(before.name)
   for r, row in before.rows {
     values = copy row[..sides.width]
     if sides.key_column is some(c) and @picked.expected_keys.has((table_id, values[c])) {
@@ -85,6 +89,10 @@ fn Sifter.sift(
     // Without a key, a row that should be gone can't be told from a new one, so it isn't set aside.
     is_gone = @picked.gone.has((table_id, r))
     if is_gone and sides.key_column is none { continue }
+
+    // Nor can it where keys are reused. But a row with a label keeps its key, or else a new row's
+    // label could be bound to the same one.
+    if is_gone and reuses_keys and not @has_label(table_id, sides, values) { continue }
 
     was = NumberedRow { table_id, number: @old_count + r, values }
     at = take_successor(sides, edit next_free, was.values) else {
@@ -98,6 +106,10 @@ fn Sifter.sift(
       if is_gone { @damage.not_gone.push(now) } else { @damage.changed.push((was, now)) }
     }
   }
+}
+
+fn Sifter.has_label(self, table_id: Int, sides: SortedTable, row: [Value]) -> Bool {
+  sides.key_column is some(c) and @picked.labels.has((table_id, row[c]))
 }
 
 // Returns what makes a row the same one before and after: its key, or else all that's checked.

@@ -47,7 +47,7 @@ pub data Problem {
 }
 
 // `old_keys` has each key from a snapshot that an expected row has, with its table. No actual row
-// may have any other old key.
+// may have any other old key, unless a gone row gave it up.
 pub fn Problem.new(
   sorted: [SortedTable],
   old_keys: Set<(Int, Value)> = Set(),

@@ -43,6 +43,10 @@ pub fn picks_of(snapshot: Snapshot?) -> [Pick] {
   if snapshot is some(before) { before.picks } else { [] }
 }
 
+pub fn reusing_keys_of(snapshot: Snapshot?) -> [Text] {
+  if snapshot is some(before) { before.reusing_keys } else { [] }
+}
+
 pub spec fn is_picked(label: Text, picks: [Pick]) -> Bool {
   any pick in picks { pick.kind is :label(name) and name == label }
 }

@@ -1,7 +1,8 @@
 // An order's two lines are deleted and two new ones are stored, in a database that reuses keys.
 
 import unknownkeys {
-  ActualTable, ExpectedTable, Invalid, Outcome, Snapshot, compare, default_budget,
+  ActualTable, Bindings, ExpectedTable, Invalid, Outcome, PartialMatch, Snapshot, Value, compare,
+  default_budget, expect_match,
 }
 import /matching/samples { pick, stored, wanted }
 
@@ -40,13 +41,118 @@ fn Rewrite.naming(take self, take names: List<Text>) -> Rewrite {
   Rewrite { ..self, snapshot: Snapshot { ..@snapshot, reusing_keys: names } }
 }
 
+fn Rewrite.picking(take self, text: Str) -> Rewrite {
+  @snapshot.picks.push(pick(text))
+  self
+}
+
 fn Rewrite.outcome(self, budget: Size = default_budget) -> Outcome {
   compare(@expected, @actual, budget, @snapshot)
 }
 
+fn Rewrite.matched_keys(self) -> Bindings { expect_match(@expected, @actual, snapshot: @snapshot) }
+
+fn Rewrite.partial(self) -> PartialMatch {
+  :mismatched(partial) = @outcome() else panic("it should be a mismatch")
+  partial
+}
+
+fn Rewrite.report(self) -> List<Text> { "{@partial()}".lines().map(line => "{line}") }
+
 fn Rewrite.refusal(self) -> Text {
   _ = @outcome() catch invalid { return "{invalid}" }
   "accepted"
+}
+
+fn keys(pairs: [(Str, Int)]) -> Bindings {
+  Map.of(pairs, ((label, key)) => ("{label}", Value.int(key)))
+}
+
+test "new rows take the keys of gone ones, however often their table is named" {
+  case = rewrite().naming(List.filled(each(1, 2), "lines"))
+  expect case.matched_keys() == keys([("a", 3), ("b", 2)])
+  expect case.outcome(0) is :matched(found) and found.rows == [[2, 1]]
+}
+
+test "they don't unless their own table is named" {
+  elsewhere = rewrite().with_table("carts id", "", "", "").naming(["carts"])
+  expect each(rewrite().naming([]), elsewhere).report() == [
+    `lines: expected row 0 is missing: [<a>, 40, "tea", 3]`,
+    `lines: expected row 1 is missing: [<b>, 40, "rye", 1]`,
+    `lines: actual row 1 wasn't expected: [2, 40, "rye", 1]`,
+    `lines: actual row 2 wasn't expected: [3, 40, "tea", 3]`,
+  ]
+}
+
+test "a new row may still get a fresh key" {
+  expect rewrite(actual: "1 39 oil 1, 2 40 rye 1, 4 40 tea 3").matched_keys()
+    == keys([("a", 4), ("b", 2)])
+}
+
+test "a row with a reused key can have a wrong value" {
+  expect rewrite(actual: "1 39 oil 1, 2 40 rye 1, 3 40 tea 4").report()
+    == ["lines <a> (actual row 2): qty should be 3, but is 4"]
+}
+
+test "rows that weren't deleted are unexpected" {
+  case = rewrite(actual: "{old_lines}, 4 40 rye 1, 5 40 tea 3")
+  expect case.report() == [
+    `lines: actual row 1 wasn't expected: [2, 40, "tea", 2]`,
+    `lines: actual row 2 wasn't expected: [3, 40, "jam", 1]`,
+  ]
+  expect case.partial().bindings == keys([("a", 5), ("b", 4)])
+}
+
+test "a row that should stay doesn't give up its key" {
+  case = rewrite(actual: "1 40 rye 1, 2 40 tea 3")
+  expect case.report() == [
+    `lines: expected row 1 is missing: [<b>, 40, "rye", 1]`,
+    "lines old row 0 (actual row 0): order was 39, but is 40",
+    `lines old row 0 (actual row 0): sku was "oil", but is "rye"`,
+  ]
+  expect case.partial().bindings == keys([("a", 2)])
+}
+
+test "nor does it pass for a new row that's just like it" {
+  expect rewrite("@a 39 oil 1", "1 39 oil 1").report()
+    == [`lines: expected row 0 is missing: [<a>, 39, "oil", 1]`]
+  expect rewrite("@a 39 oil 1", "2 39 oil 1").report()
+    == [`lines: old row 0 is lost: [1, 39, "oil", 1]`]
+}
+
+test "a reference to a new row has to hold its reused key" {
+  expect rewrite().with_note("3 gift").matched_keys() == keys([("a", 3), ("b", 2)])
+  expect rewrite().with_note("2 gift").report()
+    == ["notes row 0 (actual row 0): line should refer to <a> = 3, but is <b> = 2"]
+}
+
+test "a new row may be just what the gone row held" {
+  expect rewrite("@a 40 tea 3, @b 40 jam 1", "1 39 oil 1, 2 40 tea 3, 3 40 jam 1").matched_keys()
+    == keys([("a", 2), ("b", 3)])
+}
+
+test "a gone row with a label keeps its key, so that two labels never share one" {
+  case = rewrite().picking("@was lines: sku tea")
+  expect case.report() == [
+    `lines: expected row 1 is missing: [<b>, 40, "rye", 1]`,
+    `lines: actual row 1 wasn't expected: [2, 40, "rye", 1]`,
+  ]
+  expect case.partial().bindings == keys([("was", 2), ("a", 3)])
+
+  fresh = rewrite(actual: "1 39 oil 1, 4 40 rye 1, 3 40 tea 3").picking("@was lines: sku tea")
+  expect fresh.matched_keys() == keys([("was", 2), ("a", 3), ("b", 4)])
+}
+
+test "a label in another table doesn't hold on to the key" {
+  case = rewrite().with_table("orders id", "2", "", "2").picking("@o orders: id 2")
+  expect case.matched_keys() == keys([("o", 2), ("a", 3), ("b", 2)])
+}
+
+test "a label that's a key in two tables takes a gone key only if both are named" {
+  case = rewrite().with_table("gifts id", "3", "@a", "3").picking("gone gifts: id 3")
+  expect case.report()
+    == ["gifts: expected row 0 is missing: [<a>]", "gifts: actual row 0 wasn't expected: [3]"]
+  expect case.naming(["gifts", "lines"]).matched_keys() == keys([("a", 3), ("b", 2)])
 }
 
 test "a name is refused if it isn't an expected table, even one that's stored" {
@@ -67,6 +173,12 @@ test "a name is refused if its table has no key" {
 test "an expected row that spells out a gone row's key is still refused" {
   expect rewrite(expected: "@a 40 tea 3, 2 40 rye 1").refusal()
     == "lines: pick 0 makes the row with key 2 both expected and gone"
+}
+
+test "and so is one that takes that key from a pick" {
+  case = rewrite(expected: "@a 40 tea 3, @o 40 rye 1").with_table("orders id", "2", "", "2")
+  expect case.picking("@o orders: id 2").refusal()
+    == "lines: pick 1 makes the row with key 2 both expected and gone"
 }
 
 test "names are refused after the tables and before the picks" {
