@@ -13,7 +13,7 @@ pub fn outcome(history: History, budget: Size = default_budget) -> Outcome {
 }
 
 // Returns a history that matches, unless it's given some faults.
-pub fn random_history(edit rng: Rng, max_rows: Int, fault_count: Int) -> History {
+pub fn random_history(edit rng: Rng, max_rows: Int, fault_count: Int, may_reuse: Bool) -> History {
   var history = History {
     world: matching_world(edit rng, max_rows),
     snapshot: Snapshot { tables: [] },
@@ -24,6 +24,10 @@ pub fn random_history(edit rng: Rng, max_rows: Int, fault_count: Int) -> History
     for n in 0..rng.below(3) {
       history.add_gone_row(edit rng, t, max_rows + n, fault_count > 0)
     }
+  }
+
+  if may_reuse {
+    for t in 0..history.world.expected.size { history.reuse_keys(edit rng, t, fault_count > 0) }
   }
 
   for _ in 0..fault_count { damage(edit rng, edit history.world) }
@@ -87,7 +91,28 @@ fn History.add_gone_row(edit self, edit rng: Rng, t: Int, key: Int, may_stay: Bo
   if may_stay and rng.chance(0.15) { @world.actual[t].rows.push(row) }
   @snapshot.tables[t].rows.push(row + [Value.text("g{key}")])
 
-  if has_key and rng.chance(0.5) {
+  @pick_as_gone(t, key, has_key and rng.chance(0.5))
+}
+
+// Gives some new rows the keys of gone ones, which held the same or what another row does. It's a
+// fault if the table isn't named, or if such a gone row has a label.
+fn History.reuse_keys(edit self, edit rng: Rng, t: Int, may_be_faulty: Bool) {
+  if @world.expected[t].key is none { return }
+  if not may_be_faulty or rng.chance(0.9) { @snapshot.reusing_keys.push("t{t}") }
+
+  stored = copy @world.actual[t].rows
+  known = @known_keys(t) + @old_rows()[t].map(row => copy row[0])
+  for key, row in stored {
+    if known.has(row[0]) or rng.chance(0.3) { continue }
+
+    was = stored[if rng.chance(0.5) { key } else { rng.below(stored.size) }]
+    @snapshot.tables[t].rows.push([row[0]].list() + was[1..] + [Value.text("g{key}")])
+    @pick_as_gone(t, key, may_be_faulty and rng.chance(0.1))
+  }
+}
+
+fn History.pick_as_gone(edit self, t: Int, key: Int, has_label: Bool) {
+  if has_label {
     @add_pick(t, "tag", :text("g{key}"), :label("gone {t} {key}"))
     @add_pick(t, "c0", :label("gone {t} {key}"), :gone)
   } else {
@@ -111,7 +136,7 @@ fn disguised_history(edit rng: Rng, take history: History) -> History {
     ActualTable { ..each, name: try each.name.strip_prefix("old ") }
   })
 
-  History { world, snapshot: Snapshot { tables, picks: history.snapshot.picks } }
+  History { world, snapshot: Snapshot { ..history.snapshot, tables } }
 }
 
 pub fn reordered(edit rng: Rng, take history: History) -> History {

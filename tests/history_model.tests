@@ -49,13 +49,17 @@ pub fn History.labels_of(self, t: Int) -> List<Text> {
   labels
 }
 
+pub fn History.labels_by_table(self) -> List<List<Text>> {
+  List.filled_by(@world.expected.size, t => @labels_of(t))
+}
+
 // Returns the key of an expected row, if it's spelled out or picked.
 pub fn History.known_key(self, t: Int, r: Int) -> Value? {
   wanted = @world.expected[t]
   if wanted.key is none { none } else { fill_in(wanted.rows[r][key_at(wanted)], @picked_keys()) }
 }
 
-fn History.known_keys(self, t: Int) -> List<Value> {
+pub fn History.known_keys(self, t: Int) -> List<Value> {
   List.filled_by(@world.expected[t].rows.size, r => r).filter_map(r => @known_key(t, r))
 }
 
@@ -70,6 +74,14 @@ fn History.gone_keys(self, t: Int) -> List<Value> {
   rows = @old_rows()[t]
   gone = List.filled_by(rows.size, r => r).filter(r => @is_gone(t, r))
   gone.map(r => copy rows[r][key_at(@world.expected[t])])
+}
+
+fn History.reuses_keys(self, t: Int) -> Bool { @snapshot.reusing_keys.has(@world.expected[t].name) }
+
+// Returns the old keys that a new row may be paired with.
+pub fn History.given_up_keys(self, t: Int) -> List<Value> {
+  if not @reuses_keys(t) { return [] }
+  @gone_keys(t).filter(key => @labels_of(t).all(label => @picked_keys().get(label) != key))
 }
 
 pub fn History.are_picks_refused(self) -> Bool {
@@ -130,14 +142,17 @@ pub fn as_cell(value: Value) -> Cell {
   }
 }
 
+// It doesn't look at the tables that reuse keys.
 pub fn History.stores_a_gone_key(self) -> Bool {
   stored = model.stored_rows(@world)
   List.filled_by(stored.size, t => t).any(t => {
-    @gone_keys(t).any(key => stored[t].any(row => row[key_at(@world.expected[t])] == key))
+    not @reuses_keys(t)
+      and @gone_keys(t).any(key => stored[t].any(row => row[key_at(@world.expected[t])] == key))
   })
 }
 
-// Tries every way of binding the labels.
+// Tries every way of binding the labels. Where keys are reused, a new row may have any gone row's
+// key, so long as the table's labels stay apart.
 pub fn History.has_match(self) -> Bool {
-  not @stores_a_gone_key() and model.has_match(@written_out())
+  not @stores_a_gone_key() and model.has_match(@written_out(), @labels_by_table())
 }

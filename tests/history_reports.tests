@@ -46,6 +46,7 @@ fn allowed_pairings(history: History, t: Int) -> List<List<Int?>> {
   var old_keys = List<Value>(), taken = successors(history, t).map(each => each.1)
   if wanted.key is not none {
     old_keys = history.old_rows()[t].map(row => copy row[key_at(wanted)])
+    old_keys.retain(key => not history.given_up_keys(t).has(key))
     taken = old_keys.map(key => row_with_key(history, t, key))
   }
 
@@ -152,9 +153,10 @@ test "with a snapshot, the differences are exactly those of an allowed pairing" 
   seed: u32,
   budget: u8,
 ) {
+  may_reuse = each(false, true)
   var rng = random.new(seed)
   for fault_count in 1..=5 {
-    history = random_history(edit rng, 5, fault_count)
+    history = random_history(edit rng, 5, fault_count, may_reuse)
     if outcome(history, Int(budget) * 10) is :mismatched(partial) {
       expect_accurate(history, partial)
     }
@@ -182,9 +184,10 @@ fn closenesses(history: History, shown: Rows) -> List<model.Closeness> {
 }
 
 test "a pairing that's called the best beats every other that's allowed" (seed: u32) {
+  may_reuse = each(false, true)
   var rng = random.new(seed)
   for fault_count in [1, 2, 4, 8] {
-    history = random_history(edit rng, 3, fault_count)
+    history = random_history(edit rng, 3, fault_count, may_reuse)
     best =
       closenesses(history, history.world.expected.map(wanted => wanted.rows.map(_ => none))).max()
     world = history.with_picked_tables()
@@ -205,9 +208,10 @@ test "a pairing that's called the best beats every other that's allowed" (seed: 
 }
 
 test "row order, in the snapshot too, changes only the positions" (seed: u32, budget: u8) {
+  may_reuse = each(false, true)
   var rng = random.new(seed)
   for fault_count in 0..5 {
-    history = random_history(edit rng, 8, fault_count)
+    history = random_history(edit rng, 8, fault_count, may_reuse)
     expect summary(outcome(history, budget))
       == summary(outcome(reordered(edit rng, history), budget))
   }

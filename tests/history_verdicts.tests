@@ -5,14 +5,16 @@ import ./history_model { History }
 import ./model
 
 test "with a snapshot, the verdict is the same as trying every binding" (seed: u32) {
+  may_reuse = each(false, true)
   var rng = random.new(seed)
   for fault_count in [0, 1, 1, 2, 3] {
-    history = random_history(edit rng, 4, fault_count)
+    history = random_history(edit rng, 4, fault_count, may_reuse)
     match outcome(history) {
       :matched(found) => {
         whole = history.written_out()
         expect model.fits(whole.expected, model.stored_rows(whole), found.bindings)
         expect not history.stores_a_gone_key()
+        expect history.labels_by_table().all(labels => model.have_own_keys(labels, found.bindings))
         expect Set.of(found.bindings.keys()) == Set.of(whole.expected.flat_map(model.labels_of))
       }
       :mismatched(_) => expect fault_count > 0 and not history.has_match()
@@ -22,9 +24,10 @@ test "with a snapshot, the verdict is the same as trying every binding" (seed: u
 }
 
 test "larger histories that were built to match do" (seed: u32) {
+  may_reuse = each(false, true)
   var rng = random.new(seed)
   for _ in 0..5 {
-    expect outcome(random_history(edit rng, 14, 0)) is :matched(_)
+    expect outcome(random_history(edit rng, 14, 0, may_reuse)) is :matched(_)
   }
 }
 
@@ -49,7 +52,8 @@ fn random_pick(edit rng: Rng, history: History) -> Pick {
 }
 
 test "a pick is refused just when the rules say so, and the others are followed" (seed: u32) {
-  var rng = random.new(seed), history = random_history(edit rng, 3, 0)
+  may_reuse = each(false, true)
+  var rng = random.new(seed), history = random_history(edit rng, 3, 0, may_reuse)
   for _ in 0..10 {
     var longer = copy history
     longer.snapshot.picks.push(random_pick(edit rng, history))

@@ -15,20 +15,27 @@ pub fn stored_rows(world: World) -> Stored {
   })
 }
 
-// Tries every way of binding the labels.
-pub fn has_match(world: World) -> Bool { can_finish(world.expected, stored_rows(world), Map()) }
+// Tries every way of binding the labels. No two labels of a group may have the same key.
+pub fn has_match(world: World, groups: [List<Text>] = []) -> Bool {
+  can_finish(world.expected, stored_rows(world), groups, Map())
+}
 
-fn can_finish(expected: [ExpectedTable], stored: Stored, bindings: Bindings) -> Bool {
+fn can_finish(
+  expected: [ExpectedTable],
+  stored: Stored,
+  groups: [List<Text>],
+  bindings: Bindings,
+) -> Bool {
   for t, wanted in expected {
     label = labels_of(wanted).first_where(each => not bindings.has(each)) else continue
     return stored[t].any(row => {
       var longer = copy bindings
       longer[label] = row[key_at(wanted)]
-      are_apart(expected, longer) and can_finish(expected, stored, longer)
+      are_apart(expected, longer) and can_finish(expected, stored, groups, longer)
     })
   }
 
-  fits(expected, stored, bindings)
+  fits(expected, stored, bindings) and groups.all(labels => have_own_keys(labels, bindings))
 }
 
 // Whether filling in the labels gives the actual rows, in any order.
@@ -47,10 +54,12 @@ pub fn fits(expected: [ExpectedTable], stored: Stored, bindings: Bindings) -> Bo
 }
 
 pub fn are_apart(expected: [ExpectedTable], bindings: Bindings) -> Bool {
-  expected.all(wanted => {
-    keys = labels_of(wanted).filter_map(label => fill_in(:label(label), bindings))
-    Set.of(keys).size == keys.size
-  })
+  expected.all(wanted => have_own_keys(labels_of(wanted), bindings))
+}
+
+pub fn have_own_keys(labels: [Text], bindings: Bindings) -> Bool {
+  keys = labels.filter_map(label => fill_in(:label(label), bindings))
+  Set.of(keys).size == keys.size
 }
 
 pub fn key_at(wanted: ExpectedTable) -> Int {
