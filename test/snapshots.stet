@@ -1,5 +1,5 @@
-// Compares 100,000 old rows that are untouched, and then all changed, all gone and all picked. The
-// untouched ones should take about as long as matching them with no snapshot.
+// Compares 100,000 old rows that are untouched, and then all changed, all gone, all picked and all
+// replaced. The untouched ones should take about as long as matching them with no snapshot.
 
 import random
 import unknownkeys {
@@ -91,10 +91,28 @@ fn try_picked() {
   }
 }
 
+fn try_reused() {
+  snapshot = Snapshot { ..picking_each(_ => :gone), reusing_keys: ["products"] }
+  expected = expecting(ids().map(id => [Cell.label("n{id}"), :int(id % 7), :int(4)].list()))
+  if timed("reused", expected, stored(4), snapshot, default_budget).0 is not :matched(_) {
+    panic("it should match")
+  }
+
+  one_more = ActualTable { ..stored(5), rows: stored(5).rows + [[:int(size), :int(0), :int(4)]] }
+  one_new = expecting([[:label("new"), :int(0), :int(4)]])
+  (outcome, _) = timed("  none deleted", one_new, one_more, snapshot, default_budget)
+  if outcome is not :mismatched(partial)
+      or partial.unexpected_rows.size != size
+      or partial.bindings.get("new") != :int(size) {
+    panic("just the old rows are unexpected")
+  }
+}
+
 fn main() {
   try_untouched("id")
   try_untouched(none)
   try_changed()
   try_gone()
   try_picked()
+  try_reused()
 }
