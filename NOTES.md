@@ -2,10 +2,10 @@
 
 ## Open questions about the spec
 - **May a new row take the key of a gone row that a pick gave a label?** Say that lines reuses keys,
-  `<old>` = 2 is picked there and is gone, and the new line `<b>` is stored with key 2. A match would
-  bind two labels of one table to one key, against rule 2 and SPEC.md. So a gone row that has a label
-  keeps its key, as in a table that isn't named: `<b>` is missing, and the stored row is unexpected.
-  To allow it, rule 2 would need an exception for the labels of gone rows.
+  `<old>` = 2 is picked there and is gone, and the new line `<b>` is stored with key 2. A match
+  would bind two labels of one table to one key, against rule 2 and SPEC.md. So a gone row with a
+  label keeps its key, as in a table that isn't named: `<b>` is missing, and the stored row is
+  unexpected. To allow it, rule 2 would need an exception for the labels of gone rows.
 
 ## Rules that must always hold
 1. If I'm told that my tables match, they do: with the bindings filled in, the expected rows are
@@ -17,8 +17,8 @@
 4. If I'm told that my tables don't match, no binding would make them match. So row order never
    turns a match into a mismatch.
 5. If the budget stops the search before it has found a match or ruled one out, I'm told that it's
-   undecided. A changed cell, a lost row, or a gone row's key that's still stored and isn't given up,
-   rules one out whatever the budget.
+   undecided. A changed cell, a lost row, or a gone row's key that's still stored and isn't given
+   up, rules one out whatever the budget.
 6. Every difference that I'm shown is real under the partial match, and none is left out. A mismatch
    always has one.
 7. A partial match's bindings are the keys of the rows that it pairs, but a pick's label is always

@@ -94,7 +94,8 @@ values, in any columns, checked or not.
   right, even if the row is no longer stored.
 - `:gone` says that every row that it fits should be gone.
 
-In a table with a key, a key means the same row before and after, so it mustn't be reused.
+In a table with a key, a key means the same row before and after, unless you name the table as
+reusing keys (see below).
 - An expected row with an old key, picked or spelled out, says what that row should hold now. It's
   paired with the actual row of that key, however they differ, or else is missing.
 - Every other expected row is new, and is never paired with an actual row that has an old key.
@@ -112,6 +113,29 @@ An old row that doesn't stay is shown last, as changed cells or as a lost row:
 Either is a mismatch, whatever the budget. If the rest matches within the budget, nothing else is
 shown. Positions count all the rows that you gave.
 
+## A table that reuses keys
+If your database hands out a deleted row's key again, name the table in the snapshot:
+
+```stet
+snapshot = Snapshot {
+  tables: before,
+  picks: [Pick { table_name: "lines", values: [("order", :int(40))], kind: :gone }],
+  reusing_keys: ["lines"],
+}
+```
+
+By default no table is named, and naming one twice is harmless. In a named table:
+- A new expected row may be paired with an actual row that has a gone row's key, and references to
+  the new row should then hold that key. If such an actual row isn't paired, it's unexpected.
+- Only gone rows give up their keys. Every other old row is checked as above.
+- A gone row that a pick gave a label keeps its key, since two labels of a table never share one. An
+  actual row with that key is unexpected. So pick the row by its values, and give it no label.
+- An expected row that spells out a gone row's key, or takes it from a pick, is still refused.
+
+**The tables can't tell a gone row that was stored again from one that was never deleted.** A named
+table is judged by what's stored now, even if that's just what the gone row held. So if you expect a
+row to be deleted and an equal one to be stored, code that does neither will match too.
+
 ## Calls
 `expect_match(expected, actual)` returns the key of each label, and fails with `NoMatch` for a
 mismatch or an undecided search. `compare(expected, actual)` returns one of these:
@@ -124,7 +148,9 @@ mismatch or an undecided search. `compare(expected, actual)` returns one of thes
 
 Both fail with `Invalid` if the tables can't be compared: a table or column that's missing or
 repeated, a row of the wrong width, a null or repeated key, or a label that names no row. The
-snapshot's tables are held to the same rules as the actual ones.
+snapshot's tables are held to the same rules as the actual ones. A name in `reusing_keys` is a fault
+if it isn't an expected table (`:reusing_but_not_expected`), or if that table has no key
+(`:reusing_but_no_key`).
 
 They also fail with `Invalid` for a bad pick, and its `:bad_pick` says which one and why:
 - It has no values, has an unknown table, column or label, or fits no row.
@@ -178,14 +204,15 @@ The proofs are about calls that return. None says that a call ends, or that it c
 **Proved** (unknownkeys.stet and proved.stet):
 - Reordering the rows of any tables, on either side or in the snapshot, changes neither the verdict
   nor a match's bindings, and never gets the tables or a pick refused.
-- If a changed cell, a lost row or a key that should be gone is found, it's a mismatch whatever the
-  budget. Finding them is only tested.
+- If a changed cell, a lost row or a gone row's key that wasn't given up is found, it's a mismatch
+  whatever the budget. Finding them is only tested.
 - Otherwise the outcome is `:undecided` exactly when the budget runs out before the search for a
   match has made all its guesses, and any other verdict is the one that it reaches with no limit.
   How the steps are counted is only tested.
 - Once there's a verdict, every larger budget gives it too.
-- Tables, the snapshot's included, are refused if they have one of the faults under Calls. The only
-  other refusal is of a pick. Which fault is named, and which picks are refused, is only tested.
+- Tables, the snapshot's included, and names in `reusing_keys` are refused if they have one of the
+  faults under Calls. The only other refusal is of a pick. Which fault is named, and which picks are
+  refused, is only tested.
 - `expect_match` succeeds exactly when `compare` finds a match, and returns that match's bindings.
   It never reports a mismatch as undecided, or the reverse.
 
@@ -193,8 +220,9 @@ The proofs are about calls that return. None says that a call ends, or that it c
 one, the call would panic rather than return.
 - In a match, the expected rows with the bindings filled in are the actual rows, one for one, and a
   label means the same key everywhere. With a snapshot, the actual rows are exactly those and the old
-  rows that should stay. An expected row only has an old key if that's picked or spelled out, and
-  never has the key of a gone row.
+  rows that should stay. An expected row only has the key of an old row that isn't gone if that's
+  picked or spelled out, in any table. It only has a gone row's key if it's new, and its table is
+  named as reusing keys.
 - In a match or a partial match, two labels of one table, in its key column or picked in it, are
   never bound to the same key. A pick's label is bound to the key of the old row that it fits.
 - A mismatch shows at least one difference.
@@ -204,7 +232,8 @@ one, the call would panic rather than return.
   too, is only tested.
 
 **Only tested.** The random tables have number, text, byte and mixed keys in any column, extra
-tables and columns, and different orders on the two sides. Some have snapshots and picks.
+tables and columns, and different orders on the two sides. Some have snapshots, picks and
+reused keys.
 - A mismatch is reported only when no binding would work. The proofs say that the search gives one
   answer, and not that it misses no match. This is compared with trying every binding on small random
   tables, and tried on rings and timetables that need deep backtracking.
