@@ -199,16 +199,18 @@ miswired reference, and up to 15 seconds when every row was wrong. Untouched old
 and 100,000 of them took about half a second.
 
 ## What's proved, and what's only tested
-The proofs are about calls that return. None says that a call ends, or that it can't panic.
+A match is checked on every call, so you can rely on it. That a mismatch is right, and that its
+report is, is mostly only tested. The proofs are about calls that return: none says that a call ends,
+or that it can't panic.
 
 **Proved** (unknownkeys.stet and proved.stet):
 - Reordering the rows of any tables, on either side or in the snapshot, changes neither the verdict
   nor a match's bindings, and never gets the tables or a pick refused.
-- If a changed cell, a lost row or a gone row's key that wasn't given up is found, it's a mismatch
-  whatever the budget. Finding them is only tested.
+- It's a mismatch, whatever the budget, once an old row is found to be changed or lost, or a gone
+  row's key is found where it can't be reused. Finding those is only tested.
 - Otherwise the outcome is `:undecided` exactly when the budget runs out before the search for a
-  match has made all its guesses, and any other verdict is the one that it reaches with no limit.
-  How the steps are counted is only tested.
+  match has made all its guesses. Any other verdict is the one that it reaches with no limit. How
+  the steps are counted is only tested.
 - Once there's a verdict, every larger budget gives it too.
 - Tables, the snapshot's included, and names in `reusing_keys` are refused if they have one of the
   faults under Calls. The only other refusal is of a pick. Which fault is named, and which picks are
@@ -220,16 +222,17 @@ The proofs are about calls that return. None says that a call ends, or that it c
 one, the call would panic rather than return.
 - In a match, the expected rows with the bindings filled in are the actual rows, one for one, and a
   label means the same key everywhere. With a snapshot, the actual rows are exactly those and the old
-  rows that should stay. An expected row only has the key of an old row that isn't gone if that's
-  picked or spelled out, in any table. It only has a gone row's key if it's new, and its table is
-  named as reusing keys.
+  rows that should stay, in the checked columns.
+- In a match, a new row never has an old row's key, unless that row should be gone and its table is
+  named as reusing keys. A row whose key is picked or spelled out never has a gone row's key.
 - In a match or a partial match, two labels of one table, in its key column or picked in it, are
   never bound to the same key. A pick's label is bound to the key of the old row that it fits.
 - A mismatch shows at least one difference.
-- In a partial match, each binding that isn't a pick's is the key of the actual row that `rows` pairs
-  with the first row that the label names. A label is bound if all the rows that it names are paired,
-  and with the same key. Whether it's bound when they disagree, or when a pick's label has that key
-  too, is only tested.
+- In a partial match, any label that's bound, other than a pick's, has the key of the actual row
+  that its row is paired with. If it names rows in several tables, the first of them counts.
+- A partial match binds a label if all the rows that it names are paired, and with the same key.
+  This check skips a label whose key equals that of a pick's label, even one in another table.
+  Whether it's bound then, or when its rows disagree, is only tested.
 
 **Only tested.** The random tables have number, text, byte and mixed keys in any column, extra
 tables and columns, and different orders on the two sides. Some have snapshots, picks and
