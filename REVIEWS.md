@@ -52,7 +52,8 @@ These are as README.md or NOTES.md has them, but could hurt a user.
 ### What I tried
 - 100,000 small random cases against a brute-force model of my own, with snapshots, picks, reused
   and shared keys, and budgets from 0 up. It checked verdicts, a match's bindings, where each
-  difference is, and `is_best`. All agreed.
+  difference is, and `is_best`. All agreed. A case with over 6,000 pairings wasn't searched for a
+  missed match or a better pairing.
 - 16,000 random schemas of up to 1,000 rows, built from a known answer, half of them with two cells
   swapped. Some had shared keys, or a type column of plain text. All were decided, and every
   unspoiled one matched.
