@@ -1,0 +1,47 @@
+// A column that refers to several tables whose keys overlap, beside one that says which of them.
+
+import unknownkeys { Bindings, Value, expect_match }
+import /matching/samples { stored, wanted }
+import ./worlds { World }
+
+// There are `count` posts and as many photos, and number i of each has the key i + 1.
+fn liked(count: Size, has_titles: Bool, like_count: fn(Int) -> Size) -> World {
+  var world = World { expected: [], actual: [] }
+  var likes = wanted("likes type target:"), stored_likes = stored("likes type target:")
+  for at, kind in ["post", "photo"] {
+    head = "{kind}s id {if has_titles { "title" } else { "" }}:"
+    titles = List.filled_by(count, i => if has_titles { "{kind}-{i}" } else { "" })
+    world.expected.push(
+      wanted(head + List.filled_by(count, i => "@{kind}{i} {titles[i]}").join(","))
+    )
+    world.actual.push(stored(head + List.filled_by(count, i => "{i + 1} {titles[i]}").join(",")))
+    for i in 0..count {
+      likes.rows.grow_by(like_count(i), [:label(kind), :label("{kind}{i}")])
+      stored_likes.rows.grow_by(like_count(i), [:int(at + 1), :int(i + 1)])
+    }
+  }
+
+  world.expected.extend([likes, wanted("types id name: @post post, @photo photo")])
+  world.actual.extend([stored_likes, stored("types id name: 1 post, 2 photo")])
+  world
+}
+
+// Lists the four expected tables in the nth of their 24 orders.
+fn keys_in_order(world: World, n: Int) -> Bindings {
+  var left = copy world.expected
+  ordered = [left.remove(n % 4), left.remove(n / 4 % 3), left.remove(n / 12), left.remove(0)]
+  expect_match(ordered, world.actual)
+}
+
+test "likes of look-alike posts and photos match in every order of the tables" {
+  keys = keys_in_order(liked(30, false, i => i % 3), each(0..24))
+  expect keys["post"] == :int(1) and keys["photo"] == :int(2)
+}
+
+test "so do likes of 3,000 posts and 3,000 photos with titles of their own" {
+  set_time_limit(120s)
+  keys = keys_in_order(liked(3000, true, _ => 1), each(0..24))
+  for i in 0..3000 {
+    expect keys["post{i}"] == :int(i + 1) and keys["photo{i}"] == :int(i + 1)
+  }
+}
