@@ -1,3 +1,4 @@
+import random
 import ./samples { problem_of }
 
 fn narrowed(expected: [Str], actual: [Str]) -> Candidates? {
@@ -85,4 +86,30 @@ test "narrowing goes on until no count of links tells two candidates apart" (par
   for node, groups in neighbors {
     expect groups == neighbors[partition.expected_in(partition.group_of(node))[0]]
   }
+}
+
+// Every table has the keys 0 to 5, and each column refers to one or two of the tables.
+test "the order of the tables changes no row's candidates" (seed: u32) {
+  var rng = random.new(seed), tables = List<(Text, Text)>()
+  for t in 0..4 {
+    targets = List.filled_by(2, _ => [rng.below(4), rng.below(4)])
+    var expected = "t{t} id v a b:", actual = "t{t} id v a b:"
+    for row in 0..6 {
+      value = rng.below(6) / 5
+      expected.add(", @{t}.{row} {value}")
+      actual.add(", {row} {value}")
+      for choices in targets {
+        key = rng.below(3)
+        expected.add(" @{choices[rng.below(2)]}.{key}")
+        actual.add(" {key}")
+      }
+    }
+
+    tables.push((expected, actual))
+  }
+
+  order = rng.sample([0, 1, 2, 3], 4)
+  before = counts(narrowed(tables.map(each => each.0), tables.map(each => each.1)))
+  after = counts(narrowed(order.map(t => tables[t].0), order.map(t => tables[t].1)))
+  expect after == order.flat_map(t => copy before[6 * t..6 * t + 6])
 }

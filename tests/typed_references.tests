@@ -1,7 +1,9 @@
 // A column that refers to several tables whose keys overlap, beside one that says which of them.
 
-import unknownkeys { Bindings, Value, expect_match }
+import random { Rng }
+import unknownkeys { Bindings, compare, expect_match }
 import /matching/samples { stored, wanted }
+import ./plans { Entry, Plan, planned_world }
 import ./worlds { World }
 
 // There are `count` posts and as many photos, and number i of each has the key i + 1.
@@ -44,4 +46,38 @@ test "so do likes of 3,000 posts and 3,000 photos with titles of their own" {
   for i in 0..3000 {
     expect keys["post{i}"] == :int(i + 1) and keys["photo{i}"] == :int(i + 1)
   }
+}
+
+// Table 0 has a type for each of the next few tables. Each table after those refers to them by type
+// and key, and may take its type from a row of the table before it, and not from table 0.
+fn typed_world(edit rng: Rng) -> World {
+  (kind_count, size, variety) = (rng.between(2, 3), rng.between(1, 40), rng.between(1, 40))
+  var plans: List<Plan> = [List.filled_by(kind_count, row => [Entry.key_of(0, row), :number(row)])]
+  for t in 1..=kind_count {
+    plans.push(List.filled_by(size, row => [Entry.key_of(t, row), :number(row % variety)]))
+  }
+
+  var types = List.filled_by(kind_count, kind => Entry.key_of(0, kind))
+  for _ in 0..rng.between(1, 3) {
+    var plan: Plan = [], firsts = List<Entry>()
+    for kind, of_type in types {
+      firsts.push(:key_of(plans.size, plan.size))
+      for row in 0..size {
+        for _ in 0..if row == 0 { 3 } else { rng.below(3) } {
+          plan.push([:key_of(plans.size, plan.size), of_type, :key_of(1 + kind, row)])
+        }
+      }
+    }
+
+    plans.push(plan)
+    if rng.chance(0.5) { types = firsts }
+  }
+
+  planned_world(edit rng, plans)
+}
+
+test "correct tables with type columns match in any order, with little searching" (seed: u32) {
+  var rng = random.new(seed), world = typed_world(edit rng)
+  rng.shuffle(edit world.expected)
+  expect compare(world.expected, world.actual, 100_000) is :matched(_)
 }
