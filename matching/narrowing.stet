@@ -13,6 +13,8 @@ pub type Candidates {
   pub readonly steps: Int = 0,
   queue: Deque<Int> = Deque(),
   is_queued: List<Bool>,
+  // Whether some links told nothing because of spare readings. See `narrow_by_counts`.
+  was_unsure: Bool = false,
 }
 
 // A node of `group` that has `count` links of one kind to the group that's being followed.
@@ -23,8 +25,16 @@ pub fn Candidates.narrowed(take links: Links) -> Candidates? {
   partition = try Partition.by_color(links.expected_colors, links.actual_colors)
   is_queued = List.filled(partition.side_size, false)
   var candidates = Candidates { links, partition, is_queued }
-  for group in 0..candidates.partition.group_count() { candidates.enqueue(group) }
-  if candidates.narrow() { candidates } else { none }
+
+  // A later split may part the spare readings from the real ones, as when a type column is followed
+  // after the references that it explains. Going round again makes that order irrelevant.
+  loop {
+    group_count = candidates.partition.group_count()
+    for group in 0..group_count { candidates.enqueue(group) }
+    if not candidates.narrow() { return none }
+    was_unsure = replace(edit candidates.was_unsure, false)
+    if not was_unsure or candidates.partition.group_count() == group_count { return candidates }
+  }
 }
 
 // Pairs two nodes of an unsettled group, and narrows again. Returns false if no match has that
@@ -75,7 +85,11 @@ fn Candidates.follow_links(edit self, group: Int) -> Bool {
 fn Candidates.narrow_by_counts(edit self, tallies: [Tally]) -> Bool {
   side_size = @partition.side_size
   shortfall = tallies.sum(tally => if tally.node < side_size { tally.count } else { -tally.count })
-  if shortfall != 0 { return shortfall < 0 }
+  if shortfall > 0 { return false }
+  if shortfall < 0 {
+    if tallies.any(tally => tally.node < side_size) { @was_unsure = true }
+    return true
+  }
 
   group = tallies[0].group
   for alike in tallies.chunks_by(tally => tally.count) {
