@@ -120,3 +120,28 @@ test "eight mistakes in eleven rows are settled with a tenth of the default budg
 
   _ = best(expected, actual, default_budget / 10)
 }
+
+test "a table that nothing is linked to gets the report that it would by itself" {
+  var expected: List<Str> = [
+    ann_and_bob,
+    "orders id customer status: @a @ann paid, @b @bob open",
+    "lines order sku: @a tea, @b jam",
+  ]
+
+  expected.insert(each(0, 3), "stock sku qty: tea 3, tea 2")
+  actual = [
+    stored_ann_and_bob,
+    "orders id customer status: 7 1 open, 8 2 paid",
+    "lines order sku: 7 tea, 8 jam",
+    "stock sku qty: jam 3, tea 1",
+  ]
+
+  :mismatched(partial) = compare(expected.map(wanted), actual.map(stored)) else panic("it differs")
+  expect partial.is_best
+  expect "{partial}".lines().sorted() == [
+    `orders <a> (actual row 0): status should be "paid", but is "open"`,
+    `orders <b> (actual row 1): status should be "open", but is "paid"`,
+    `stock row 0 (actual row 0): sku should be "tea", but is "jam"`,
+    `stock row 1 (actual row 1): qty should be 2, but is 1`,
+  ]
+}
