@@ -87,8 +87,35 @@ fn search_ever_wider(
   is_sure =
     is_sure and improve(problem, edit pairing, :most_alike, past_lone, traded.cost(), edit budget)
   if traded.cost() < pairing.cost() { pairing = traded }
+
+  // The wide search leaves the unlinked tables alone, so they have to be at their best already. The
+  // narrow one has only seen to that if its own pairing was kept, which has the most look-alikes.
+  if pairing.cost().unlike_rows > forced.unlike_rows {
+    is_sure = is_sure and improve_unlinked_tables(problem, edit pairing, fewer_alike, edit budget)
+  }
+
   is_sure
     and improve(problem, edit pairing, :all_pairings, fewer_alike, pairing.cost(), edit budget)
+}
+
+// Searches each by itself, since no other table has a say in how its rows are best paired.
+fn improve_unlinked_tables(
+  problem: Problem,
+  edit pairing: Pairing,
+  floor: Cost,
+  edit budget: Budget,
+) -> Bool {
+  linked = problem.linked_tables()
+  var faulty = Set<Int>()
+  for row, expected in problem.expected {
+    if not linked[expected.table_id] and not pairing.is_with_look_alike(problem, row) {
+      faulty.add(expected.table_id)
+    }
+  }
+
+  faulty.all(table_id => {
+    improve(problem, edit pairing, :most_alike, floor, pairing.cost(), edit budget, table_id)
+  })
 }
 
 // The actual rows that have no partner. `unlike` has, for each table, those that a row of another
@@ -157,7 +184,7 @@ fn rows_to_search(problem: Problem, pairing: Pairing, scope: Scope) -> List<Int>
 
 // Changes to the best pairing that it finds, if that's better and costs less than `ceiling`.
 // Returns true if it ruled out any other. None in the scope may be better and cost less than
-// `floor`.
+// `floor`. With `only_table`, the rows of the others stay as they are.
 fn improve(
   problem: Problem,
   edit pairing: Pairing,
@@ -165,11 +192,13 @@ fn improve(
   floor: Cost,
   ceiling: Cost,
   edit budget: Budget,
+  only_table: Int? = none,
 ) -> Bool {
   var to_beat = min(pairing.cost(), ceiling)
   if to_beat <= floor { return true }
 
   rows = rows_to_search(problem, pairing, scope)
+    .filter(row => only_table is none or only_table == problem.expected[row].table_id)
   if rows.is_empty() { return true }
   if budget.is_spent() { return false }
 
