@@ -1,12 +1,20 @@
-// Reports on 100,000 rows of 20 references each, whose first column was left null. It prints how
-// long that took.
+// Compares 100,000 rows of 20 references each, as they should be and with the first column left
+// null. The report shouldn't take many times as long as the match.
 
 import random
-import unknownkeys { ActualTable, Cell, ExpectedTable, Value, compare }
+import unknownkeys { ActualTable, Cell, ExpectedTable, Outcome, Value, compare }
 
 const size = 100_000
 const width = 20
 const thing_count = 20
+
+fn timed(name: Str, expected: [ExpectedTable], actual: [ActualTable]) -> (Outcome, Duration) {
+  start = Clock.monotonic()
+  outcome = compare(expected, actual)
+  time = Clock.monotonic() - start
+  Console.print("{name}: {time.ms()} ms")
+  (outcome, time)
+}
 
 fn main() {
   var rng = random.new(1)
@@ -26,7 +34,7 @@ fn main() {
     },
   ]
 
-  actual = [
+  var actual = [
     ActualTable {
       name: "things",
       columns: ["id", "name"],
@@ -35,13 +43,17 @@ fn main() {
     ActualTable {
       name: "facts",
       columns,
-      rows: facts.map(fact => [Value.null].list() + fact[1..].map(n => Value.int(n + 1))),
+      rows: facts.map(fact => fact.map(n => Value.int(n + 1))),
     },
   ]
 
-  start = Clock.monotonic()
-  :mismatched(partial) = compare(expected, actual) else panic("it shouldn't match")
-  Console.print("{partial.miswired.size} miswired: {(Clock.monotonic() - start).ms()} ms")
+  (matched, time_to_match) = timed("as they should be", expected, actual)
+  if matched is not :matched(_) { panic("it should match") }
+
+  for edit row in actual[1].rows { row[0] = :null }
+  (outcome, time) = timed("  one null column", expected, actual)
+  if time > time_to_match * 6 { panic("the report is much slower") }
+  :mismatched(partial) = outcome else panic("it shouldn't match")
   if partial.miswired.size != size
       or partial.miswired.any(each => each.place.column != "c0")
       or partial.wrong_values.size + partial.missing_rows.size + partial.unexpected_rows.size > 0 {
