@@ -7,6 +7,7 @@ import ./likeness { Clue, Level, Likeness, magnitude, wiring }
 import ./links { Link }
 import ./pairing { Fate, Pairing }
 import ./problem { Problem }
+import ./right_columns { pair_by_right_columns }
 
 // What a row may be paired with.
 type Standard =
@@ -65,16 +66,24 @@ type Greedy {
 }
 
 pub fn pair_greedily(problem: Problem) -> Pairing {
+  var pairing = Pairing(problem)
+  pair_certain_rows(problem, edit pairing)
+  pair_by_right_columns(problem, edit pairing)
+  if not pairing.fates.has(:open) { return pairing }
+
+  likeness = Likeness(problem, pairing)
   var greedy = Greedy {
-    pairing: Pairing(problem),
-    likeness: Likeness(problem),
+    pairing,
+    likeness,
     waiting: List.filled(stages.size, List<Int>()),
     stage_of: List.filled(problem.expected.size, 0),
     paired_neighbors: List.filled(problem.expected.size, 0),
   }
 
   for row in 0..problem.expected.size { greedy.wait(row, 0) }
-  greedy.pair_certain_rows(problem)
+  for row in 0..problem.expected.size {
+    if greedy.pairing.fates[row] is not :open and not problem.pinned.has(row) { greedy.follow(row) }
+  }
 
   while greedy.waiting.find_where(rows => not rows.is_empty()) is some(stage) {
     row = greedy.waiting[stage].pop() else panic("the stage has a row")
@@ -92,12 +101,12 @@ pub fn pair_greedily(problem: Problem) -> Pairing {
   take greedy.pairing
 }
 
-fn Greedy.pair_certain_rows(edit self, problem: Problem) {
+fn pair_certain_rows(problem: Problem, edit pairing: Pairing) {
   var actual_of_look = List.filled(problem.looks.size, 0)
   for at, actual in problem.actual { actual_of_look[actual.look] = at }
   for row, expected in problem.expected {
     if problem.is_one_of_a_kind(expected.look) and not problem.pinned.has(row) {
-      @decide(problem, row, :paired(actual_of_look[expected.look]))
+      pairing.decide(problem, row, :paired(actual_of_look[expected.look]))
     }
   }
 }
@@ -109,7 +118,12 @@ fn Greedy.wait(edit self, row: Int, stage: Int) {
 
 fn Greedy.decide(edit self, problem: Problem, row: Int, fate: Fate) {
   @pairing.decide(problem, row, fate)
-  if fate is :paired(partner) { @likeness.strand_referrers(partner) }
+  @follow(row)
+}
+
+// Gives the neighbors of a decided row another try.
+fn Greedy.follow(edit self, row: Int) {
+  if @pairing.partner(row) is some(partner) { @likeness.strand_referrers(partner) }
   for end in 0..@likeness.links.by_node[row].size {
     neighbor = @likeness.links.by_node[row][end].node
     if @pairing.fates.get(neighbor) is not some(:open) { continue }

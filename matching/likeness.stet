@@ -48,12 +48,13 @@ pub type Likeness {
   rows_by_clue: Map<Clue, List<Int>> = Map(),
 }
 
-pub fn Likeness.new(problem: Problem) -> Likeness {
+// Only the rows that are free in `pairing` are indexed.
+pub fn Likeness.new(problem: Problem, pairing: Pairing) -> Likeness {
   links = Links(problem)
   prints = fingerprints(problem, links)
   var likeness = Likeness { links, prints, trusted_columns: trusted_columns(problem) }
-  for at, row in problem.actual {
-    if problem.is_one_of_a_kind(row.look) { continue }
+  for at, owner in pairing.owners {
+    if owner is not none { continue }
     for clue in likeness.clues(problem, at) {
       likeness.rows_by_clue.get_or_insert(clue, []).push(at)
     }
