@@ -2,10 +2,21 @@
 // The first pairing that's found is what the user sees.
 
 import random { Rng }
-import unknownkeys { Value, compare }
+import unknownkeys { Value, compare, default_budget }
 import ./plans { Entry, Plan, difference_count, planned_world }
 
-type Shape = memberships | friendships | tree | chain | ring
+// In the last four, so many rows have the same surroundings that it takes a search.
+table Shape     | budget: Size {
+  memberships   | 10_000
+  friendships   | 10_000
+  tree          | 10_000
+  chain         | 10_000
+  ring          | 10_000
+  three_courses | default_budget
+  even_join     | default_budget
+  balanced_tree | default_budget
+  two_way_ring  | default_budget
+}
 
 // The last table has a key and a value, and ends in a reference.
 fn plans(edit rng: Rng, shape: Shape, size: Size) -> List<Plan> {
@@ -25,7 +36,30 @@ fn plans(edit rng: Rng, shape: Shape, size: Size) -> List<Plan> {
     ]
     :chain => [look_alikes(0, size, row => [if row == 0 { :null } else { :key_of(0, row - 1) }])]
     :ring => [look_alikes(0, size, row => [:key_of(0, (row + 1) % size)])]
+    :three_courses =>
+      enrollments(List.filled_by(ends, _ => rng.sample(indexes(ends / 3), 3)).flatten())
+    :even_join => enrollments(rng.sample(indexes(ends / 3 * 9), ends / 3 * 9).map(seat => seat / 9))
+    :balanced_tree => [
+      look_alikes(0, size, row => [if row == 0 { :null } else { :key_of(0, (row - 1) / 2) }]),
+    ]
+    :two_way_ring => [
+      look_alikes(0, size, row => [
+        :key_of(0, (row + 1) % size),
+        :key_of(0, (row + size - 1) % size),
+      ]),
+    ]
   }
+}
+
+fn indexes(size: Size) -> List<Int> { List.filled_by(size, at => at) }
+
+// Each student takes the next three of `courses`, and there's a course for every three students.
+fn enrollments(courses: [Int]) -> List<Plan> {
+  [
+    look_alikes(0, courses.size / 3, _ => []),
+    look_alikes(1, courses.size / 9, _ => []),
+    look_alikes(2, courses.size, row => [:key_of(0, row / 3), :key_of(1, courses[row])]),
+  ]
 }
 
 fn look_alikes(t: Int, size: Size, references: fn(Int) -> List<Entry>) -> Plan {
@@ -43,13 +77,13 @@ fn shown(edit rng: Rng, shape: Shape, size: Size, fault: Fault) -> Int {
   (column, value) = match fault {
     :wrong_value => (1, Value.int(1))
     :lost_reference => (last, Value.null)
-    :moved_reference => (last, rows[rng.below(size)][last])
+    :moved_reference => (last, rows[rng.below(rows.size)][last])
   }
 
-  rows[rng.below(size)][column] = value
+  rows[rng.below(rows.size)][column] = value
 
   // A moved reference may leave tables that still match.
-  match compare(world.expected, world.actual, 10_000) {
+  match compare(world.expected, world.actual, shape.budget) {
     :matched(_) => 0
     :mismatched(partial) => difference_count(partial)
     :undecided => panic("the budget is enough for a verdict")
@@ -78,4 +112,10 @@ test "a wrong value in a chain or a ring never gets a reference blamed" (seed: u
   var rng = random.new(seed)
   size = rng.between(1, 80)
   for shape in [Shape.chain, :ring] { expect shown(edit rng, shape, size, :wrong_value) == 1 }
+}
+
+test "one wrong cell in an even join or a two-way ring is never shown as more" (seed: u32) {
+  var rng = random.new(seed)
+  shape = if rng.chance(0.5) { Shape.even_join } else { :two_way_ring }
+  expect shown(edit rng, shape, rng.between(36, 120), Fault.all[rng.below(3)]) <= 1
 }
