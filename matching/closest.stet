@@ -6,6 +6,7 @@ import ./cost { Cost }
 import ./greedy { pair_greedily }
 import ./pairing { Fate, Pairing }
 import ./problem { Problem }
+import ./repairs { list_repairs, match_after_repair }
 import ./search { Verdict }
 import ./trades { trade_partners }
 
@@ -20,18 +21,22 @@ pub fn find_closest(
   verdict: Verdict = :impossible,
 ) -> Closest {
   if verdict is :found(partners) {
-    var matched = Pairing(problem)
-    for row, partner in partners {
-      if not problem.pinned.has(row) { matched.decide(problem, row, :paired(partner)) }
-    }
-
-    return Closest { pairing: matched, is_best: true }
+    return Closest { pairing: pairing_of(problem, partners), is_best: true }
   }
 
   var pairing = pair_greedily(problem)
   is_best = search_ever_wider(problem, edit pairing, edit budget, verdict is :out_of_budget)
   drop_unrelated_pairs(problem, edit pairing)
   Closest { pairing, is_best }
+}
+
+fn pairing_of(problem: Problem, partners: [Int]) -> Pairing {
+  var pairing = Pairing(problem)
+  for row, partner in partners {
+    if not problem.pinned.has(row) { pairing.decide(problem, row, :paired(partner)) }
+  }
+
+  pairing
 }
 
 // The pairings that a search tries: those that pair the most look-alikes, or all of them.
@@ -73,7 +78,7 @@ fn search_ever_wider(
 
   // A lone fault is sought first. It has at most one wrong cell beyond those that are forced.
   past_lone = Cost { ..forced.plus_cells(2), mistakes: forced.mistakes + 1 }
-  var is_sure = improve(problem, edit pairing, :most_alike, floor, past_lone, edit budget)
+  var is_sure = seek_lone_fault(problem, edit pairing, floor, past_lone, edit budget)
 
   // No pairing with fewer look-alikes costs less than this.
   fewer_alike = forced.plus_unlike_rows(1)
@@ -96,6 +101,32 @@ fn search_ever_wider(
 
   is_sure
     and improve(problem, edit pairing, :all_pairings, fewer_alike, pairing.cost(), edit budget)
+}
+
+// Does what the narrow search does. If that doesn't end soon, it's likely to take the whole budget,
+// so repairs get up to half of it first.
+fn seek_lone_fault(
+  problem: Problem,
+  edit pairing: Pairing,
+  floor: Cost,
+  ceiling: Cost,
+  edit budget: Budget,
+) -> Bool {
+  repairs = if pairing.cost() > floor { list_repairs(problem, budget.left / 2) } else { [] }
+  if not repairs.is_empty() {
+    has_ended = budget.lend(100, (edit share) => {
+      improve(problem, edit pairing, :most_alike, floor, ceiling, edit share)
+    })
+
+    if has_ended { return true }
+    found = budget.lend(2, (edit share) => match_after_repair(problem, repairs, edit share))
+    if found is some(partners) {
+      repaired = pairing_of(problem, partners)
+      if repaired.cost() < pairing.cost() { pairing = repaired }
+    }
+  }
+
+  improve(problem, edit pairing, :most_alike, floor, ceiling, edit budget)
 }
 
 // Searches each by itself, since no other table has a say in how its rows are best paired.

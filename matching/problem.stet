@@ -90,6 +90,13 @@ pub fn Problem.without_values(self, table_id: Int, column: Int) -> Problem {
   blind
 }
 
+// Returns the row that was there. The new one has to have the same table and key.
+pub fn Problem.replace_actual_row(edit self, at: Int, take row: Row<Int>) -> Row<Int> {
+  @look_counts[@actual[at].look].1 -= 1
+  @look_counts[row.look].1 += 1
+  replace(edit @actual[at], row)
+}
+
 fn Problem.count_looks(edit self) {
   @look_counts = List.filled(@looks.size, (0, 0))
   for row in @expected { @look_counts[row.look].0 += 1 }
