@@ -1,11 +1,7 @@
 # Notes
 
 ## Open questions about the spec
-- **May a new row take the key of a gone row that a pick gave a label?** Say that lines reuses keys,
-  `<old>` = 2 is picked there and is gone, and the new line `<b>` is stored with key 2. A match
-  would bind two labels of one table to one key, against rule 2 and SPEC.md. So a gone row with a
-  label keeps its key, as in a table that isn't named: `<b>` is missing, and the stored row is
-  unexpected. To allow it, rule 2 would need an exception for the labels of gone rows.
+None.
 
 ## Rules that must always hold
 1. If I'm told that my tables match, they do: with the bindings filled in, the expected rows are
@@ -29,7 +25,7 @@
    mistakes are counted.
 10. Untouched old rows use no budget.
 11. Only gone rows give up their keys, and only in the tables that I name as reusing keys. So if I
-    name none, no answer depends on reuse.
+    name none, no answer depends on reuse. A gone row with a label keeps its key, by rule 2.
 
 ## Other rules
 - Rows and picks are counted from 0, in the order that the caller gave them.
@@ -58,6 +54,8 @@
 - Faults in the tables are refused first, then the first bad name of a table that reuses keys, and
   then faults in the picks, which are read in order. Where two picks clash, the later one is named.
 - A pick is refused if it names a column that its snapshot table has twice.
+- In a table that reuses keys, an unexpected row with the key of a gone row that has a label says
+  which label keeps that key. It says so too if it's just the gone row, never deleted.
 - Picks may overlap: a row may be gone twice, or have a label and be gone.
 - Of equal rows in a table with no key, the old rows account for the earliest actual ones. If
   there are too few, any of the equal old rows may be the one that's shown as lost.
