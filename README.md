@@ -129,7 +129,8 @@ By default no table is named, and naming one twice is harmless. In a named table
   the new row should then hold that key. If such an actual row isn't paired, it's unexpected.
 - Only gone rows give up their keys. Every other old row is checked as above.
 - A gone row that a pick gave a label keeps its key, since two labels of a table never share one. An
-  actual row with that key is unexpected. So pick the row by its values, and give it no label.
+  actual row with that key is unexpected. Its `key_kept_by` has the label, and its line ends
+  `(its key is kept by <old>, which is gone)`. So pick the row by its values, and give it no label.
 - An expected row that spells out a gone row's key, or takes it from a pick, is still refused.
 
 **The tables can't tell a gone row that was stored again from one that was never deleted.** A named

@@ -37,8 +37,14 @@ pub data WrongValue { place: Place, wanted: Value, found: Value }
 
 pub data MissingRow { table_name: Text, expected_row: Int, cells: List<Cell> }
 
-// `values` has just the columns that were checked.
-pub data UnexpectedRow { table_name: Text, actual_row: Int, values: List<Value> }
+// `values` has just the columns that were checked. In a table that reuses keys, `key_kept_by` is
+// the label of the gone row whose key this has, since that label is why no new row could have it.
+pub data UnexpectedRow {
+  table_name: Text,
+  actual_row: Int,
+  values: List<Value>,
+  key_kept_by: Text? = none,
+}
 
 // A cell of an old row that should have stayed as it was.
 pub data ChangedCell {
@@ -105,7 +111,9 @@ pub MissingRow is Shown {
 
 pub UnexpectedRow is Shown {
   fn text(self) -> Text {
-    "{@table_name}: actual row {@actual_row} wasn't expected: {@values}"
+    line = "{@table_name}: actual row {@actual_row} wasn't expected: {@values}"
+    label = @key_kept_by else return line
+    "{line} (its key is kept by <{label}>, which is gone)"
   }
 }
 

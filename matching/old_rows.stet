@@ -15,6 +15,8 @@ pub data Damage {
   lost: List<NumberedRow> = [],
   // The actual rows that have the keys of rows that should be gone, and didn't give them up.
   not_gone: List<NumberedRow> = [],
+  // By number, those of them that are in tables that reuse keys, and the label that keeps each key.
+  keepers: Map<Int, Text> = Map(),
 }
 
 pub fn Damage.is_empty(self) -> Bool {
@@ -92,7 +94,11 @@ fn Sifter.sift(
 
     // Nor can it where keys are reused. But a row with a label keeps its key, or else a new row's
     // label could be bound to the same one.
-    if is_gone and reuses_keys and not @has_label(table_id, sides, values) { continue }
+    keeper = if is_gone and reuses_keys {
+      @label_of(table_id, sides, values) else continue
+    } else {
+      none
+    }
 
     was = NumberedRow { table_id, number: @old_count + r, values }
     at = take_successor(sides, edit next_free, was.values) else {
@@ -104,12 +110,13 @@ fn Sifter.sift(
     if is_gone or sides.actual[at] != was.values {
       now = NumberedRow { table_id, number: @actual_count + at, values: sides.actual[at] }
       if is_gone { @damage.not_gone.push(now) } else { @damage.changed.push((was, now)) }
+      if keeper is some(label) { @damage.keepers[now.number] = label }
     }
   }
 }
 
-fn Sifter.has_label(self, table_id: Int, sides: SortedTable, row: [Value]) -> Bool {
-  sides.key_column is some(c) and @picked.labels.has((table_id, row[c]))
+fn Sifter.label_of(self, table_id: Int, sides: SortedTable, row: [Value]) -> Text? {
+  copy try @picked.labels.get((table_id, row[try sides.key_column]))
 }
 
 // Returns what makes a row the same one before and after: its key, or else all that's checked.

@@ -77,6 +77,7 @@ fn Reporter.unexpected_rows(self, pairing: Pairing) -> List<UnexpectedRow> {
     table_name: @expected[row.table_id].name,
     actual_row: @positions.actual[row.number],
     values: row.values,
+    key_kept_by: @damage.keepers.get(row.number).map(label => copy label),
   })
 }
 

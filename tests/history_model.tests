@@ -84,6 +84,12 @@ pub fn History.given_up_keys(self, t: Int) -> List<Value> {
   @gone_keys(t).filter(key => @labels_of(t).all(label => @picked_keys().get(label) != key))
 }
 
+// In a table that reuses keys, returns the label of the gone row that has this key.
+pub fn History.keeper_of(self, t: Int, key: Value) -> Text? {
+  if not @reuses_keys(t) or not @gone_keys(t).has(key) { return none }
+  copy try @labels_of(t).first_where(label => @picked_keys().get(label) == key)
+}
+
 pub fn History.are_picks_refused(self) -> Bool {
   keys = @read_picks() else return true
   List.filled_by(@world.expected.size, t => t).any(t => {

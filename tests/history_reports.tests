@@ -108,6 +108,12 @@ fn history_report(history: History, rows: Rows, lost: [LostRow], is_best: Bool) 
     })
 
     table_name = wanted.name
+    for edit row in report.unexpected_rows {
+      if row.table_name == table_name and wanted.key is not none {
+        row.key_kept_by = history.keeper_of(t, row.values[key_at(wanted)])
+      }
+    }
+
     for (old_row, successor) in successors(history, t, lost) {
       values = history.old_rows()[t][old_row]
       actual_row = successor else {

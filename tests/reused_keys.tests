@@ -135,12 +135,42 @@ test "a gone row with a label keeps its key, so that two labels never share one"
   case = rewrite().picking("@was lines: sku tea")
   expect case.report() == [
     `lines: expected row 1 is missing: [<b>, 40, "rye", 1]`,
-    `lines: actual row 1 wasn't expected: [2, 40, "rye", 1]`,
+    `lines: actual row 1 wasn't expected: [2, 40, "rye", 1] (its key is kept by <was>, which is gone)`,
   ]
   expect case.partial().bindings == keys([("was", 2), ("a", 3)])
 
   fresh = rewrite(actual: "1 39 oil 1, 4 40 rye 1, 3 40 tea 3").picking("@was lines: sku tea")
   expect fresh.matched_keys() == keys([("was", 2), ("a", 3), ("b", 4)])
+}
+
+// A draft order and its lines are replaced, and the new order takes the draft's key.
+fn redrafted(picks: [Str]) -> Rewrite {
+  empty = Rewrite {
+    snapshot: Snapshot { tables: [], picks: picks.map(pick), reusing_keys: ["orders"] },
+    expected: [],
+    actual: [],
+  }
+
+  empty
+    .with_table("orders id status", "1 paid, 2 draft", "@new open", "1 paid, 2 open")
+    .with_table("lines order sku", "1 oil, 2 jam", "@new tea", "1 oil, 2 tea")
+}
+
+test "a report says which label keeps a key, but only in a table that reuses keys" {
+  is_named = each(true, false)
+  ending = if is_named { " (its key is kept by <old>, which is gone)" } else { "" }
+  case =
+    redrafted(["@old orders: status draft", "gone lines: order @old", "gone orders: status draft"])
+  expect case.naming(if is_named { ["orders"] } else { [] }).report() == [
+    "lines row 0 (actual row 1): order should refer to <new>, which is missing, but is <old> = 2",
+    `orders: expected row 0 is missing: [<new>, "open"]`,
+    `orders: actual row 1 wasn't expected: [2, "open"]` + ending,
+  ]
+}
+
+test "with no label, the key is given up" {
+  expect redrafted(["gone lines: order 2", "gone orders: status draft"]).matched_keys()
+    == keys([("new", 2)])
 }
 
 test "a label in another table doesn't hold on to the key" {
