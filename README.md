@@ -185,19 +185,24 @@ Both calls take an optional `budget`, which limits the backtracking among look-a
 visits to a row, a reference or a cell, and the default is 20 million. Narrowing by values and
 references is free, and decides most tables by itself. If you get `:undecided`, raise the budget or
 check a column that tells the rows apart. A larger budget seldom helps in these two cases:
-- One column refers to several tables whose keys overlap, and no other column says which.
+- One column refers to several tables whose keys overlap, and no other column says which. A
+  reference to a table of types does say, if its rows can be told apart, as by their names.
 - A many-to-many table should join every pair of look-alikes, and has two references swapped.
 
 Once a match is ruled out, what's left of the budget goes to finding the best partial match. If it
 isn't enough, `is_best` is false. The mismatch is still certain, but it may be shown with more
 mistakes than it needs. That's usual with several faults among hundreds of rows, even distinct ones,
 though the report is often the best anyway. Past a few dozen look-alikes, no budget is likely to
-improve it, and it's better to check a column that tells them apart. Where a fault touches most of
-the rows around look-alikes, right references may still be blamed, more so past 20,000 rows.
+improve it, and it's better to check a column that tells them apart. Short reports are only promised
+for the shapes and faults that are listed under "Only tested". Others may get long ones, in which
+right references are blamed: a lost row or two faults in an even join, say, or faults that are
+scattered over many columns of references.
 
 In an optimized build, 100,000 rows took under a second to match, up to 3 seconds to report one
-miswired reference, and up to 15 seconds when every row was wrong. Untouched old rows use no budget,
-and 100,000 of them took about half a second.
+miswired reference, and up to 15 seconds when every row was wrong. With 20 references in each row,
+they took about 3 seconds to match, 5 to 8 to report one wrong cell or one wrong column, and about a
+minute when references were wrong in every column. Untouched old rows use no budget, and 100,000 of
+them took about half a second.
 
 ## What's proved, and what's only tested
 A match is checked on every call, so you can rely on it. That a mismatch is right, and that its
@@ -244,14 +249,21 @@ reused keys.
 - A partial match pairs no row twice, and none that a snapshot rules out. It lists exactly its own
   differences. Every field of each is compared with a plain model, and the text has a line for each.
 - When `is_best` is true, no allowed pairing has fewer mistakes than the one that was chosen, or as
-  few and wins the tie. This is compared with trying every pairing.
-- When it's false, the report is usually still short. One fault among 200 look-alikes in a join, a
-  tree, a chain or a ring averages fewer than five differences, though one report can have more.
-  Two swapped statuses among 1,000 orders, and 3,000 quantities that are each one too high, are shown
+  few and wins the tie. This is compared with trying every pairing, also in several unrelated sets
+  of tables at once.
+- One wrong cell among about 200 look-alikes averages fewer than five differences at the default
+  budget, though one report can have more. The cell is a value, or a reference that's null or to
+  another row. That's promised for these shapes, and others may get long reports:
+  - a join that's drawn at random, or in which every student takes three courses
+  - a tree that's drawn at random, or a balanced binary one
+  - a chain, and a ring with `next` alone or with `next` and `prev`
+- Two swapped statuses among 1,000 orders, and 3,000 quantities that are each one too high, are shown
   as just those wrong values.
+- If one column of references is wrong in many rows or all, the others aren't blamed, provided that
+  they tell the rows apart and refer to rows that all differ.
 - Row order doesn't change a partial match, apart from the positions of its rows.
-- The default budget decides ordinary tables, including some of 100,000 rows, and tables that share
-  keys, in any order.
+- The default budget decides ordinary tables, including some of 100,000 rows. Tables that share keys,
+  and tables with a type column that refers to a table of types, may be listed in any order.
 - 100,000 untouched old rows need no budget, and take at most three times as long as matching as
   many.
 - A wide table's report takes about as long as a narrow one's with as many cells.
