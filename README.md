@@ -193,10 +193,10 @@ Once a match is ruled out, what's left of the budget goes to finding the best pa
 isn't enough, `is_best` is false. The mismatch is still certain, but it may be shown with more
 mistakes than it needs. That's usual with several faults among hundreds of rows, even distinct ones,
 though the report is often the best anyway. Past a few dozen look-alikes, no budget is likely to
-improve it, and it's better to check a column that tells them apart. Short reports are only promised
-for the shapes and faults that are listed under "Only tested". Others may get long ones, in which
-right references are blamed: a lost row or two faults in an even join, say, or faults that are
-scattered over many columns of references.
+improve it, and it's better to check a column that tells them apart. Short reports are promised
+only for the shapes and faults that are listed under "Only tested". Others may get long ones, in
+which right references are blamed. Examples are a lost row or two faults in a join where every
+student takes three courses, and faults that are scattered over many columns of references.
 
 In an optimized build, 100,000 rows took under a second to match, up to 3 seconds to report one
 miswired reference, and up to 15 seconds when every row was wrong. With 20 references in each row,
@@ -257,13 +257,14 @@ reused keys.
   - a join that's drawn at random, or in which every student takes three courses
   - a tree that's drawn at random, or a balanced binary one
   - a chain, and a ring with `next` alone or with `next` and `prev`
-- Two swapped statuses among 1,000 orders, and 3,000 quantities that are each one too high, are shown
-  as just those wrong values.
+- Two swapped statuses among 1,000 orders, and 3,000 quantities that are each one too high, are
+  shown as just those wrong values.
 - If one column of references is wrong in many rows or all, the others aren't blamed, provided that
-  they tell the rows apart and refer to rows that all differ.
+  they tell the rows apart and refer to rows that all differ. Where the tables could as well be read
+  as another column being wrong, either may be shown.
 - Row order doesn't change a partial match, apart from the positions of its rows.
-- The default budget decides ordinary tables, including some of 100,000 rows. Tables that share keys,
-  and tables with a type column that refers to a table of types, may be listed in any order.
+- The default budget decides ordinary tables, including some of 100,000 rows. Tables that share
+  keys, and tables with a type column that refers to a table of types, may be listed in any order.
 - 100,000 untouched old rows need no budget, and take at most three times as long as matching as
   many.
 - A wide table's report takes about as long as a narrow one's with as many cells.

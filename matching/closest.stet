@@ -94,7 +94,7 @@ fn search_ever_wider(
   if traded.cost() < pairing.cost() { pairing = traded }
 
   // The wide search leaves the unlinked tables alone, so they have to be at their best already. The
-  // narrow one has only seen to that if its own pairing was kept, which has the most look-alikes.
+  // narrow one has only seen to that in a pairing with the most look-alikes.
   if pairing.cost().unlike_rows > forced.unlike_rows {
     is_sure = is_sure and improve_unlinked_tables(problem, edit pairing, fewer_alike, edit budget)
   }

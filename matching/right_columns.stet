@@ -60,8 +60,7 @@ fn pair_table(problem: Problem, edit pairing: Pairing, table_id: Int, rows: Grou
   if not has_wrong_column { return }
   for group in twins { group.pair_off(problem, edit pairing) }
 
-  // If only one cell can tell a group's rows apart, it's enough that those who agree in it go
-  // first.
+  // If only one cell tells a group's rows apart, those that agree in it just have to go first.
   if trusted.size + 1 < columns.size or unknown_counts.sum() > 0 { return }
   for group in rows.split_by(combined(prints, columns)) + groups {
     if group.open.all(row => pairing.referrers[row].is_empty()) {
