@@ -1,80 +1,49 @@
 // A checkout in a shop that already has customers, products, an order and two carts.
 
-import unknownkeys {
-  ActualTable, Bindings, ExpectedTable, Invalid, NoMatch, Outcome, PartialMatch, Snapshot, Value,
-  compare, default_budget, expect_match,
-}
-import /matching/samples { pick, stored, wanted }
+import unknownkeys { Invalid, NoMatch, Value }
+import /matching/samples { stored, wanted }
+import ./support/cases { Case, keys }
 
 const customers = "customers id name phone: 7 Ann p111, 8 Bob p222"
 
-type Checkout { snapshot: Snapshot, expected: List<ExpectedTable>, actual: List<ActualTable> }
-
-fn checkout() -> Checkout {
-  Checkout {
-    snapshot: Snapshot {
-      tables: [
-        stored(customers),
-        stored("products id sku stock: 1 tea 10, 2 jam 5"),
-        stored("orders id customer status: 40 7 paid"),
-        stored("lines order product qty: 40 1 2"),
-        stored("cart customer product: 7 1, 8 2"),
-      ],
-      picks: [
-        pick("@ann customers: phone p111"),
-        pick("@bob customers: phone p222"),
-        pick("@tea products: sku tea"),
-        pick("gone cart: customer @ann"),
-      ],
-    },
+fn checkout() -> Case {
+  case = Case(
+    before: [
+      customers,
+      "products id sku stock: 1 tea 10, 2 jam 5",
+      "orders id customer status: 40 7 paid",
+      "lines order product qty: 40 1 2",
+      "cart customer product: 7 1, 8 2",
+    ],
     expected: [
-      wanted("customers id name:"),
-      wanted("products id sku stock: @tea tea 8"),
-      wanted("orders id customer status: @o @ann paid"),
-      wanted("lines order product qty: @o @tea 2"),
-      wanted("cart customer product:"),
+      "customers id name:",
+      "products id sku stock: @tea tea 8",
+      "orders id customer status: @o @ann paid",
+      "lines order product qty: @o @tea 2",
+      "cart customer product:",
     ],
     actual: [
-      stored(customers),
-      stored("products id sku stock: 1 tea 8, 2 jam 5"),
-      stored("orders id customer status: 40 7 paid, 41 7 paid"),
-      stored("lines order product qty: 40 1 2, 41 1 2"),
-      stored("cart customer product: 8 2"),
+      customers,
+      "products id sku stock: 1 tea 8, 2 jam 5",
+      "orders id customer status: 40 7 paid, 41 7 paid",
+      "lines order product qty: 40 1 2, 41 1 2",
+      "cart customer product: 8 2",
     ],
-  }
-}
+  )
 
-// Replaces the actual table of the same name.
-fn Checkout.storing(take self, text: Str) -> Checkout {
-  replacement = stored(text)
-  Checkout {
-    ..self,
-    actual: @actual.map(each => if each.name == replacement.name { replacement } else { each }),
-  }
+  case
+    .picking("@ann customers: phone p111")
+    .picking("@bob customers: phone p222")
+    .picking("@tea products: sku tea")
+    .picking("gone cart: customer @ann")
 }
-
-fn Checkout.picking(take self, text: Str) -> Checkout {
-  Checkout { ..self, snapshot: Snapshot { ..@snapshot, picks: @snapshot.picks + [pick(text)] } }
-}
-
-fn Checkout.outcome(self, budget: Size = default_budget) -> Outcome {
-  compare(@expected, @actual, budget, @snapshot)
-}
-
-fn Checkout.partial(self) -> PartialMatch {
-  :mismatched(partial) = @outcome() else panic("it should be a mismatch")
-  partial
-}
-
-fn Checkout.report(self) -> List<Text> { "{@partial()}".lines().map(line => "{line}") }
 
 test "the checkout matches, whatever becomes of a column that isn't checked" {
   case = checkout().storing(each(customers, "customers id name phone: 7 Ann p111, 8 Bob p333"))
-  keys: Bindings =
-    Map.of_pairs([("ann", Value.int(7)), ("bob", :int(8)), ("tea", :int(1)), ("o", :int(41))])
+  bindings = keys([("ann", 7), ("bob", 8), ("tea", 1), ("o", 41)])
   :matched(found) = case.outcome() else panic("it should match")
-  expect found.bindings == keys and found.rows == [[], [0], [1], [1], []]
-  expect expect_match(case.expected, case.actual, snapshot: case.snapshot) == keys
+  expect found.bindings == bindings and found.rows == [[], [0], [1], [1], []]
+  expect case.matched_keys() == bindings
 }
 
 test "an order that was never stored is missing, though an old one looks just like it" {
@@ -110,11 +79,7 @@ test "a deleted row is lost unless it should be gone, and its label stays bound"
   deleted = checkout().storing("customers id name phone: 8 Bob p222")
   expect deleted.report() == [`customers: old row 0 is lost: [7, "Ann"]`]
   expect deleted.partial().bindings["ann"] == :int(7)
-  expect expect_match(
-    deleted.expected,
-    deleted.actual,
-    snapshot: deleted.snapshot,
-  ) fails NoMatch.mismatched(_)
+  expect deleted.matched_keys() fails NoMatch.mismatched(_)
 
   expect deleted.picking("gone customers: id @ann").outcome() is :matched(_)
   expect checkout().picking("gone customers: id @ann").report()

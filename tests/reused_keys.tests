@@ -1,82 +1,34 @@
 // An order's two lines are deleted and two new ones are stored, in a database that reuses keys.
 
-import unknownkeys {
-  ActualTable, Bindings, ExpectedTable, Invalid, Outcome, PartialMatch, Snapshot, Value, compare,
-  default_budget, expect_match,
-}
-import /matching/samples { pick, stored, wanted }
+import unknownkeys { Invalid }
+import /matching/samples { stored }
+import ./support/cases { Case, keys }
 
-const lines = "lines id order sku qty:"
 const old_lines = "1 39 oil 1, 2 40 tea 2, 3 40 jam 1"
-
-type Rewrite { snapshot: Snapshot, expected: List<ExpectedTable>, actual: List<ActualTable> }
 
 fn rewrite(
   expected: Str = "@a 40 tea 3, @b 40 rye 1",
   actual: Str = "1 39 oil 1, 2 40 rye 1, 3 40 tea 3",
-) -> Rewrite {
-  Rewrite {
-    snapshot: Snapshot {
-      tables: [stored("{lines} {old_lines}")],
-      picks: [pick("gone lines: order 40")],
-      reusing_keys: ["lines"],
-    },
-    expected: [wanted("{lines} {expected}")],
-    actual: [stored("{lines} {actual}")],
-  }
+) -> Case {
+  Case()
+    .with_table("lines id order sku qty", old_lines, expected, actual)
+    .picking("gone lines: order 40")
+    .reusing(["lines"])
 }
 
-fn Rewrite.with_table(take self, head: Str, before: Str, expected: Str, actual: Str) -> Rewrite {
-  @snapshot.tables.push(stored("{head}: {before}"))
-  @expected.push(wanted("{head}: {expected}"))
-  @actual.push(stored("{head}: {actual}"))
-  self
-}
-
-fn Rewrite.with_note(take self, actual: Str) -> Rewrite {
+fn Case.with_note(take self, actual: Str) -> Case {
   @with_table("notes line text", "", "@a gift", actual)
 }
 
-fn Rewrite.naming(take self, take names: List<Text>) -> Rewrite {
-  Rewrite { ..self, snapshot: Snapshot { ..@snapshot, reusing_keys: names } }
-}
-
-fn Rewrite.picking(take self, text: Str) -> Rewrite {
-  @snapshot.picks.push(pick(text))
-  self
-}
-
-fn Rewrite.outcome(self, budget: Size = default_budget) -> Outcome {
-  compare(@expected, @actual, budget, @snapshot)
-}
-
-fn Rewrite.matched_keys(self) -> Bindings { expect_match(@expected, @actual, snapshot: @snapshot) }
-
-fn Rewrite.partial(self) -> PartialMatch {
-  :mismatched(partial) = @outcome() else panic("it should be a mismatch")
-  partial
-}
-
-fn Rewrite.report(self) -> List<Text> { "{@partial()}".lines().map(line => "{line}") }
-
-fn Rewrite.refusal(self) -> Text {
-  _ = @outcome() catch invalid { return "{invalid}" }
-  "accepted"
-}
-
-fn keys(pairs: [(Str, Int)]) -> Bindings {
-  Map.of(pairs, ((label, key)) => ("{label}", Value.int(key)))
-}
-
 test "new rows take the keys of gone ones, however often their table is named" {
-  case = rewrite().naming(List.filled(each(1, 2), "lines"))
+  case = rewrite().reusing(List.filled(each(1, 2), "lines"))
   expect case.matched_keys() == keys([("a", 3), ("b", 2)])
   expect case.outcome(0) is :matched(found) and found.rows == [[2, 1]]
 }
 
 test "they don't unless their own table is named" {
-  elsewhere = rewrite().with_table("carts id", "", "", "").naming(["carts"])
-  expect each(rewrite().naming([]), elsewhere).report() == [
+  elsewhere = rewrite().with_table("carts id", "", "", "").reusing(["carts"])
+  expect each(rewrite().reusing([]), elsewhere).report() == [
     `lines: expected row 0 is missing: [<a>, 40, "tea", 3]`,
     `lines: expected row 1 is missing: [<b>, 40, "rye", 1]`,
     `lines: actual row 1 wasn't expected: [2, 40, "rye", 1]`,
@@ -144,24 +96,21 @@ test "a gone row with a label keeps its key, so that two labels never share one"
 }
 
 // A draft order and its lines are replaced, and the new order takes the draft's key.
-fn redrafted(picks: [Str]) -> Rewrite {
-  empty = Rewrite {
-    snapshot: Snapshot { tables: [], picks: picks.map(pick), reusing_keys: ["orders"] },
-    expected: [],
-    actual: [],
-  }
-
-  empty
+fn redrafted() -> Case {
+  Case()
     .with_table("orders id status", "1 paid, 2 draft", "@new open", "1 paid, 2 open")
     .with_table("lines order sku", "1 oil, 2 jam", "@new tea", "1 oil, 2 tea")
+    .reusing(["orders"])
 }
 
 test "a report says which label keeps a key, but only in a table that reuses keys" {
   is_named = each(true, false)
   ending = if is_named { " (its key is kept by <old>, which is gone)" } else { "" }
-  case =
-    redrafted(["@old orders: status draft", "gone lines: order @old", "gone orders: status draft"])
-  expect case.naming(if is_named { ["orders"] } else { [] }).report() == [
+  case = redrafted()
+    .picking("@old orders: status draft")
+    .picking("gone lines: order @old")
+    .picking("gone orders: status draft")
+  expect case.reusing(if is_named { ["orders"] } else { [] }).report() == [
     "lines row 0 (actual row 1): order should refer to <new>, which is missing, but is <old> = 2",
     `orders: expected row 0 is missing: [<new>, "open"]`,
     `orders: actual row 1 wasn't expected: [2, "open"]` + ending,
@@ -169,8 +118,8 @@ test "a report says which label keeps a key, but only in a table that reuses key
 }
 
 test "with no label, the key is given up" {
-  expect redrafted(["gone lines: order 2", "gone orders: status draft"]).matched_keys()
-    == keys([("new", 2)])
+  case = redrafted().picking("gone lines: order 2").picking("gone orders: status draft")
+  expect case.matched_keys() == keys([("new", 2)])
 }
 
 test "a label in another table doesn't hold on to the key" {
@@ -182,11 +131,11 @@ test "a label that's a key in two tables takes a gone key only if both are named
   case = rewrite().with_table("gifts id", "3", "@a", "3").picking("gone gifts: id 3")
   expect case.report()
     == ["gifts: expected row 0 is missing: [<a>]", "gifts: actual row 0 wasn't expected: [3]"]
-  expect case.naming(["gifts", "lines"]).matched_keys() == keys([("a", 3), ("b", 2)])
+  expect case.reusing(["gifts", "lines"]).matched_keys() == keys([("a", 3), ("b", 2)])
 }
 
 test "a name is refused if it isn't an expected table, even one that's stored" {
-  var case = rewrite().naming(["lines", "carts"])
+  var case = rewrite().reusing(["lines", "carts"])
   expect case.outcome() fails Invalid { table_name: "carts", fault: :reusing_but_not_expected }
 
   case.snapshot.tables.push(stored("carts id:"))
@@ -195,7 +144,7 @@ test "a name is refused if it isn't an expected table, even one that's stored" {
 }
 
 test "a name is refused if its table has no key" {
-  case = rewrite().with_note("3 gift").naming(["lines", "notes"])
+  case = rewrite().with_note("3 gift").reusing(["lines", "notes"])
   expect case.outcome() fails Invalid { table_name: "notes", fault: :reusing_but_no_key }
   expect case.refusal() == "notes: it's named as reusing keys, but has no key"
 }
@@ -212,12 +161,12 @@ test "and so is one that takes that key from a pick" {
 }
 
 test "names are refused after the tables and before the picks" {
-  expect rewrite(actual: "1").naming(["carts"]).outcome() fails Invalid {
+  expect rewrite(actual: "1").reusing(["carts"]).outcome() fails Invalid {
     fault: :wrong_width(:actual, 0),
     ..,
   }
 
-  expect rewrite(expected: "2 40 rye 1").naming(["carts", "bins"]).outcome() fails Invalid {
+  expect rewrite(expected: "2 40 rye 1").reusing(["carts", "bins"]).outcome() fails Invalid {
     table_name: "carts",
     ..,
   }
