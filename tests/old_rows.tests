@@ -140,3 +140,41 @@ test "a new label gives way to a pick's label that has its key in the same table
   expect "{found}" == "profiles <ann> (actual row 1): id should refer to <ann> = 7, but is 9"
   expect found.bindings == keys([("ann", 7)])
 }
+
+test "a report has all six kinds of difference, in order" {
+  case = Case()
+    .with_table("users id name", "1 Ann, 2 Bob, 3 Cy", "", "1 Ann, 2 Rob")
+    .with_table("orders id user sku qty", "", "@o @ann tea 2", "9 2 tea 3")
+    .with_table("mails order", "", "@o", "")
+    .with_table("logs text", "", "", "oops")
+    .picking("@ann users: name Ann")
+  expect case.partial().bindings == keys([("ann", 1), ("o", 9)])
+  expect case.report() == [
+    "orders <o> (actual row 0): user should refer to <ann> = 1, but is 2",
+    "orders <o> (actual row 0): qty should be 2, but is 3",
+    "mails: expected row 0 is missing: [<o>]",
+    `logs: actual row 0 wasn't expected: ["oops"]`,
+    `users old row 1 (actual row 1): name was "Bob", but is "Rob"`,
+    `users: old row 2 is lost: [3, "Cy"]`,
+  ]
+}
+
+test "without a key, doing nothing matches if a gone row is expected again" {
+  case = Case().with_table("cart sku", "tea", "tea", "tea").picking("gone cart: sku tea")
+  expect case.outcome() is :matched(_)
+}
+
+test "without a key, deleting the wrong row is only noticed if a checked column differs" {
+  (before, actual) = (["cart n sku: 1 tea, 2 tea"], ["cart n sku: 1 tea"])
+  expect Case(before, ["cart sku:"], actual).picking("gone cart: n 1").outcome() is :matched(_)
+  expect Case(before, ["cart n sku:"], actual).picking("gone cart: n 1").report()
+    == [`cart: actual row 0 wasn't expected: [1, "tea"]`, `cart: old row 1 is lost: [2, "tea"]`]
+}
+
+test "a pick of null fits every row that's null in that column" {
+  case =
+    Case().with_table("carts id user", "1 -, 2 7, 3 -", "", "2 7").picking("gone carts: user -")
+  expect case.outcome() is :matched(_)
+  expect case.storing("carts id user: 2 7, 3 -").report()
+    == ["carts: actual row 1 wasn't expected: [3, null]"]
+}

@@ -78,6 +78,15 @@ test "a reference to a new row has to hold its reused key" {
     == ["notes row 0 (actual row 0): line should refer to <a> = 3, but is <b> = 2"]
 }
 
+test "an old reference to a reused key isn't noticed" {
+  case = Case()
+    .with_table("lines id sku", "2 jam", "@a tea", "2 tea")
+    .with_table("notes line text", "2 gift", "", "2 gift")
+    .picking("gone lines: sku jam")
+    .reusing(["lines"])
+  expect case.matched_keys() == keys([("a", 2)])
+}
+
 test "a new row may be just what the gone row held" {
   expect rewrite("@a 40 tea 3, @b 40 jam 1", "1 39 oil 1, 2 40 tea 3, 3 40 jam 1").matched_keys()
     == keys([("a", 2), ("b", 3)])
@@ -114,6 +123,18 @@ test "a report says which label keeps a key, but only in a table that reuses key
     "lines row 0 (actual row 1): order should refer to <new>, which is missing, but is <old> = 2",
     `orders: expected row 0 is missing: [<new>, "open"]`,
     `orders: actual row 1 wasn't expected: [2, "open"]` + ending,
+  ]
+}
+
+test "it says so too of the gone row itself, if that was never deleted" {
+  case = Case()
+    .with_table("orders id status", "2 draft", "", "2 draft")
+    .picking("@old orders: status draft")
+    .picking("gone orders: status draft")
+    .reusing(["orders"])
+  expect case.partial().bindings == keys([("old", 2)])
+  expect case.report() == [
+    `orders: actual row 0 wasn't expected: [2, "draft"] (its key is kept by <old>, which is gone)`,
   ]
 }
 
