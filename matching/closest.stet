@@ -1,10 +1,11 @@
 // Finds the partial match with the lowest cost, by branch and bound.
 
 import ./blind { pair_blindly }
+import ./branch_and_bound { Region, improve }
 import ./budget { Budget }
 import ./cost { Cost }
 import ./greedy { pair_greedily }
-import ./pairing { Fate, Pairing }
+import ./pairing { Pairing }
 import ./problem { Problem }
 import ./repairs { list_repairs, match_after_repair }
 import ./search { Verdict }
@@ -39,25 +40,6 @@ fn pairing_of(problem: Problem, partners: [Int]) -> Pairing {
   pairing
 }
 
-// The pairings that a search tries: those that pair the most look-alikes, or all of them.
-// The wide one pays for all three visits to a cell: to weigh it, to count it and to take it out.
-// It runs even on large tables of distinct rows, whose reports are otherwise the quickest.
-table Scope    | steps_per_cell: Size {
-  most_alike   | 1
-  all_pairings | 3
-}
-
-fn Scope.allows(self, problem: Problem, pairing: Pairing, row: Int, fate: Fate) -> Bool {
-  if self is :most_alike { return pairing.keeps_most_alike(problem, row, fate) }
-
-  // To be missing is never better than to take a row that would be left unexpected.
-  if fate is :missing {
-    return pairing.leftovers.lacks_room(problem.expected[row].table_id)
-  }
-
-  pairing.allows(problem, row, fate)
-}
-
 // Returns true if there's no better pairing than the one that it leaves. A narrow search can end
 // where a wide one would use up the budget, and it's often enough.
 fn search_ever_wider(
@@ -89,8 +71,8 @@ fn search_ever_wider(
   }
 
   // Trades may part rows that a narrow search leaves alone, so it only gets their cost to beat.
-  is_sure =
-    is_sure and improve(problem, edit pairing, :most_alike, past_lone, traded.cost(), edit budget)
+  rest = Region { scope: :most_alike, floor: past_lone, ceiling: traded.cost() }
+  is_sure = is_sure and improve(problem, edit pairing, rest, edit budget)
   if traded.cost() < pairing.cost() { pairing = traded }
 
   // The wide search leaves the unlinked tables alone, so they have to be at their best already. The
@@ -99,8 +81,8 @@ fn search_ever_wider(
     is_sure = is_sure and improve_unlinked_tables(problem, edit pairing, fewer_alike, edit budget)
   }
 
-  is_sure
-    and improve(problem, edit pairing, :all_pairings, fewer_alike, pairing.cost(), edit budget)
+  all = Region { scope: :all_pairings, floor: fewer_alike }
+  is_sure and improve(problem, edit pairing, all, edit budget)
 }
 
 // Does what the narrow search does. If that doesn't end soon, it's likely to take the whole budget,
@@ -112,11 +94,11 @@ fn seek_lone_fault(
   ceiling: Cost,
   edit budget: Budget,
 ) -> Bool {
+  region = Region { scope: :most_alike, floor, ceiling }
   repairs = if pairing.cost() > floor { list_repairs(problem, budget.left / 2) } else { [] }
   if not repairs.is_empty() {
-    has_ended = budget.lend(100, (edit share) => {
-      improve(problem, edit pairing, :most_alike, floor, ceiling, edit share)
-    })
+    has_ended =
+      budget.lend(100, (edit share) => { improve(problem, edit pairing, region, edit share) })
 
     if has_ended { return true }
     found = budget.lend(2, (edit share) => match_after_repair(problem, repairs, edit share))
@@ -126,7 +108,7 @@ fn seek_lone_fault(
     }
   }
 
-  improve(problem, edit pairing, :most_alike, floor, ceiling, edit budget)
+  improve(problem, edit pairing, region, edit budget)
 }
 
 // Searches each by itself, since no other table has a say in how its rows are best paired.
@@ -145,146 +127,8 @@ fn improve_unlinked_tables(
   }
 
   faulty.all(table_id => {
-    improve(problem, edit pairing, :most_alike, floor, pairing.cost(), edit budget, table_id)
+    improve(problem, edit pairing, Region { scope: :most_alike_in(table_id), floor }, edit budget)
   })
-}
-
-// The actual rows that have no partner. `unlike` has, for each table, those that a row of another
-// look may take.
-type FreeRows { by_look: List<List<Int>>, unlike: List<List<Int>> }
-
-fn FreeRows.new(problem: Problem, pairing: Pairing, scope: Scope) -> FreeRows {
-  var by_look = List.filled(problem.looks.size, List<Int>())
-  var unlike = List.filled(problem.tables.size, List<Int>())
-  for at, actual in problem.actual {
-    if pairing.owners[at] is not none { continue }
-    by_look[actual.look].push(at)
-    if scope is :all_pairings or pairing.leftovers.surplus[actual.look] < 0 {
-      unlike[actual.table_id].push(at)
-    }
-  }
-
-  FreeRows { by_look, unlike }
-}
-
-// Returns the nth fate to try for an open row, or none after the last.
-fn FreeRows.option(self, problem: Problem, row: Int, n: Int, may_be_unlike: Bool) -> Fate? {
-  expected = problem.expected[row]
-  alike = @by_look[expected.look]
-  if n < alike.size { return :paired(alike[n]) }
-  if not may_be_unlike { return none }
-  if n == alike.size { return :missing }
-  :paired(try @unlike[expected.table_id].get(n - alike.size - 1))
-}
-
-// Whether the nth fate is a look-alike that has come up again among all the rows of its table.
-fn FreeRows.is_repeat(self, problem: Problem, row: Int, n: Int, fate: Fate) -> Bool {
-  look = problem.expected[row].look
-  n >= @by_look[look].size and fate is :paired(partner) and problem.actual[partner].look == look
-}
-
-// Returns the least that it would cost for a row that isn't left over to go without a look-alike.
-fn cost_of_parting(pairing: Pairing, table_id: Int) -> Cost {
-  // With no leftovers, the row that it takes is another's look-alike.
-  pairing.cost().plus_unlike_rows(if pairing.leftovers.are_in(table_id) { 1 } else { 2 })
-}
-
-// Returns the rows whose fates a search has to choose, in the order that it should.
-fn rows_to_search(problem: Problem, pairing: Pairing, scope: Scope) -> List<Int> {
-  rows =
-    List.filled_by(problem.expected.size, row => row).filter(row => not problem.pinned.has(row))
-  if scope is :most_alike {
-    return rows.filter(row => not problem.is_one_of_a_kind(problem.expected[row].look))
-  }
-
-  // Once the rows at the faults are decided, the rest have few mistakes to spare, and so few fates.
-  var ordered = Set<Int>()
-  for row, expected in problem.expected {
-    for column, want in expected.cells {
-      if not pairing.is_wrong(problem, row, column) { continue }
-      if want is :key_of(home) { ordered.add(home) }
-      ordered.add(row)
-    }
-  }
-
-  ordered.extend(rows)
-  linked = problem.linked_tables()
-  ordered.keys()
-    .filter(row => linked[problem.expected[row].table_id] and not problem.pinned.has(row))
-}
-
-// Changes to the best pairing that it finds, if that's better and costs less than `ceiling`.
-// Returns true if it ruled out any other. None in the scope may be better and cost less than
-// `floor`. With `only_table`, the rows of the others stay as they are.
-fn improve(
-  problem: Problem,
-  edit pairing: Pairing,
-  scope: Scope,
-  floor: Cost,
-  ceiling: Cost,
-  edit budget: Budget,
-  only_table: Int? = none,
-) -> Bool {
-  var to_beat = min(pairing.cost(), ceiling)
-  if to_beat <= floor { return true }
-
-  rows = rows_to_search(problem, pairing, scope)
-    .filter(row => only_table is none or only_table == problem.expected[row].table_id)
-  if rows.is_empty() { return true }
-  if budget.is_spent() { return false }
-
-  var best = rows.map(row => pairing.fates[row])
-  for row in rows { pairing.reopen(problem, row) }
-  free = FreeRows(problem, pairing, scope)
-
-  // This has an entry for each decided row, and one for the row that's being tried.
-  var tried: List<Int> = [0]
-  while not tried.is_empty() and to_beat > floor and not budget.is_spent() {
-    depth = tried.size - 1
-    row = rows[depth]
-    budget.spend(1)
-    if pairing.fates[row] is not :open { pairing.reopen(problem, row) }
-    expected = problem.expected[row]
-    is_left_over = pairing.leftovers.surplus[expected.look] > 0
-    may_part = scope is :all_pairings and cost_of_parting(pairing, expected.table_id) < to_beat
-
-    // Each row that it could take sends another through the whole table. If the budget is too small
-    // for that, spending it would only make the report slower.
-    if may_part and not is_left_over and free.unlike[expected.table_id].size.pow(2) > budget.left {
-      break
-    }
-
-    fate = free.option(problem, row, tried[depth], is_left_over or may_part) else {
-      tried.truncate(depth)
-      continue
-    }
-
-    is_repeat = free.is_repeat(problem, row, tried[depth], fate)
-    tried[depth] += 1
-    if is_repeat or not scope.allows(problem, pairing, row, fate) { continue }
-    budget.spend(scope.steps_per_cell * (expected.cells.size + pairing.referrers[row].size))
-    if fate is :paired(partner) and pairing.least_cost_with(problem, row, partner) >= to_beat {
-      continue
-    }
-
-    pairing.decide(problem, row, fate)
-    if pairing.cost() >= to_beat { continue }
-
-    if tried.size < rows.size {
-      tried.push(0)
-    } else {
-      best = rows.map(each => pairing.fates[each])
-      to_beat = pairing.cost()
-      budget.spend(rows.size)
-    }
-  }
-
-  for row in rows {
-    if pairing.fates[row] is not :open { pairing.reopen(problem, row) }
-  }
-
-  for at, row in rows { pairing.decide(problem, row, best[at]) }
-  tried.is_empty() or to_beat <= floor
 }
 
 // Two rows with nothing in common are clearer as a missing row and an unexpected one. This has to
