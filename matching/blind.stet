@@ -18,12 +18,7 @@ pub fn pair_blindly(problem: Problem) -> Pairing? {
   if max(problem.expected.size, problem.actual.size) > max_rows { return none }
   (table_id, column) = try suspect_column(problem)
   blind = pair_greedily(problem.without_values(table_id, column))
-  var pairing = Pairing(problem)
-  for row, fate in blind.fates {
-    if not problem.pinned.has(row) { pairing.decide(problem, row, fate) }
-  }
-
-  pairing
+  Pairing.of_fates(problem, blind.fates)
 }
 
 // How many values each side has in a column, and how many of them both have.

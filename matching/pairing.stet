@@ -47,6 +47,20 @@ pub fn Pairing.new(problem: Problem) -> Pairing {
   pairing
 }
 
+// Gives each row its fate, apart from the pinned ones, which have theirs already.
+pub fn Pairing.of_fates(problem: Problem, fates: [Fate]) -> Pairing {
+  var pairing = Pairing(problem)
+  for row, fate in fates {
+    if not problem.pinned.has(row) { pairing.decide(problem, row, fate) }
+  }
+
+  pairing
+}
+
+pub fn Pairing.of_partners(problem: Problem, partners: [Int]) -> Pairing {
+  Pairing.of_fates(problem, partners.map(partner => Fate.paired(partner)))
+}
+
 // While some rows are open, this is a cost that no fates for them can beat.
 pub fn Pairing.cost(self) -> Cost {
   wrong_cells = @wrong_count + @leftovers.cell_count
