@@ -44,7 +44,7 @@ fn suspect_column(problem: Problem) -> (Int, Int)? {
 fn overlaps(problem: Problem) -> Map<(Int, Int), Overlap> {
   linked = problem.linked_tables()
   var counts = Map<(Int, Int, Int), (Int, Int)>()
-  for look, (expected, actual) in problem.look_counts {
+  for look, of_look in problem.look_counts {
     table_id = problem.table_of_look(look)
     if not linked[table_id] { continue }
     var at = 0
@@ -52,7 +52,7 @@ fn overlaps(problem: Problem) -> Map<(Int, Int), Overlap> {
       if not is_plain { continue }
       edit count =
         counts.get_or_insert((table_id, column, problem.values_of_look(look)[at]), (0, 0))
-      count = (count.0 + expected, count.1 + actual)
+      count = (count.0 + of_look.expected, count.1 + of_look.actual)
       at += 1
     }
   }

@@ -56,7 +56,7 @@ fn Floors.new(problem: Problem, may_match: Bool) -> Floors {
   forced = Pairing(problem).cost()
 
   // With a look-alike for every row and no wrong cell, it would be a match.
-  has_look_alikes = problem.look_counts.all(((expected, actual)) => expected == actual)
+  has_look_alikes = problem.look_counts.all(count => count.surplus() == 0)
   needs_a_wrong_cell = has_look_alikes and forced.mistakes == 0 and not may_match
   Floors {
     forced,

@@ -58,7 +58,7 @@ fn parts(problem: Problem, table_id: Int, cells: [Int]) -> List<u64> {
     if layout.key_column == column { continue }
     print = blend(u64(column), value)
     whole = whole +% print
-    if layout.is_plain[column] { continue }
+    if not layout.holds_references(column) { continue }
     wiring = wiring +% print
     references.push(print)
   }

@@ -66,8 +66,7 @@ pub fn Likeness.new(problem: Problem, pairing: Pairing) -> Likeness {
 fn Likeness.clues(self, problem: Problem, actual_row: Int) -> List<Clue> {
   row = problem.actual[actual_row]
   node = @links.first_actual() + actual_row
-  (expected_count, actual_count) = problem.look_counts[row.look]
-  may_be_left_over = actual_count > expected_count
+  may_be_left_over = problem.look_counts[row.look].surplus() < 0
 
   var clues = List<Clue>()
   for level in Level.all {
@@ -176,7 +175,7 @@ pub fn wiring(problem: Problem, table_id: Int, cells: [Int]) -> u64 {
   layout = problem.tables[table_id]
   var print: u64 = 0
   for column, value in cells {
-    if not layout.is_plain[column] and layout.key_column != column { print = blend(print, value) }
+    if layout.holds_references(column) { print = blend(print, value) }
   }
 
   print
@@ -191,11 +190,11 @@ pub fn magnitude(links: Links, node: Int) -> Int {
 // if the two sides have more nearly the same values in it, so one that's often wrong comes last.
 fn trusted_columns(problem: Problem) -> List<List<Int>> {
   var surplus = Map<(Int, Int, Int), Int>()
-  for look, (expected_count, actual_count) in problem.look_counts {
-    if expected_count == actual_count { continue }
+  for look, count in problem.look_counts {
+    if count.surplus() == 0 { continue }
     table_id = problem.table_of_look(look)
     for at, value in problem.values_of_look(look) {
-      surplus.get_or_insert((table_id, at, value), 0) += expected_count - actual_count
+      surplus.get_or_insert((table_id, at, value), 0) += count.surplus()
     }
   }
 
@@ -216,7 +215,7 @@ fn fingerprints(problem: Problem, links: Links) -> List<List<u64>> {
   // doesn't hide how the rows are linked.
   looks = List.filled_by(colors.size, node => {
     color = colors[node]
-    is_shared = color >= 0 and problem.look_counts[color].0 > 0 and problem.look_counts[color].1 > 0
+    is_shared = color >= 0 and problem.look_counts[color].is_on_both_sides()
     blend(tables[node], if is_shared { color } else { -1 })
   })
 

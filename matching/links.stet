@@ -73,7 +73,7 @@ pub fn Links.new(problem: Problem) -> Links {
   for at, row in problem.actual {
     // A row that nobody expected is read like the rest of its table, to help pair it with a
     // leftover.
-    is_expected = problem.look_counts[row.look].0 > 0
+    is_expected = problem.look_counts[row.look].expected > 0
     scope = if is_expected { Scope.of_look(row.look) } else { Scope.of_table(row.table_id) }
     for c, value in row.cells {
       wanted = targets.get((scope, c)) else continue

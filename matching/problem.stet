@@ -24,6 +24,19 @@ pub data Table {
   row_by_key: Map<Int, Int> = Map(),
 }
 
+// Whether some expected row has a label in this column, other than as its key.
+pub fn Table.holds_references(self, column: Int) -> Bool {
+  not @is_plain[column] and @key_column != column
+}
+
+// How many rows each side has of one look.
+pub data LookCount { expected: Int = 0, actual: Int = 0 }
+
+// A surplus, here and everywhere, is what's expected less what's actual.
+pub fn LookCount.surplus(self) -> Int { @expected - @actual }
+
+pub fn LookCount.is_on_both_sides(self) -> Bool { @expected > 0 and @actual > 0 }
+
 pub data Problem {
   tables: List<Table> = [],
   expected: List<Row<Want>> = [],
@@ -32,8 +45,7 @@ pub data Problem {
   // followed by the values in its plain columns, and then by the key if that's an old one.
   values: Set<Value> = Set(),
   looks: Set<List<Int>> = Set(),
-  // How many expected rows and actual rows have each look.
-  look_counts: List<(Int, Int)> = [],
+  look_counts: List<LookCount> = [],
   // The expected row that each label names. If the label is a key in several tables, this is the
   // first of those rows, and the others refer to it.
   homes: Map<Text, Int> = Map(),
@@ -92,15 +104,15 @@ pub fn Problem.without_values(self, table_id: Int, column: Int) -> Problem {
 
 // Returns the row that was there. The new one has to have the same table and key.
 pub fn Problem.replace_actual_row(edit self, at: Int, take row: Row<Int>) -> Row<Int> {
-  @look_counts[@actual[at].look].1 -= 1
-  @look_counts[row.look].1 += 1
+  @look_counts[@actual[at].look].actual -= 1
+  @look_counts[row.look].actual += 1
   replace(edit @actual[at], row)
 }
 
 fn Problem.count_looks(edit self) {
-  @look_counts = List.filled(@looks.size, (0, 0))
-  for row in @expected { @look_counts[row.look].0 += 1 }
-  for row in @actual { @look_counts[row.look].1 += 1 }
+  @look_counts = List.filled(@looks.size, LookCount {})
+  for row in @expected { @look_counts[row.look].expected += 1 }
+  for row in @actual { @look_counts[row.look].actual += 1 }
 }
 
 pub fn Problem.table_of_look(self, look: Int) -> Int { @looks.key_at(look)[0] }
@@ -110,7 +122,9 @@ pub fn Problem.values_of_look(self, look: Int) -> [Int] {
 }
 
 // Whether each side has just one row of this look, so that they have to be paired.
-pub fn Problem.is_one_of_a_kind(self, look: Int) -> Bool { @look_counts[look] == (1, 1) }
+pub fn Problem.is_one_of_a_kind(self, look: Int) -> Bool {
+  @look_counts[look] == LookCount { expected: 1, actual: 1 }
+}
 
 // Returns a number for the label that an expected cell refers to, or none if it isn't a reference.
 pub fn Problem.label_number(self, row: Int, column: Int) -> Int? {

@@ -40,6 +40,11 @@ test "rows look alike whatever their keys and references are" {
   expect problem.actual.map(row => row.look) == [1, 0, 2]
 }
 
+test "a column holds references if it has labels and isn't the key" {
+  users = sample().tables[0]
+  expect [0, 1, 2].filter(column => users.holds_references(column)) == [2]
+}
+
 test "a key is looked up in the table of the row that it should name" {
   problem = sample()
   expect problem.referent(0, problem.key(2)) == 0

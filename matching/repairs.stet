@@ -25,8 +25,8 @@ pub fn list_repairs(problem: Problem, steps: Size) -> List<Repair> {
   if most == 0 { return [] }
 
   looks = List.filled_by(problem.looks.size, look => look)
-  lacking = looks.filter(look => surplus_of(problem, look) < 0)
-  spare = looks.filter(look => surplus_of(problem, look) > 0)
+  lacking = looks.filter(look => problem.look_counts[look].surplus() > 0)
+  spare = looks.filter(look => problem.look_counts[look].surplus() < 0)
   if lacking.is_empty() and spare.is_empty() { return reference_repairs(problem, most) }
 
   ([right], [wrong]) = (lacking, spare) else return []
@@ -53,17 +53,14 @@ fn steps_per_repair(problem: Problem) -> Int {
   1 + steps_per_cell * problem.expected.sum(row => row.cells.size)
 }
 
-fn surplus_of(problem: Problem, look: Int) -> Int {
-  problem.look_counts[look].1 - problem.look_counts[look].0
-}
-
 // Gives any row of one look the other, if that's a change of one value and evens the two sides.
 fn value_repairs(problem: Problem, wrong: Int, right: Int, most: Int) -> List<Repair> {
   if problem.table_of_look(wrong) != problem.table_of_look(right) { return [] }
-  if surplus_of(problem, wrong) != 1 or surplus_of(problem, right) != -1 { return [] }
+  counts = problem.look_counts
+  if counts[right].surplus() != 1 or counts[wrong].surplus() != -1 { return [] }
   (was, now) = (problem.values_of_look(wrong), problem.values_of_look(right))
   changes = List.filled_by(was.size, n => was[n] != now[n])
-  if changes.count(differs => differs) != 1 or problem.look_counts[wrong].1 > most { return [] }
+  if changes.count(differs => differs) != 1 or counts[wrong].actual > most { return [] }
 
   // The search only knows plain values by their look.
   var repairs = List<Repair>()
@@ -128,7 +125,7 @@ type Census {
   held: Map<Int, Int> = Map(),
   // What each value that it could rightly hold would refer to.
   targets: Map<Int, Target> = Map(),
-  // How much commoner each standing is on the actual side, leaving out those with a count of 0.
+  // How much commoner each standing is on the expected side, leaving out those with a count of 0.
   surplus: Map<Standing, Int> = Map(),
 }
 
@@ -137,7 +134,7 @@ fn take_censuses(problem: Problem) -> List<Census> {
   for row in problem.expected {
     layout = problem.tables[row.table_id]
     for column, want in row.cells {
-      if layout.is_plain[column] or layout.key_column == column { continue }
+      if not layout.holds_references(column) { continue }
       table_id = row.table_id
       edit census = censuses.get_or_insert((table_id, column), Census { table_id, column })
       census.wanted.increment(want)
@@ -159,10 +156,10 @@ fn Census.compare_sides(edit self, problem: Problem) {
   for want, count in @wanted {
     if want is :value(value) {
       @targets[value] = :value(value)
-      @surplus.get_or_insert((:value(value), count), 0) -= 1
+      @surplus.get_or_insert((:value(value), count), 0) += 1
     } else if want is :key_of(home) {
       table_ids.push_unique(problem.expected[home].table_id)
-      @surplus.get_or_insert((:row_of_look(problem.expected[home].look), count), 0) -= 1
+      @surplus.get_or_insert((:row_of_look(problem.expected[home].look), count), 0) += 1
     }
   }
 
@@ -172,7 +169,7 @@ fn Census.compare_sides(edit self, problem: Problem) {
     }
   }
 
-  for value in @held.keys() { @surplus.increment(@standing(value)) }
+  for value in @held.keys() { @surplus.get_or_insert(@standing(value), 0) -= 1 }
 }
 
 fn Census.standing(self, value: Int) -> Standing {
@@ -184,6 +181,6 @@ fn Census.unevenness(self) -> Int { @surplus.values().sum(count => count.abs()) 
 // Whether it would help to even the two sides if `change` more cells held this value.
 fn Census.would_help(self, value: Int, change: Int) -> Bool {
   (target, count) = @standing(value)
-  (count == 0 or (@surplus.get((target, count)) else 0) > 0)
-    and (count + change == 0 or (@surplus.get((target, count + change)) else 0) < 0)
+  (count == 0 or (@surplus.get((target, count)) else 0) < 0)
+    and (count + change == 0 or (@surplus.get((target, count + change)) else 0) > 0)
 }

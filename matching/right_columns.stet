@@ -41,7 +41,7 @@ pub fn pair_by_right_columns(problem: Problem, edit pairing: Pairing) {
 fn pair_table(problem: Problem, edit pairing: Pairing, table_id: Int, rows: Group) {
   layout = problem.tables[table_id]
   columns = List.filled_by(layout.is_plain.size, c => c)
-  references = columns.filter(c => not layout.is_plain[c] and layout.key_column != c)
+  references = columns.filter(c => layout.holds_references(c))
   if references.size < 2 or rows.open.size <= few { return }
 
   // Where most references are to open rows, it takes their surroundings to tell rows apart.
