@@ -4,6 +4,7 @@
 // which look-alike each row belongs to. That's too many moves away for trades to mend.
 
 import ./greedy { pair_greedily }
+import ./overlaps { overlaps }
 import ./pairing { Pairing }
 import ./problem { Problem }
 
@@ -21,49 +22,22 @@ pub fn pair_blindly(problem: Problem) -> Pairing? {
   Pairing.of_fates(problem, blind.fates)
 }
 
-// How many values each side has in a column, and how many of them both have.
-type Overlap { expected: Int = 0, actual: Int = 0, shared: Int = 0 }
-
+// Returns a linked table, and one of its plain columns.
 fn suspect_column(problem: Problem) -> (Int, Int)? {
+  linked = problem.linked_tables()
   var suspect: (Int, Int)? = none, most = 1
-  for place, overlap in overlaps(problem) {
-    size = min(overlap.expected, overlap.actual)
-    wrong_count = size - overlap.shared
+  for table_id, of_table in overlaps(problem, each => linked[each]) {
+    for overlap in of_table {
+      wrong_count = overlap.wrong_count()
+      is_often_wrong = wrong_count * rows_per_wrong_value >= overlap.shared + wrong_count
 
-    // Values that only one side has mislead nobody.
-    if overlap.shared > 0 and wrong_count > most and wrong_count * rows_per_wrong_value >= size {
-      suspect = place
-      most = wrong_count
+      // Values that only one side has mislead nobody.
+      if overlap.shared > 0 and is_often_wrong and wrong_count > most {
+        suspect = (table_id, overlap.column)
+        most = wrong_count
+      }
     }
   }
 
   suspect
-}
-
-// Returns the overlap of each plain column, by its table and position, in the linked tables.
-fn overlaps(problem: Problem) -> Map<(Int, Int), Overlap> {
-  linked = problem.linked_tables()
-  var counts = Map<(Int, Int, Int), (Int, Int)>()
-  for look, of_look in problem.look_counts {
-    table_id = problem.table_of_look(look)
-    if not linked[table_id] { continue }
-    var at = 0
-    for column, is_plain in problem.tables[table_id].is_plain {
-      if not is_plain { continue }
-      edit count =
-        counts.get_or_insert((table_id, column, problem.values_of_look(look)[at]), (0, 0))
-      count = (count.0 + of_look.expected, count.1 + of_look.actual)
-      at += 1
-    }
-  }
-
-  var found = Map<(Int, Int), Overlap>()
-  for (table_id, column, _), (expected, actual) in counts {
-    edit overlap = found.get_or_insert((table_id, column), Overlap {})
-    overlap.expected += expected
-    overlap.actual += actual
-    overlap.shared += min(expected, actual)
-  }
-
-  found
 }

@@ -3,6 +3,7 @@
 
 import splitmix
 import ./links { Link, Links }
+import ./overlaps { overlaps }
 import ./pairing { Pairing }
 import ./problem { Problem }
 
@@ -37,14 +38,14 @@ pub type Clue =
   | stranded(u64)
   // A table, a column and the value there.
   | holds(Int, Int, Int)
-  // Its values in the most trusted columns of its table, from `Likeness.beginnings`.
+  // Its values in the columns that overlap most, from `Likeness.beginnings`.
   | begins(u64)
 
 pub type Likeness {
   pub readonly links: Links,
   // By level, and then by node.
   prints: List<List<u64>>,
-  trusted_columns: List<List<Int>>,
+  columns_by_overlap: List<List<Int>>,
   rows_by_clue: Map<Clue, List<Int>> = Map(),
 }
 
@@ -52,7 +53,7 @@ pub type Likeness {
 pub fn Likeness.new(problem: Problem, pairing: Pairing) -> Likeness {
   links = Links(problem)
   prints = fingerprints(problem, links)
-  var likeness = Likeness { links, prints, trusted_columns: trusted_columns(problem) }
+  var likeness = Likeness { links, prints, columns_by_overlap: columns_by_overlap(problem) }
   for at, owner in pairing.owners {
     if owner is not none { continue }
     for clue in likeness.clues(problem, at) {
@@ -97,12 +98,13 @@ fn Likeness.clues(self, problem: Problem, actual_row: Int) -> List<Clue> {
   clues
 }
 
-// Returns a clue for a look's value in the most trusted column, one for the first two, and so on.
+// Returns a clue for a look's value in the column that overlaps most, one for its values in the
+// first two, and so on.
 pub fn Likeness.beginnings(self, problem: Problem, look: Int) -> List<Clue> {
   table_id = problem.table_of_look(look)
   values = problem.values_of_look(look)
   var print = blend(0, table_id), clues = List<Clue>()
-  for at in @trusted_columns[table_id] {
+  for at in @columns_by_overlap[table_id] {
     print = blend(print, values[at])
     clues.push(:begins(print))
   }
@@ -188,20 +190,9 @@ pub fn magnitude(links: Links, node: Int) -> Int {
 
 // Returns each table's plain columns, as positions among a look's values. A column comes earlier
 // if the two sides have more nearly the same values in it, so one that's often wrong comes last.
-fn trusted_columns(problem: Problem) -> List<List<Int>> {
-  var surplus = Map<(Int, Int, Int), Int>()
-  for look, count in problem.look_counts {
-    if count.surplus() == 0 { continue }
-    table_id = problem.table_of_look(look)
-    for at, value in problem.values_of_look(look) {
-      surplus.get_or_insert((table_id, at, value), 0) += count.surplus()
-    }
-  }
-
-  var doubts =
-    problem.tables.map(layout => List.filled(layout.is_plain.count(is_plain => is_plain), 0))
-  for (table_id, at, _), count in surplus { doubts[table_id][at] += count.abs() }
-  doubts.map(of_table => of_table.sorted_indexes((a, b) => a < b))
+fn columns_by_overlap(problem: Problem) -> List<List<Int>> {
+  overlaps(problem, _ => true)
+    .map(of_table => { of_table.sorted_indexes((a, b) => a.shared > b.shared) })
 }
 
 fn fingerprints(problem: Problem, links: Links) -> List<List<u64>> {
