@@ -5,7 +5,7 @@
 
 import ./likeness { Clue, Level, Likeness, magnitude, wiring }
 import ./links { Link }
-import ./pairing { Fate, Pairing }
+import ./pairing { Fate, Pairing, leads_to_weigh }
 import ./problem { Problem }
 import ./right_columns { pair_by_right_columns }
 
@@ -48,9 +48,8 @@ const stages: List<Standard> = [
 // reference makes. Each of those is counted twice.
 const wrong_cell_penalty = 4
 
-// Past this many paired neighbors, a row is tried again only when their number has doubled. And
-// only this many of the partners that its referrers lead to are weighed.
-const few = 8
+// Past this many paired neighbors, a row is tried again only when their number has doubled.
+const neighbors_that_always_retry = 8
 
 // How many options a row's values may bring. Each is weighed cell by cell, so a wider row mustn't
 // bring more of them too.
@@ -130,7 +129,7 @@ fn Greedy.follow(edit self, row: Int) {
 
     @paired_neighbors[neighbor] += 1
     count = @paired_neighbors[neighbor]
-    if count <= few or (count & (count - 1)) == 0 { @wait(neighbor, 0) }
+    if count <= neighbors_that_always_retry or (count & (count - 1)) == 0 { @wait(neighbor, 0) }
   }
 }
 
@@ -241,7 +240,7 @@ fn Greedy.closest(edit self, problem: Problem, row: Int, limit: Int) -> Int? {
 
 fn Greedy.led_to_by_referrers(self, problem: Problem, row: Int) -> Set<Int> {
   targets = @pairing.led_to_by_referrers(problem, row)
-  Set.of(targets.filter(target => @pairing.owners[target] is none).first_items(few))
+  Set.of(targets.filter(target => @pairing.owners[target] is none).first_items(leads_to_weigh))
 }
 
 // Suggests rows that refer to the partner of a row that this one refers to.

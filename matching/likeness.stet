@@ -24,7 +24,7 @@ pub type Level =
 const reach = 6
 
 // How many free rows one clue suggests. Any more would cost time and seldom be better.
-const suggestions_per_clue = 16
+pub const suggestions_per_clue = 16
 
 // What's known of an actual row. Each u64 that comes first is a fingerprint.
 pub type Clue =

@@ -85,6 +85,9 @@ pub fn Pairing.wanted_value(self, problem: Problem, want: Want) -> Int? {
   }
 }
 
+// Of the rows that are `led_to_by_referrers`, a guess only weighs this many.
+pub const leads_to_weigh = 8
+
 // Returns the rows that the partners of this row's referrers refer to, the commonest first.
 pub fn Pairing.led_to_by_referrers(self, problem: Problem, row: Int) -> List<Int> {
   var votes = Map<Int, Int>()

@@ -5,14 +5,15 @@
 // lead to the one that has them all. But a reference to a row that's already paired is as good as a
 // value, so the right columns can be looked up together.
 
-import ./likeness { blend }
+import ./likeness { blend, suggestions_per_clue }
 import ./pairing { Pairing }
 import ./problem { Problem, Want }
 
 // The greedy pairing weighs this many rows for each clue, so it needs no help with so few faults.
-const few = 16
+const tolerated_faults = suggestions_per_clue
 
-// A column is distrusted if it's to blame for one in this many of the rows that have no exact twin.
+// A column counts as wrong if it's to blame for one in this many of the rows that have no exact
+// twin.
 const rows_per_blamed_row = 10
 
 // Stands for the key of any row that has no partner yet. No value has a negative number.
@@ -35,34 +36,76 @@ pub fn pair_by_right_columns(problem: Problem, edit pairing: Pairing) {
     if pairing.owners[at] is none { unpaired[actual.table_id].free.push(at) }
   }
 
-  for table_id, rows in unpaired { pair_table(problem, edit pairing, table_id, rows) }
+  for table_id, rows in take unpaired {
+    if Survey.of(problem, pairing, table_id, rows) is some(survey) {
+      survey.pair_table(problem, edit pairing)
+    }
+  }
 }
 
-fn pair_table(problem: Problem, edit pairing: Pairing, table_id: Int, rows: Group) {
+// What one table's unpaired rows have in each column.
+type Survey {
+  rows: Group,
+  columns: List<Int>,
+  references: List<Int>,
+  // By column, how many of the open rows refer to a row that has no partner.
+  unknown_counts: List<Int>,
+  prints: List<Prints>,
+  right_columns: List<Int>,
+}
+
+// Returns none for a table that's better left to the greedy pairing.
+fn Survey.of(problem: Problem, pairing: Pairing, table_id: Int, take rows: Group) -> Survey? {
   layout = problem.tables[table_id]
   columns = List.filled_by(layout.is_plain.size, c => c)
   references = columns.filter(c => layout.holds_references(c))
-  if references.size < 2 or rows.open.size <= few { return }
 
-  // Where most references are to open rows, it takes their surroundings to tell rows apart.
+  // The greedy pairing copes with a single column of references, and with so few rows.
+  if references.size < 2 or rows.open.size <= tolerated_faults { return none }
+
   unknown_counts = columns.map(c => rows.open.count(row => {
     problem.expected[row].cells[c] is :key_of(home) and pairing.fates[home] is not :paired(_)
   }))
 
-  if references.all(c => unknown_counts[c] * 2 > rows.open.size) { return }
+  // Where most references are to open rows, it takes their surroundings to tell rows apart.
+  if references.all(c => unknown_counts[c] * 2 > rows.open.size) { return none }
 
   prints = columns.map(c => rows.prints(problem, pairing, c))
-  trusted = trusted_columns(prints)
-  groups = rows.split_by(combined(prints, trusted))
-  twins = groups.filter(group => group.open.size == 1 and group.free.size == 1)
-  has_wrong_column = trusted.size < columns.size
-    or references.any(c => unknown_counts[c] > 0 and is_muddled(problem, twins, c))
-  if not has_wrong_column { return }
-  for group in twins { group.pair_off(problem, edit pairing) }
+  Survey { rows, columns, references, unknown_counts, right_columns: right_columns(prints), prints }
+}
 
-  // If only one cell tells a group's rows apart, those that agree in it just have to go first.
-  if trusted.size + 1 < columns.size or unknown_counts.sum() > 0 { return }
-  for group in rows.split_by(combined(prints, columns)) + groups {
+// First pairs the twins, which are the rows that the right columns tell from all others, and then
+// the rows that only a wrong cell tells apart. With no wrong column, the greedy pairing needs no
+// help.
+fn Survey.pair_table(self, problem: Problem, edit pairing: Pairing) {
+  groups = @rows.split_by(combined(@prints, @right_columns))
+  twins = groups.filter(group => group.open.size == 1 and group.free.size == 1)
+  if not @has_wrong_column(problem, twins) { return }
+
+  for group in twins { group.pair_off(problem, edit pairing) }
+  if @leaves_one_cell_in_doubt() { @pair_interchangeable_rows(problem, edit pairing, groups) }
+}
+
+// Prints can't show that references to open rows are wrong, so those are judged by the twins.
+fn Survey.has_wrong_column(self, problem: Problem, twins: [Group]) -> Bool {
+  @right_columns.size < @columns.size
+    or @references.any(c => @unknown_counts[c] > 0 and is_muddled(problem, twins, c))
+}
+
+// Whether every reference's key is known, and all the columns but one are right.
+fn Survey.leaves_one_cell_in_doubt(self) -> Bool {
+  @right_columns.size + 1 >= @columns.size and @unknown_counts.sum() == 0
+}
+
+// The rows of each group differ in one cell at most. If nothing refers to them, any of them will do
+// for another, so long as those that agree in that cell too go first.
+fn Survey.pair_interchangeable_rows(
+  self,
+  problem: Problem,
+  edit pairing: Pairing,
+  groups: [Group],
+) {
+  for group in @rows.split_by(combined(@prints, @columns)) + groups {
     if group.open.all(row => pairing.referrers[row].is_empty()) {
       group.pair_off(problem, edit pairing)
     }
@@ -120,20 +163,20 @@ fn Group.pair_off(self, problem: Problem, edit pairing: Pairing) {
 
 // Leaves out the columns whose two sides have different values, and then one that has the same
 // values in the wrong rows.
-fn trusted_columns(prints: [Prints]) -> List<Int> {
+fn right_columns(prints: [Prints]) -> List<Int> {
   columns = List.filled_by(prints.size, c => c)
   miss_count = combined(prints, columns).miss_count()
-  if miss_count <= few { return columns }
+  if miss_count <= tolerated_faults { return columns }
 
-  tolerance = max(few, miss_count / rows_per_blamed_row)
-  trusted = columns.filter(c => prints[c].miss_count() <= tolerance)
-  whole = combined(prints, trusted)
+  tolerance = max(tolerated_faults, miss_count / rows_per_blamed_row)
+  right = columns.filter(c => prints[c].miss_count() <= tolerance)
+  whole = combined(prints, right)
   left_count = whole.miss_count()
-  if left_count <= tolerance { return trusted }
+  if left_count <= tolerance { return right }
 
-  gains = trusted.map(c => (left_count - whole.merged(prints[c], (a, b) => a -% b).miss_count(), c))
+  gains = right.map(c => (left_count - whole.merged(prints[c], (a, b) => a -% b).miss_count(), c))
   (gain, worst) = gains.max() else panic("rows only miss if they differ in some column")
-  trusted.filter(c => c != worst or gain <= tolerance)
+  right.filter(c => c != worst or gain <= tolerance)
 }
 
 fn combined(prints: [Prints], columns: [Int]) -> Prints {
@@ -172,5 +215,5 @@ fn is_muddled(problem: Problem, twins: [Group], column: Int) -> Bool {
     by_value[value] = max(count, by_value.get(value) else 0)
   }
 
-  twins.size - min(by_want.values().sum(), by_value.values().sum()) > few
+  twins.size - min(by_want.values().sum(), by_value.values().sum()) > tolerated_faults
 }

@@ -7,7 +7,7 @@
 
 import ./budget { Budget }
 import ./holders { Holders }
-import ./pairing { Fate, Pairing }
+import ./pairing { Fate, Pairing, leads_to_weigh }
 import ./problem { Problem }
 
 // The work isn't charged to the caller's budget, and has an allowance of its own. Most of that has
@@ -15,9 +15,6 @@ import ./problem { Problem }
 const base_steps = 200_000
 const steps_per_cell = 4
 const steps_per_mistake_removed = 100
-
-// Only this many of the partners that a row's referrers lead to are weighed.
-const few = 8
 
 // A row only follows if it has no more referrers than this for each row that has moved. Otherwise
 // one that everything refers to would be read through in every attempt.
@@ -202,7 +199,7 @@ fn Trader.options(
     pairing.owners[partner] is not some(owner) or (owner != row and not @is_fixed[owner])
   })
 
-  var options = Set.of(led_to.first_items(few)), steps = 0
+  var options = Set.of(led_to.first_items(leads_to_weigh)), steps = 0
   expected = problem.expected[row]
 
   // No value has a negative number.
