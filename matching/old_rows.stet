@@ -9,14 +9,16 @@ import ./tables { ActualTable, Pick, Value }
 // A row's checked values, and its number among the sorted rows of its side.
 pub data NumberedRow { table_id: Int, number: Int, values: List<Value> }
 
+// An actual row that no expected row accounts for. In a table that reuses keys, `key_kept_by` is
+// the label of the gone row whose key it has.
+pub data SpareRow { row: NumberedRow, key_kept_by: Text? = none }
+
 // What went wrong with the rows that were set aside. A changed row is given as it was and as it is.
 pub data Damage {
   changed: List<(NumberedRow, NumberedRow)> = [],
   lost: List<NumberedRow> = [],
   // The actual rows that have the keys of rows that should be gone, and didn't give them up.
-  not_gone: List<NumberedRow> = [],
-  // By number, those of them that are in tables that reuse keys, and the label that keeps each key.
-  keepers: Map<Int, Text> = Map(),
+  not_gone: List<SpareRow> = [],
 }
 
 pub fn Damage.is_empty(self) -> Bool {
@@ -47,10 +49,10 @@ pub fn set_aside(
   var sifter = Sifter { picked: resolve(picks, sorted, old_tables), reusing_keys }
   var numbers = List<Int>()
   for table_id, edit sides in sorted {
-    var is_aside = List.filled(sides.actual.size, false)
-    if old_tables.get(table_id) is some(before) {
-      sifter.sift(table_id, sides, before, edit is_aside)
-      sifter.old_count += before.rows.size
+    is_aside = if old_tables.get(table_id) is some(before) {
+      sifter.sift(table_id, sides, before)
+    } else {
+      List.filled(sides.actual.size, false)
     }
 
     for at, row in take replace(edit sides.actual, []) {
@@ -69,65 +71,96 @@ pub fn set_aside(
   }
 }
 
-fn Sifter.sift(
-  edit self,
-  table_id: Int,
-  sides: SortedTable,
-  before: ActualTable,
-  edit is_aside: [Bool],
-) {
-  // Equal rows are next to each other, so this only has to hold the first of them that's free.
-  var next_free = Map<List<Value>, Int>()
-  for at, row in reverse sides.actual { next_free[identity(sides, row)] = at }
+// What should have become of an old row.
+type Duty =
+  | stay
+  // An expected row has this key, and says what the row should hold now.
+  | change(Value)
+  // It should be gone, and a new row may take its place. So an actual row that's like it can't be
+  // told from a new one, and is left to the search.
+  | give_way
+  // It should be gone, and no other row may have its key. This has the label that's the reason, if
+  // the table reuses keys.
+  | keep_key(Text?)
 
+// Checks one table's old rows, and returns whether each of its actual rows is set aside.
+fn Sifter.sift(edit self, table_id: Int, sides: SortedTable, before: ActualTable) -> List<Bool> {
+  var successors = Successors(table_id, sides, @actual_count)
   reuses_keys = @reusing_keys.has(before.name)
   for r, row in before.rows {
-    values = copy row[..sides.width]
-    if sides.key_column is some(c) and @picked.expected_keys.has((table_id, values[c])) {
-      @old_keys.add((table_id, values[c]))
-      continue
-    }
-
-    // Without a key, a row that should be gone can't be told from a new one, so it isn't set aside.
+    was = NumberedRow { table_id, number: @old_count + r, values: copy row[..sides.width] }
     is_gone = @picked.gone.has((table_id, r))
-    if is_gone and sides.key_column is none { continue }
-
-    // Nor can it where keys are reused. But a row with a label keeps its key, or else a new row's
-    // label could be bound to the same one.
-    keeper = if is_gone and reuses_keys {
-      @label_of(table_id, sides, values) else continue
-    } else {
-      none
-    }
-
-    was = NumberedRow { table_id, number: @old_count + r, values }
-    at = take_successor(sides, edit next_free, was.values) else {
-      if not is_gone { @damage.lost.push(was) }
-      continue
-    }
-
-    is_aside[at] = true
-    if is_gone or sides.actual[at] != was.values {
-      now = NumberedRow { table_id, number: @actual_count + at, values: sides.actual[at] }
-      if is_gone { @damage.not_gone.push(now) } else { @damage.changed.push((was, now)) }
-      if keeper is some(label) { @damage.keepers[now.number] = label }
+    match @duty_of(was, sides.key_column, is_gone, reuses_keys) {
+      :stay => @damage.check_stayed(was, edit successors)
+      :change(key) => _ = @old_keys.add((table_id, key))
+      :give_way => {}
+      :keep_key(label) => @damage.check_gone(was, label, edit successors)
     }
   }
+
+  @old_count += before.rows.size
+  take successors.is_taken
 }
 
-fn Sifter.label_of(self, table_id: Int, sides: SortedTable, row: [Value]) -> Text? {
-  copy try @picked.labels.get((table_id, row[try sides.key_column]))
+fn Sifter.duty_of(
+  self,
+  was: NumberedRow,
+  key_column: Int?,
+  is_gone: Bool,
+  reuses_keys: Bool,
+) -> Duty {
+  c = key_column else return if is_gone { :give_way } else { :stay }
+  if @picked.expected_keys.has((was.table_id, was.values[c])) { return :change(was.values[c]) }
+  if not is_gone { return :stay }
+
+  // A gone row only gives up its key in a table that reuses keys, and only if it has no label. Or
+  // else a new row's label could be bound to the same key.
+  if not reuses_keys { return :keep_key(none) }
+  label = @picked.labels.get((was.table_id, was.values[c])) else return :give_way
+  :keep_key(label)
+}
+
+fn Damage.check_stayed(edit self, take was: NumberedRow, edit successors: Successors) {
+  at = successors.take_for(was.values) else return @lost.push(was)
+  if successors.sides.actual[at] != was.values { @changed.push((was, successors.row(at))) }
+}
+
+fn Damage.check_gone(edit self, was: NumberedRow, key_kept_by: Text?, edit successors: Successors) {
+  at = successors.take_for(was.values) else return
+  @not_gone.push(SpareRow { row: successors.row(at), key_kept_by })
+}
+
+// One table's actual rows, and which of them an old row has accounted for.
+type Successors {
+  table_id: Int,
+  sides: read SortedTable,
+  first_number: Int,
+  is_taken: List<Bool>,
+  // Equal rows are next to each other, so this only has to hold the first of them that's free.
+  next_free: Map<List<Value>, Int>,
+}
+
+fn Successors.new(table_id: Int, sides: SortedTable, first_number: Int) -> Successors {
+  var next_free = Map<List<Value>, Int>()
+  for at, row in reverse sides.actual { next_free[identity(sides, row)] = at }
+  is_taken = List.filled(sides.actual.size, false)
+  Successors { table_id, sides, first_number, is_taken, next_free }
+}
+
+// Returns the actual row that an old one accounts for, which no other can then have.
+fn Successors.take_for(edit self, was: [Value]) -> Int? {
+  edit next = @next_free.get(identity(@sides, was)) else return none
+  if identity(@sides, try @sides.actual.get(next)) != identity(@sides, was) { return none }
+  @is_taken[next] = true
+  next += 1
+  next - 1
+}
+
+fn Successors.row(self, at: Int) -> NumberedRow {
+  NumberedRow { table_id: @table_id, number: @first_number + at, values: @sides.actual[at] }
 }
 
 // Returns what makes a row the same one before and after: its key, or else all that's checked.
 fn identity(sides: SortedTable, row: [Value]) -> [Value] {
   if sides.key_column is some(c) { row[c..c + 1] } else { row }
-}
-
-// Returns the actual row that an old one accounts for, which no other can then have.
-fn take_successor(sides: SortedTable, edit next_free: Map<List<Value>, Int>, was: [Value]) -> Int? {
-  edit next = next_free.get(identity(sides, was)) else return none
-  if identity(sides, try sides.actual.get(next)) != identity(sides, was) { return none }
-  next += 1
-  next - 1
 }

@@ -4,7 +4,7 @@ import ./closest { Closest }
 import ./differences {
   ChangedCell, LostRow, MissingRow, Miswired, PartialMatch, Place, UnexpectedRow, WrongValue,
 }
-import ./old_rows { Damage, NumberedRow }
+import ./old_rows { Damage, NumberedRow, SpareRow }
 import ./pairing { Pairing }
 import ./problem { Problem }
 import ./rules { Bindings, Match }
@@ -65,19 +65,20 @@ pub fn Reporter.describe_mismatch(self, closest: Closest) -> PartialMatch {
 }
 
 fn Reporter.unexpected_rows(self, pairing: Pairing) -> List<UnexpectedRow> {
-  var rows = copy @damage.not_gone
-  for at, row in @problem.actual {
+  var spares = copy @damage.not_gone
+  for at, actual in @problem.actual {
     if pairing.owners[at] is not none { continue }
-    values = row.cells.map(value => copy @problem.values.key_at(value))
-    rows.push(NumberedRow { table_id: row.table_id, number: @numbers[at], values })
+    values = actual.cells.map(value => copy @problem.values.key_at(value))
+    row = NumberedRow { table_id: actual.table_id, number: @numbers[at], values }
+    spares.push(SpareRow { row })
   }
 
-  rows.sort_by(row => (row.table_id, @positions.actual[row.number]))
-  rows.map(row => UnexpectedRow {
-    table_name: @expected[row.table_id].name,
-    actual_row: @positions.actual[row.number],
-    values: row.values,
-    key_kept_by: @damage.keepers.get(row.number).map(label => copy label),
+  spares.sort_by(spare => (spare.row.table_id, @positions.actual[spare.row.number]))
+  spares.map(spare => UnexpectedRow {
+    table_name: @expected[spare.row.table_id].name,
+    actual_row: @positions.actual[spare.row.number],
+    values: spare.row.values,
+    key_kept_by: spare.key_kept_by,
   })
 }
 
