@@ -88,13 +88,13 @@ proof fn both_sort_alike(
 ) {
   require is_expected_reordered(expected, other_expected), is_actual_reordered(actual, other_actual)
   require is_snapshot_reordered(snapshot, other_snapshot)
-  claim if sorting.sort_tables(expected, actual, snapshot) returns first
-      and sorting.sort_tables(other_expected, other_actual, other_snapshot) returns second {
+  claim if sorting.validate_and_sort(expected, actual, snapshot) returns first
+      and sorting.validate_and_sort(other_expected, other_actual, other_snapshot) returns second {
     identical(first.tables, second.tables) and identical(first.old_tables, second.old_tables)
   }
 
-  if sorting.sort_tables(expected, actual, snapshot) returns first
-      and sorting.sort_tables(other_expected, other_actual, other_snapshot) returns second {
+  if sorting.validate_and_sort(expected, actual, snapshot) returns first
+      and sorting.validate_and_sort(other_expected, other_actual, other_snapshot) returns second {
     sorting.row_order_is_forgotten(
       first.tables, expected, actual, second.tables, other_expected, other_actual,
     )

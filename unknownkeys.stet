@@ -135,7 +135,7 @@ pub fn compare(
   }
 
   picks = tables.picks_of(snapshot)
-  sorted = sorting.sort_tables(expected, actual, snapshot)
+  sorted = sorting.validate_and_sort(expected, actual, snapshot)
   Remainder { problem, numbers, damage } = old_rows.set_aside(
     take sorted.tables,
     sorted.old_tables,
@@ -215,7 +215,7 @@ fn remainder_of(
   actual: [ActualTable],
   snapshot: Snapshot?,
 ) -> Remainder {
-  sorted = sorting.sort_tables(expected, actual, snapshot)
+  sorted = sorting.validate_and_sort(expected, actual, snapshot)
   old_rows.set_aside(
     take sorted.tables,
     sorted.old_tables,

@@ -40,7 +40,10 @@ pub fn Links.new(problem: Problem) -> Links {
     }
   }
 
-  // Values get the lowest colors so that narrowing starts with them. See `narrow_by_counts`.
+  // An actual cell that holds one of these values may also be linked to a row with that key, and
+  // such spare links can keep narrowing from concluding anything. So values get the lowest colors,
+  // which narrowing follows first, to part those cells from the references where it can. They're
+  // negative, so that they can't be taken for looks.
   value_colors = List.filled_by(values.size, at => at - values.size)
   expected_colors = problem.expected.map(row => row.look) + value_colors
   actual_colors = problem.actual.map(row => row.look) + value_colors

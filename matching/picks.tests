@@ -12,7 +12,7 @@ fn resolved(picks: [Str], users: Str = "", teams: Str = "") -> Picked {
   expected = [wanted("users id name: {users}"), wanted("teams id: {teams}"), wanted("notes user:")]
   old_tables = before.map(stored)
   snapshot = Snapshot { tables: old_tables, picks: picks.map(pick) }
-  sorted = sorting.sort_tables(expected, old_tables, snapshot)
+  sorted = sorting.validate_and_sort(expected, old_tables, snapshot)
   resolve(snapshot.picks, sorted.tables, sorted.old_tables)
 }
 

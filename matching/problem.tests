@@ -1,4 +1,4 @@
-import ./sorting { sort_tables }
+import ./sorting { validate_and_sort }
 import ./tables { ActualTable, ExpectedTable }
 
 fn sample() -> Problem {
@@ -24,7 +24,7 @@ fn sample() -> Problem {
     ActualTable { name: "profiles", columns: ["id"], rows: [[:int(8)]] },
   ]
 
-  Problem(sort_tables(expected, actual).tables)
+  Problem(validate_and_sort(expected, actual).tables)
 }
 
 test "a label becomes the first row that it names" {

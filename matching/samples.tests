@@ -1,7 +1,7 @@
 // Small ways to write tables, for tests.
 
 import ./problem { Problem }
-import ./sorting { sort_tables }
+import ./sorting { validate_and_sort }
 import ./tables { ActualTable, Cell, ExpectedTable, Pick, Value }
 
 // Reads a table such as "users id name: @ann A, @bob B". A first column named id is the key. A cell
@@ -30,7 +30,7 @@ pub fn pick(text: Str) -> Pick {
 
 // `old_keys` are in the first table.
 pub fn problem_of(expected: [Str], actual: [Str], old_keys: [Int] = []) -> Problem {
-  sorted = sort_tables(expected.map(wanted), actual.map(stored))
+  sorted = validate_and_sort(expected.map(wanted), actual.map(stored))
   Problem(sorted.tables, Set.of(old_keys.map(key => (0, Value.int(key)))))
 }
 

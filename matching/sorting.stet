@@ -68,7 +68,8 @@ spec fn is_sorted_old_table(sorted: ActualTable, wanted: ExpectedTable, before: 
     )
 }
 
-pub fn sort_tables(
+// Fails unless the tables can be compared. All that it refuses is in validation.stet.
+pub fn validate_and_sort(
   expected: [ExpectedTable],
   actual: [ActualTable],
   snapshot: Snapshot? = none,
@@ -78,7 +79,7 @@ pub fn sort_tables(
   claim if succeeds { are_old_sortings_of(result.old_tables, expected, snapshot) }
 
   proof cells_have_one_order()
-  actual_rows = validation.validate(expected, actual, tables.picks_of(snapshot))
+  actual_rows = validation.validate(expected, actual, snapshot)
   var sorted = Sorted {}
   for t, wanted in expected {
     sorted.tables.push(SortedTable {
@@ -90,8 +91,6 @@ pub fn sort_tables(
   }
 
   if snapshot is some(before) {
-    validation.validate_snapshot(expected, before.tables)
-    validation.validate_reuse(expected, before.reusing_keys)
     for wanted in expected {
       sorted.old_tables.push(sort_old_table(wanted, before, edit sorted.positions.old_rows))
     }

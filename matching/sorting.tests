@@ -1,7 +1,7 @@
 import ./samples { pick, stored, wanted }
 
 test "each table's rows are sorted, and their positions are kept" {
-  sorted = sort_tables(
+  sorted = validate_and_sort(
     [wanted("users id name: @bob B, @ann A"), wanted("profiles id: @bob")],
     [stored("profiles id: 8"), stored("users name id: A 9, C 7, B 8")],
   )
@@ -21,7 +21,7 @@ test "a snapshot's tables are put in the expected order, with the checked and pi
     picks: [pick("gone users: age 30, id 8")],
   }
 
-  sorted = sort_tables(
+  sorted = validate_and_sort(
     [wanted("users id:"), wanted("tags word:")],
     [stored("users id:"), stored("tags word:")],
     snapshot,

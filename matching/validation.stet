@@ -2,7 +2,7 @@
 // pass without checking what its author meant.
 
 import ./comparable
-import ./tables { ActualTable, Cell, ExpectedTable, Pick, Side, Value }
+import ./tables { ActualTable, Cell, ExpectedTable, Pick, Side, Snapshot, Value }
 
 // A `row` is an index into the rows of the table on that side.
 pub type Fault =
@@ -100,10 +100,31 @@ pub fn cut_down(stored: ActualTable, columns: [Text]) -> List<List<Value>> {
   stored.rows.map(row => positions.map(at => row[at]))
 }
 
+// Refuses all but a bad pick, and returns each expected table's `checked_rows`.
 pub fn validate(
   expected: [ExpectedTable],
   actual: [ActualTable],
-  picks: [Pick] = [],
+  snapshot: Snapshot? = none,
+) -> List<List<List<Value>>> {
+  claim succeeds == comparable.are_comparable(expected, actual, snapshot)
+  claim if succeeds {
+    result.size == expected.size
+      and every t, wanted in expected { identical(result[t], checked_rows(wanted, actual)) }
+  }
+
+  rows = validate_tables(expected, actual, tables.picks_of(snapshot))
+  if snapshot is some(before) {
+    validate_snapshot(expected, before.tables)
+    validate_reuse(expected, before.reusing_keys)
+  }
+
+  rows
+}
+
+fn validate_tables(
+  expected: [ExpectedTable],
+  actual: [ActualTable],
+  picks: [Pick],
 ) -> List<List<List<Value>>> {
   claim if succeeds {
     result.size == expected.size
@@ -136,7 +157,7 @@ pub fn validate(
 }
 
 // The expected tables have to be valid.
-pub fn validate_snapshot(expected: [ExpectedTable], old_tables: [ActualTable]) {
+fn validate_snapshot(expected: [ExpectedTable], old_tables: [ActualTable]) {
   claim if expected.all(wanted => comparable.is_well_formed(wanted)) {
     succeeds == every wanted in expected { comparable.is_stored(wanted, old_tables) }
   }
@@ -145,7 +166,7 @@ pub fn validate_snapshot(expected: [ExpectedTable], old_tables: [ActualTable]) {
 }
 
 // The expected tables have to be valid.
-pub fn validate_reuse(expected: [ExpectedTable], reusing_keys: [Text]) {
+fn validate_reuse(expected: [ExpectedTable], reusing_keys: [Text]) {
   claim if expected.all_distinct(wanted => wanted.name) {
     succeeds == comparable.are_keyed_tables(reusing_keys, expected)
   }
@@ -212,13 +233,12 @@ fn stored_rows(wanted: ExpectedTable, actual: [ActualTable], side: Side) -> List
     refuse(wanted, :wrong_width(side, row))
   }
 
-  positions = wanted.columns.map(column => {
+  for column in wanted.columns {
     at = stored.columns.find(column) else refuse(wanted, :missing_column(side, column))
     if stored.columns[at + 1..].has(column) { refuse(wanted, :repeated_column(side, column)) }
-    at
-  })
+  }
 
-  rows = stored.rows.map(row => positions.map(at => row[at]))
+  rows = cut_down(stored, wanted.columns)
   check_keys(wanted, side, rows, Value.null)
   rows
 }
