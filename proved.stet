@@ -1,7 +1,7 @@
 // Rules that compare two calls of `compare`.
 
-import ./matching/comparable
-import ./matching/sorting
+import ./matching/checks/comparable
+import ./matching/input/sorting
 import ./matching/tables { is_actual_reordered, is_expected_reordered, is_snapshot_reordered }
 import ./unknownkeys { ActualTable, ExpectedTable, Outcome, Snapshot, compare }
 

@@ -2,20 +2,20 @@
 
 pub module
 
-import ./matching/budget { Budget }
-import ./matching/change_rules
-import ./matching/closest
-import ./matching/comparable
-import ./matching/differences
-import ./matching/old_rows { Remainder }
-import ./matching/partial_rules
-import ./matching/pick_rules
-import ./matching/report { Reporter }
-import ./matching/rules
-import ./matching/search
-import ./matching/sorting
+import ./matching/checks/change_rules
+import ./matching/checks/comparable
+import ./matching/checks/partial_rules
+import ./matching/checks/pick_rules
+import ./matching/checks/rules
+import ./matching/closest/closest
+import ./matching/input/old_rows { Remainder }
+import ./matching/input/sorting
+import ./matching/input/validation
+import ./matching/output/differences
+import ./matching/output/report { Reporter }
+import ./matching/search/budget { Budget }
+import ./matching/search/search
 import ./matching/tables
-import ./matching/validation
 
 pub type PickFault = validation.PickFault
 

@@ -1,7 +1,7 @@
 // Small ways to write tables, for tests.
 
-import ./problem { Problem }
-import ./sorting { validate_and_sort }
+import ./input/problem { Problem }
+import ./input/sorting { validate_and_sort }
 import ./tables { ActualTable, Cell, ExpectedTable, Pick, Value }
 
 // Reads a table such as "users id name: @ann A, @bob B". A first column named id is the key. A cell
