@@ -1,4 +1,5 @@
 import ./matching/samples { stored, wanted }
+import ./tests/support/outcomes { mismatch }
 
 fn outcome(expected: [Str], actual: [Str], budget: Size = default_budget) -> Outcome {
   compare(expected.map(wanted), actual.map(stored), budget)
@@ -90,10 +91,7 @@ test "rows that nothing refers to aren't guessed before the references are follo
   expect outcome(expected, actual.map(text => text[..]), 5_000) is :matched(_)
 }
 
-fn differences(expected: [Str], actual: [Str]) -> Text {
-  :mismatched(partial) = outcome(expected, actual) else panic("it should be a mismatch")
-  "{partial}"
-}
+fn differences(expected: [Str], actual: [Str]) -> Text { "{mismatch(outcome(expected, actual))}" }
 
 test "a miswired reference is shown with both labels" {
   expected = ["users id name: @ann Ann, @bob Bob", "orders id user total: @o @ann 5, @p @bob 6"]
@@ -105,7 +103,7 @@ test "a miswired reference is shown with both labels" {
 test "swapped references are shown as references, even if two wrong names would be fewer" {
   expected = ["users id name: @ann Ann, @bob Bob", "notes user n: @ann 1, @ann 2, @bob 3"]
   actual = ["users id name: 1 Ann, 2 Bob", "notes user n: 2 1, 2 2, 1 3"]
-  :mismatched(partial) = outcome(expected, actual) else panic("it should be a mismatch")
+  partial = mismatch(outcome(expected, actual))
   expect partial.miswired.map(each => each.label) == ["ann", "ann", "bob"]
   expect partial.wrong_values.is_empty()
 }
@@ -130,7 +128,7 @@ test "missing and unexpected rows are shown, with the references that they leave
 test "even a partial match doesn't give two labels of one table the same key" {
   expected = ["users id: @a", "profiles id bio: @a x, @b y"]
   actual = ["users id: 1", "profiles id bio: 1 y, 2 x"]
-  :mismatched(partial) = outcome(expected, actual) else panic("it should be a mismatch")
+  partial = mismatch(outcome(expected, actual))
   expect partial.bindings == Map.of_pairs([("b", Value.int(1))])
 }
 
@@ -189,7 +187,7 @@ test "running out of budget is put in words" {
 
   expected = ["orders id: @a, @b", "lines order sku: @a w, @a x, @b y, @b z"]
   actual = ["orders id: 1, 2", "lines order sku: 1 w, 2 x, 1 y, 2 z"]
-  :mismatched(partial) = outcome(expected, actual, 0) else panic("narrowing rules out a match")
+  partial = mismatch(outcome(expected, actual, 0))
   expect "{partial}".lines().last()
     == "There's no match, but a larger budget may find a closer one."
 }

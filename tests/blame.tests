@@ -1,21 +1,11 @@
 // Faults that could be read as wrong values or as miswired references.
 
-import unknownkeys { PartialMatch, compare, default_budget }
+import unknownkeys { compare, default_budget }
 import /matching/samples { stored, wanted }
-
-// Returns how many differences each column has, and each table for its rows.
-pub fn blamed(partial: PartialMatch) -> Text {
-  var counts = Map<Text, Int>()
-  for each in partial.miswired { counts.increment("miswired {each.place.column}") }
-  for each in partial.wrong_values { counts.increment("wrong {each.place.column}") }
-  for each in partial.missing_rows { counts.increment("missing {each.table_name}") }
-  for each in partial.unexpected_rows { counts.increment("unexpected {each.table_name}") }
-  counts.map((what, count) => "{count} {what}").join(", ")
-}
+import ./support/outcomes { blamed, mismatch }
 
 fn best(expected: [Str], actual: [Str], budget: Size = default_budget) -> Text {
-  :mismatched(partial) =
-    compare(expected.map(wanted), actual.map(stored), budget) else panic("it should be a mismatch")
+  partial = mismatch(compare(expected.map(wanted), actual.map(stored), budget))
   expect partial.is_best
   blamed(partial)
 }
@@ -136,7 +126,7 @@ test "a table that nothing is linked to gets the report that it would by itself"
     "stock sku qty: jam 3, tea 1",
   ]
 
-  :mismatched(partial) = compare(expected.map(wanted), actual.map(stored)) else panic("it differs")
+  partial = mismatch(compare(expected.map(wanted), actual.map(stored)))
   expect partial.is_best
   expect "{partial}".lines().sorted() == [
     `orders <a> (actual row 0): status should be "paid", but is "open"`,

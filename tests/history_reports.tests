@@ -4,7 +4,7 @@ import ./histories { outcome, random_history, reordered }
 import ./history_model { History }
 import ./model { Rows, key_at }
 import ./reports { model_report }
-import ./verdicts { summary }
+import ./support/outcomes { summary }
 
 // Returns the actual row that has a key.
 fn row_with_key(history: History, t: Int, key: Value) -> Int? {

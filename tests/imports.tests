@@ -1,18 +1,12 @@
 // Wrong values that look like another row's, in more rows than the budget could search.
 
 import random { Rng }
-import unknownkeys { PartialMatch, compare, default_budget }
-import ./blame { blamed }
 import ./plans { Entry, Plan, planned_world }
+import ./support/outcomes { blamed }
 import ./worlds { World }
 
 fn rows_of(t: Int, size: Size, entries: fn(Int) -> List<Entry>) -> Plan {
   List.filled_by(size, row => [Entry.key_of(t, row)] + entries(row))
-}
-
-fn report(world: World, budget: Size = default_budget) -> PartialMatch {
-  :mismatched(partial) = compare(world.expected, world.actual, budget) else panic("no mismatch")
-  partial
 }
 
 // Each customer has a name, and an order with a status. Each order has three lines with a sku.
@@ -36,7 +30,7 @@ test "two swapped statuses among 1,000 orders are two wrong values" {
   var rng = random.new(1)
   var world = without_line_keys(checkouts(edit rng, 1000))
   world.actual[1].rows.edit_two(0, 1, (a, b) => swap(edit a[2], edit b[2]))
-  partial = report(world)
+  partial = world.partial()
   expect blamed(partial) == "2 wrong c2"
   expect partial.wrong_values.map(each => each.place.row_label) == ["1.0", "1.1"]
 }
@@ -58,7 +52,7 @@ test "3,000 quantities that are each one too high are 3,000 wrong values" {
   var rng = random.new(1)
   var world = without_line_keys(deliveries(edit rng, 1000, 3))
   for at, edit row in world.actual[2].rows { row[3] = :int(2 + at % 3) }
-  expect blamed(report(world)) == "3000 wrong c3"
+  expect blamed(world.partial()) == "3000 wrong c3"
 }
 
 test "a row that every line refers to doesn't use up the work that's allowed" {
@@ -70,7 +64,7 @@ test "a row that every line refers to doesn't use up the work that's allowed" {
   ])
 
   for at, edit row in world.actual[2].rows { row[3] = :int(1 + at % 2) }
-  expect blamed(report(world, 0)) == "3000 wrong c3"
+  expect blamed(world.partial(0)) == "3000 wrong c3"
 }
 
 test "quantities that are too high are blamed, however many different ones there are" {
@@ -78,14 +72,14 @@ test "quantities that are too high are blamed, however many different ones there
   max_quantity = each(2, 5, 40, 300)
   var world = deliveries(edit rng, 100, max_quantity)
   for at, edit row in world.actual[2].rows { row[3] = :int(2 + at % max_quantity) }
-  expect blamed(report(world, 0)) == "300 wrong c3"
+  expect blamed(world.partial(0)) == "300 wrong c3"
 }
 
 test "two orders' quantities are blamed, though moving one line at a time adds mistakes" {
   var rng = random.new(1)
   var world = deliveries(edit rng, 100, 300)
   for at in 0..6 { world.actual[2].rows[at][3] = :int(1 + (at + 3) % 6) }
-  expect blamed(report(world, 0)) == "6 wrong c3"
+  expect blamed(world.partial(0)) == "6 wrong c3"
 }
 
 test "1,000 orders that are each under the next customer are miswired" {
@@ -95,7 +89,7 @@ test "1,000 orders that are each under the next customer are miswired" {
     world.actual[1].rows[at][1] = world.actual[0].rows[(at + 1) % 1000][0]
   }
 
-  expect blamed(report(world, 0)) == "1000 miswired c1"
+  expect blamed(world.partial(0)) == "1000 miswired c1"
 }
 
 test "swapped statuses and swapped customers in one table are each shown as they are" (seed: u32) {
@@ -104,7 +98,7 @@ test "swapped statuses and swapped customers in one table are each shown as they
   picks = rng.sample(List.filled_by(20, at => 2 * at), 4)
   world.actual[1].rows.edit_two(picks[0], picks[1] + 1, (a, b) => swap(edit a[2], edit b[2]))
   world.actual[1].rows.edit_two(picks[2], picks[3], (a, b) => swap(edit a[1], edit b[1]))
-  expect blamed(report(world, 0)) == "2 miswired c1, 2 wrong c2"
+  expect blamed(world.partial(0)) == "2 miswired c1, 2 wrong c2"
 }
 
 test "look-alike lines that two orders swapped are blamed for their order, and not their product" {
@@ -114,7 +108,7 @@ test "look-alike lines that two orders swapped are blamed for their order, and n
     world.actual[2].rows.edit_two(at, at + 60, (a, b) => swap(edit a[1], edit b[1]))
   }
 
-  expect blamed(report(world, 0)) == "6 miswired c1"
+  expect blamed(world.partial(0)) == "6 miswired c1"
 }
 
 test "swapped statuses are blamed, though look-alike lines have to move with their orders" {
@@ -128,7 +122,7 @@ test "swapped statuses are blamed, though look-alike lines have to move with the
   ])
 
   world.actual[1].rows.edit_two(0, 1, (a, b) => swap(edit a[2], edit b[2]))
-  expect blamed(report(world, 0)) == "2 wrong c2"
+  expect blamed(world.partial(0)) == "2 wrong c2"
 }
 
 test "quantities that are too high are blamed, where only their lines tell orders apart" (
@@ -143,5 +137,5 @@ test "quantities that are too high are blamed, where only their lines tell order
 
   var world = planned_world(edit rng, plans)
   for at, edit row in world.actual[2].rows { row[3] = :int(1 + at % 4) }
-  expect blamed(report(world, 0)) == "180 wrong c3"
+  expect blamed(world.partial(0)) == "180 wrong c3"
 }

@@ -1,8 +1,8 @@
 import random
-import unknownkeys { PartialMatch, compare }
+import unknownkeys { PartialMatch }
 import ./model
-import ./plans { difference_count }
 import ./reports { model_report }
+import ./support/outcomes { difference_count }
 import ./worlds { World, damage, damaged_world, matching_world }
 
 fn expect_accurate(world: World, partial: PartialMatch) {
@@ -46,9 +46,7 @@ test "the differences are exactly those of the pairing, whatever the budget" (
   var rng = random.new(seed)
   for _ in 0..10 {
     world = damaged_world(edit rng, 8)
-    if compare(world.expected, world.actual, Int(budget) * 10) is :mismatched(partial) {
-      expect_accurate(world, partial)
-    }
+    if world.outcome(Int(budget) * 10) is :mismatched(partial) { expect_accurate(world, partial) }
   }
 }
 
@@ -56,7 +54,7 @@ test "no pairing is closer than the one that's shown" (seed: u32) {
   var rng = random.new(seed)
   for _ in 0..5 {
     world = damaged_world(edit rng, 3)
-    :mismatched(partial) = compare(world.expected, world.actual) else continue
+    :mismatched(partial) = world.outcome() else continue
     stored = model.stored_rows(world)
     expect partial.is_best
     expect model.chosen_closeness(world.expected, stored, partial.rows)
@@ -69,9 +67,9 @@ test "a pairing is only called the best if it is, whatever the budget" (seed: u3
   for _ in 0..5 {
     world = damaged_world(edit rng, 5)
     stored = model.stored_rows(world)
-    :mismatched(best) = compare(world.expected, world.actual, 20_000) else continue
+    :mismatched(best) = world.outcome(20_000) else continue
     for budget in [0, 3, 10, 30, 100] {
-      if compare(world.expected, world.actual, budget) is :mismatched(partial) and partial.is_best {
+      if world.outcome(budget) is :mismatched(partial) and partial.is_best {
         expect model.chosen_closeness(world.expected, stored, partial.rows)
           == model.chosen_closeness(world.expected, stored, best.rows)
       }
@@ -87,7 +85,7 @@ test "with many faults too, a pairing that's called the best beats every other" 
     stored = model.stored_rows(world)
     best = model.best_closeness(world.expected, stored)
     for budget in [0, 10, 40, 150, 600, 1_000_000] {
-      if compare(world.expected, world.actual, budget) is :mismatched(partial) {
+      if world.outcome(budget) is :mismatched(partial) {
         expect_accurate(world, partial)
         expect partial.is_best or budget < 1_000_000
         if partial.is_best {
@@ -101,7 +99,7 @@ test "with many faults too, a pairing that's called the best beats every other" 
 fn expect_lone_fault(seed: Int, max_rows: Int, budget: Size) {
   var rng = random.new(seed)
   world = damaged_world(edit rng, max_rows)
-  :mismatched(partial) = compare(world.expected, world.actual, budget) else panic("no mismatch")
+  partial = world.partial(budget)
   expect difference_count(partial) == 1 and partial.is_best
 }
 
@@ -123,7 +121,7 @@ test "rows are only paired if they have something in common" (seed: u32, budget:
   var rng = random.new(seed)
   for _ in 0..5 {
     world = damaged_world(edit rng, 5)
-    :mismatched(partial) = compare(world.expected, world.actual, Int(budget) * 10) else continue
+    :mismatched(partial) = world.outcome(Int(budget) * 10) else continue
     stored = model.stored_rows(world)
     agreement = model.agreement(world.expected, stored, partial.rows)
     for t, partners in partial.rows {

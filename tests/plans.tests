@@ -1,7 +1,7 @@
 // Builds matching tables of any shape, for planting faults in.
 
 import random { Rng }
-import unknownkeys { ActualTable, Cell, ExpectedTable, PartialMatch, Value }
+import unknownkeys { ActualTable, Cell, ExpectedTable, Value }
 import ./worlds { World }
 
 // `key_of` has a table and a row.
@@ -39,11 +39,4 @@ fn stored_value(entry: Entry, keys: [List<Int>]) -> Value {
     :number(number) => :int(number)
     :null => :null
   }
-}
-
-pub fn difference_count(partial: PartialMatch) -> Int {
-  partial.miswired.size
-    + partial.wrong_values.size
-    + partial.missing_rows.size
-    + partial.unexpected_rows.size
 }

@@ -1,21 +1,16 @@
 // With no budget to improve it, the first partial match should already be a useful one.
 
 import random { Rng }
-import unknownkeys { PartialMatch, compare }
-import ./plans { Entry, Plan, difference_count, planned_world }
+import ./plans { Entry, Plan, planned_world }
 import ./shops { Fault, plant, shop }
+import ./support/outcomes { difference_count }
 import ./worlds { World }
-
-fn first_partial_match(world: World) -> PartialMatch {
-  :mismatched(partial) = compare(world.expected, world.actual, 0) else panic("narrowing finds it")
-  partial
-}
 
 test "one fault among hundreds of look-alikes is shown as one difference" {
   var rng = random.new(1)
   var world = shop(edit rng, 100, each([1, 1, 1], [2, 2, 3], [1000, 1, 1], [1, 1, 1000]))
   plant(edit rng, edit world, each(Fault.all))
-  partial = first_partial_match(world)
+  partial = world.partial(0)
   expect difference_count(partial) == 1 and partial.is_best
 }
 
@@ -23,7 +18,7 @@ test "a column that's wrong in every row doesn't hide that the references are ri
   var rng = random.new(1)
   var world = shop(edit rng, 100, each([1, 1, 1], [5, 1000, 5]))
   for edit row in world.actual[1].rows { row[3] = :text("wrong") }
-  partial = first_partial_match(world)
+  partial = world.partial(0)
   expect partial.wrong_values.size == 100 and difference_count(partial) == 100
 }
 
@@ -44,7 +39,7 @@ fn spoiled_survey(edit rng: Rng, size: Size, question_count: Size, wrong_count: 
 
 test "a column that's wrong in every row doesn't get the other columns blamed" {
   var rng = random.new(1)
-  partial = first_partial_match(spoiled_survey(edit rng, 1000, 10, 1))
+  partial = spoiled_survey(edit rng, 1000, 10, 1).partial(0)
   expect partial.wrong_values.size == 1000 and partial.is_best
 }
 
@@ -52,7 +47,7 @@ test "whichever columns are wrong in every row, no other is blamed" (seed: u32) 
   var rng = random.new(seed)
   (size, wrong_count) = (rng.between(1, 200), rng.between(1, 3))
   question_count = wrong_count + rng.between(1, 12)
-  partial = first_partial_match(spoiled_survey(edit rng, size, question_count, wrong_count))
+  partial = spoiled_survey(edit rng, size, question_count, wrong_count).partial(0)
   expect partial.wrong_values.size == size * wrong_count
   expect difference_count(partial) == partial.wrong_values.size
 }
@@ -60,7 +55,7 @@ test "whichever columns are wrong in every row, no other is blamed" (seed: u32) 
 test "a wide table's differences are reported before a test runs out of time" {
   var rng = random.new(1)
   world = spoiled_survey(edit rng, 300, 100, 2)
-  :mismatched(partial) = compare(world.expected, world.actual) else panic("narrowing finds it")
+  partial = world.partial()
   expect difference_count(partial) == 600
 }
 
@@ -77,5 +72,5 @@ test "columns that came from the next row are blamed, and not the larger part th
     for c in first..first + shifted_count { world.actual[0].rows[row][c] = :int((row + 1) % size) }
   }
 
-  expect difference_count(first_partial_match(world)) == size * shifted_count
+  expect difference_count(world.partial(0)) == size * shifted_count
 }

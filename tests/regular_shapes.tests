@@ -1,9 +1,8 @@
 // Look-alikes that all have much the same links, so that their surroundings don't tell them apart.
 
-import unknownkeys { Value, compare }
+import unknownkeys { Value }
 import /matching/samples { stored, wanted }
-import ./blame { blamed }
-import ./plans { difference_count }
+import ./support/outcomes { blamed, shown_count }
 import ./worlds { World }
 
 // Adds a table to both sides. A label such as <n3> is stored as 3.
@@ -16,11 +15,7 @@ fn add_table(edit world: World, head: Str, rows: [Text]) {
 // Returns how many differences are shown if one cell of the last table holds another key.
 fn shown(take world: World, row: Int, column: Int, key: Int) -> Int {
   world.actual[world.actual.size - 1].rows[row][column] = :int(key)
-  match compare(world.expected, world.actual) {
-    :matched(_) => 0
-    :mismatched(partial) => difference_count(partial)
-    :undecided => panic("the budget is enough for a verdict")
-  }
+  shown_count(world.outcome())
 }
 
 fn course_of(row: Int) -> Int { (row / 3 + row % 3 * (1 + row / 45)) % 15 }
@@ -70,6 +65,6 @@ test "so does one in a ring with next and prev, or in a balanced tree" {
 test "a wrong value in a balanced tree is all that's shown" {
   var world = tree()
   world.actual[0].rows[25][2] = :int(1)
-  :mismatched(partial) = compare(world.expected, world.actual) else panic("it differs")
+  partial = world.partial()
   expect blamed(partial) == "1 wrong v"
 }

@@ -2,7 +2,7 @@
 // out, so narrowing learns nothing and the search has to do all of the work.
 
 import random
-import unknownkeys { ActualTable, Cell, ExpectedTable, Outcome, Value, compare }
+import unknownkeys { ActualTable, ExpectedTable, Outcome, compare }
 
 fn successors(ring_sizes: [Int]) -> List<Int> {
   var next = List<Int>()

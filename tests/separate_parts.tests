@@ -2,7 +2,7 @@
 // every pairing of, and the best pairing of them all is the best of each.
 
 import random { Rng }
-import unknownkeys { ActualTable, Cell, ExpectedTable, Value, compare, default_budget }
+import unknownkeys { ActualTable, Cell, ExpectedTable, Value, default_budget }
 import ./model
 import ./plans { Entry, Plan, planned_world }
 import ./worlds { World, damage, matching_world }
@@ -63,7 +63,7 @@ test "a pairing that's called the best is the best of each part" (seed: u32) {
   rng.shuffle(edit parts)
   whole = side_by_side(parts)
   for budget in [0, 100, 1000, default_budget] {
-    :mismatched(partial) = compare(whole.expected, whole.actual, budget) else continue
+    :mismatched(partial) = whole.outcome(budget) else continue
     expect partial.is_best or budget < default_budget
     if not partial.is_best { continue }
 

@@ -1,8 +1,8 @@
 // Tables that take their keys from another, as staff do from people.
 
 import random { Rng }
-import unknownkeys { compare }
-import ./plans { Entry, Plan, difference_count, planned_world }
+import ./plans { Entry, Plan, planned_world }
+import ./support/outcomes { difference_count }
 import ./worlds { World }
 
 // Fifty couples. Half of them are staff, and that table is listed first.
@@ -16,14 +16,14 @@ fn staff_and_couples() -> World {
 test "one lost reference is one difference, with the staff listed before the people" {
   var world = staff_and_couples()
   world.actual[1].rows[0][1] = :null
-  :mismatched(partial) = compare(world.expected, world.actual, 0) else panic("narrowing finds it")
+  partial = world.partial(0)
   expect difference_count(partial) == 1
 }
 
 test "two crossed couples are a mismatch, with the staff listed before the people" {
   var world = staff_and_couples()
   world.actual[1].rows.edit_two(0, 2, (a, b) => swap(edit a[1], edit b[1]))
-  expect compare(world.expected, world.actual, 100_000) is :mismatched(_)
+  expect world.outcome(100_000) is :mismatched(_)
 }
 
 // People who refer to each other, some of whom have roles, each in a table of its own.
@@ -51,7 +51,7 @@ fn people_with_roles(edit rng: Rng) -> World {
 }
 
 fn verdict(world: World, budget: Size) -> Text {
-  match compare(world.expected, world.actual, budget) {
+  match world.outcome(budget) {
     :matched(_) => "matched"
     :mismatched(_) => "mismatched"
     :undecided => "undecided"

@@ -2,8 +2,9 @@
 // The first pairing that's found is what the user sees.
 
 import random { Rng }
-import unknownkeys { Value, compare, default_budget }
-import ./plans { Entry, Plan, difference_count, planned_world }
+import unknownkeys { Value, default_budget }
+import ./plans { Entry, Plan, planned_world }
+import ./support/outcomes { shown_count }
 
 // In the last four, so many rows have the same surroundings that it takes a search.
 table Shape     | budget: Size {
@@ -82,12 +83,7 @@ fn shown(edit rng: Rng, shape: Shape, size: Size, fault: Fault) -> Int {
 
   rows[rng.below(rows.size)][column] = value
 
-  // A moved reference may leave tables that still match.
-  match compare(world.expected, world.actual, shape.budget) {
-    :matched(_) => 0
-    :mismatched(partial) => difference_count(partial)
-    :undecided => panic("the budget is enough for a verdict")
-  }
+  shown_count(world.outcome(shape.budget))
 }
 
 test "a wrong value in a many-to-many table doesn't get references blamed" {

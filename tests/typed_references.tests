@@ -1,7 +1,7 @@
 // A column that refers to several tables whose keys overlap, beside one that says which of them.
 
 import random { Rng }
-import unknownkeys { Bindings, compare, expect_match }
+import unknownkeys { Bindings, expect_match }
 import /matching/samples { stored, wanted }
 import ./plans { Entry, Plan, planned_world }
 import ./worlds { World }
@@ -79,5 +79,5 @@ fn typed_world(edit rng: Rng) -> World {
 test "correct tables with type columns match in any order, with little searching" (seed: u32) {
   var rng = random.new(seed), world = typed_world(edit rng)
   rng.shuffle(edit world.expected)
-  expect compare(world.expected, world.actual, 100_000) is :matched(_)
+  expect world.outcome(100_000) is :matched(_)
 }

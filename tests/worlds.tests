@@ -2,10 +2,21 @@
 // are the same small numbers, so that a cell can often be misread.
 
 import random { Rng }
-import unknownkeys { ActualTable, Cell, ExpectedTable, Value }
+import unknownkeys {
+  ActualTable, Cell, ExpectedTable, Outcome, PartialMatch, Value, compare, default_budget,
+}
 import ./disguises { disguised }
+import ./support/outcomes { mismatch }
 
 pub data World { expected: List<ExpectedTable>, actual: List<ActualTable> }
+
+pub fn World.outcome(self, budget: Size = default_budget) -> Outcome {
+  compare(@expected, @actual, budget)
+}
+
+pub fn World.partial(self, budget: Size = default_budget) -> PartialMatch {
+  mismatch(@outcome(budget))
+}
 
 // Returns tables that match, with up to `max_rows` in each. They're tidy: a key is a number in the
 // first column, and both sides have the same tables and columns in the same order.

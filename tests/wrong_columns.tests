@@ -1,10 +1,10 @@
 // A column of references that's wrong in many rows, beside others that are right.
 
 import random { Rng }
-import unknownkeys { Value, compare }
+import unknownkeys { Value }
 import /matching/samples { stored, wanted }
-import ./blame { blamed }
-import ./plans { Entry, Plan, difference_count, planned_world }
+import ./plans { Entry, Plan, planned_world }
+import ./support/outcomes { blamed, difference_count }
 import ./worlds { World }
 
 // Twenty of everything, and a sale for each product, store and day.
@@ -37,7 +37,7 @@ test "if every sale has no customer, or the first one, only the customers are bl
   set_time_limit(120s)
   (customer, count) = each((Value.null, 8000), (Value.int(1), 7600))
   world = sales(customer)
-  :mismatched(partial) = compare(world.expected, world.actual) else panic("it differs")
+  partial = world.partial()
   expect blamed(partial) == "{count} miswired customer"
 }
 
@@ -106,7 +106,7 @@ test "however a reference column is wrong, the right ones aren't blamed" {
   changed_count = spoil(edit rng, edit world, fault, each(1.0, 0.7, 0.3))
 
   // Look-alikes may all have each other's keys, and that's a match.
-  :mismatched(partial) = compare(world.expected, world.actual, 100_000) else {
+  :mismatched(partial) = world.outcome(100_000) else {
     expect has_look_alikes and fault is :next_key
     return
   }
@@ -130,7 +130,7 @@ test "nor are the right columns blamed for two that were left null" {
 
   world.expected[4].columns.push("c5")
   world.actual[4].columns.push("c5")
-  :mismatched(partial) = compare(world.expected, world.actual, 0) else panic("narrowing finds it")
+  partial = world.partial(0)
   size = world.actual[4].rows.size
   expect blamed(partial) == "{size} miswired c3, {size} miswired c5"
 }
