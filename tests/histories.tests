@@ -6,7 +6,7 @@ import unknownkeys {
 }
 import ./disguises { disguised }
 import ./history_model { History }
-import ./worlds { damage, matching_world, shuffled }
+import ./random_worlds { damage, matching_world, shuffled }
 
 pub fn outcome(history: History, budget: Size = default_budget) -> Outcome {
   compare(history.world.expected, history.world.actual, budget, history.snapshot)

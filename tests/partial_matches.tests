@@ -1,9 +1,10 @@
 import random
 import unknownkeys { PartialMatch }
 import ./model
+import ./random_worlds { damage, damaged_world, matching_world }
 import ./reports { model_report }
 import ./support/outcomes { difference_count }
-import ./worlds { World, damage, damaged_world, matching_world }
+import ./worlds { World }
 
 fn expect_accurate(world: World, partial: PartialMatch) {
   right = model_report(world, partial.rows, partial.is_best)

@@ -13,7 +13,7 @@ pub type Plan = List<List<Entry>>
 // Both sides keep the plans' order. Each table's keys count from 0, and are dealt out at random.
 pub fn planned_world(edit rng: Rng, plans: [Plan]) -> World {
   keys = plans.map(plan => rng.sample(List.filled_by(plan.size, key => key), plan.size))
-  var world = World { expected: [], actual: [] }
+  var world = World {}
   for t, plan in plans {
     columns = List.filled_by(plan[0].size, c => "c{c}")
     cells = plan.map(row => row.map(expected_cell))

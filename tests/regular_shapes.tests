@@ -1,16 +1,7 @@
 // Look-alikes that all have much the same links, so that their surroundings don't tell them apart.
 
-import unknownkeys { Value }
-import /matching/samples { stored, wanted }
 import ./support/outcomes { blamed, shown_count }
-import ./worlds { World }
-
-// Adds a table to both sides. A label such as <n3> is stored as 3.
-fn add_table(edit world: World, head: Str, rows: [Text]) {
-  world.expected.push(wanted("{head}: {rows.join(",")}"))
-  keys = rows.join(",").replace("@s", "").replace("@c", "").replace("@n", "")
-  world.actual.push(stored("{head}: {keys}"))
-}
+import ./worlds { Both, World, label, plain }
 
 // Returns how many differences are shown if one cell of the last table holds another key.
 fn shown(take world: World, row: Int, column: Int, key: Int) -> Int {
@@ -20,39 +11,43 @@ fn shown(take world: World, row: Int, column: Int, key: Int) -> Int {
 
 fn course_of(row: Int) -> Int { (row / 3 + row % 3 * (1 + row / 45)) % 15 }
 
+fn enrollments() -> World {
+  students = List.filled_by(45, i => label("s{i}", i + 1))
+  courses = List.filled_by(15, i => label("c{i}", i + 1))
+  var world = World {}
+  world.add_table("students id", students.map(student => [student]))
+  world.add_table("courses id", courses.map(course => [course]))
+  world.add_table("takes student course", List.filled_by(135, row => [
+    students[row / 3],
+    courses[course_of(row)],
+  ]))
+
+  world
+}
+
 test "a miswired course, where every student takes three, averages fewer than five differences" {
   set_time_limit(120s)
-  var world = World { expected: [], actual: [] }
-  add_table(edit world, "students id", List.filled_by(45, i => "@s{i}"))
-  add_table(edit world, "courses id", List.filled_by(15, i => "@c{i}"))
-  add_table(
-    edit world,
-    "takes student course",
-    List.filled_by(135, row => "@s{row / 3} @c{course_of(row)}"),
-  )
-  for edit each in world.actual {
-    for edit row in each.rows {
-      row = row.map(key => if key is :int(i) { Value.int(i + 1) } else { panic("it's a number") })
-    }
-  }
-
+  world = enrollments()
   counts = List.filled_by(135, row => shown(world, row, 1, (course_of(row) + 7) % 15 + 1))
   expect counts[0] < 5 and counts.sum() < 5 * counts.size
 }
 
-fn nodes(columns: Str, references: fn(Int) -> Text) -> World {
-  var world = World { expected: [], actual: [] }
-  rows = List.filled_by(200, at => "@n{at + 1} {references(at + 1)} 0")
-  add_table(edit world, "nodes id {columns} v", rows)
+fn node(i: Int) -> Both { label("n{i}", i) }
+
+// There are 200, which are numbered from 1.
+fn nodes(columns: Str, references: fn(Int) -> List<Both>) -> World {
+  var world = World {}
+  rows = List.filled_by(200, at => [node(at + 1)] + references(at + 1) + [plain(:int(0))])
+  world.add_table("nodes id {columns} v", rows)
   world
 }
 
 fn ring() -> World {
-  nodes("next prev", i => "@n{i % 200 + 1} @n{(i + 198) % 200 + 1}")
+  nodes("next prev", i => [node(i % 200 + 1), node((i + 198) % 200 + 1)])
 }
 
 fn tree() -> World {
-  nodes("parent", i => if i == 1 { "-" } else { "@n{i / 2}" })
+  nodes("parent", i => [if i == 1 { plain(:null) } else { node(i / 2) }])
 }
 
 test "so does one in a ring with next and prev, or in a balanced tree" {

@@ -5,7 +5,8 @@ import random { Rng }
 import unknownkeys { ActualTable, Cell, ExpectedTable, Value, default_budget }
 import ./model
 import ./plans { Entry, Plan, planned_world }
-import ./worlds { World, damage, matching_world }
+import ./random_worlds { damage, matching_world }
+import ./worlds { World }
 
 // Three tables of distinct rows, each referring to the one before, with two values swapped.
 fn with_swapped_values(edit rng: Rng) -> World {
@@ -38,7 +39,7 @@ fn with_any_faults(edit rng: Rng) -> World {
 
 // Gives each part's tables and labels names of their own.
 fn side_by_side(parts: [World]) -> World {
-  var whole = World { expected: [], actual: [] }
+  var whole = World {}
   for n, each in parts {
     for wanted in each.expected {
       rows = wanted.rows.map(row => {

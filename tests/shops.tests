@@ -2,12 +2,13 @@
 
 import random { Rng }
 import unknownkeys { ActualTable, Cell, ExpectedTable, Value }
-import ./worlds { World, shuffled }
+import ./random_worlds { shuffled }
+import ./worlds { World }
 
 // Customers have orders, and orders have lines. Each table's rows have `variety` different values,
 // so with a variety of 1, only the references tell them apart.
 pub fn shop(edit rng: Rng, order_count: Int, variety: [Int; 3]) -> World {
-  var world = World { expected: [], actual: [] }
+  var world = World {}
   sizes = [order_count / 4, order_count, order_count * 3]
   var parent_keys = List<Int>()
   for t, name in ["customers", "orders", "lines"] {

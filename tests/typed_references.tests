@@ -2,29 +2,27 @@
 
 import random { Rng }
 import unknownkeys { Bindings, expect_match }
-import /matching/samples { stored, wanted }
 import ./plans { Entry, Plan, planned_world }
-import ./worlds { World }
+import ./worlds { Both, World, label, plain }
 
 // There are `count` posts and as many photos, and number i of each has the key i + 1.
 fn liked(count: Size, has_titles: Bool, like_count: fn(Int) -> Size) -> World {
-  var world = World { expected: [], actual: [] }
-  var likes = wanted("likes type target:"), stored_likes = stored("likes type target:")
+  var world = World {}, likes = List<List<Both>>(), types = List<List<Both>>()
   for at, kind in ["post", "photo"] {
-    head = "{kind}s id {if has_titles { "title" } else { "" }}:"
-    titles = List.filled_by(count, i => if has_titles { "{kind}-{i}" } else { "" })
-    world.expected.push(
-      wanted(head + List.filled_by(count, i => "@{kind}{i} {titles[i]}").join(","))
-    )
-    world.actual.push(stored(head + List.filled_by(count, i => "{i + 1} {titles[i]}").join(",")))
+    of_type = label(kind, at + 1)
+    types.push([of_type, plain(:text(kind))])
+    var rows = List<List<Both>>()
     for i in 0..count {
-      likes.rows.grow_by(like_count(i), [:label(kind), :label("{kind}{i}")])
-      stored_likes.rows.grow_by(like_count(i), [:int(at + 1), :int(i + 1)])
+      target = label("{kind}{i}", i + 1)
+      rows.push(if has_titles { [target, plain(:text("{kind}-{i}"))] } else { [target] })
+      likes.grow_by(like_count(i), [of_type, target])
     }
+
+    world.add_table(if has_titles { "{kind}s id title" } else { "{kind}s id" }, rows)
   }
 
-  world.expected.extend([likes, wanted("types id name: @post post, @photo photo")])
-  world.actual.extend([stored_likes, stored("types id name: 1 post, 2 photo")])
+  world.add_table("likes type target", likes)
+  world.add_table("types id name", types)
   world
 }
 

@@ -2,8 +2,8 @@ import random
 import unknownkeys { expect_match }
 import ./disguises { disguised }
 import ./model
+import ./random_worlds { damaged_world, matching_world, shuffled }
 import ./support/outcomes { summary }
-import ./worlds { damaged_world, matching_world, shuffled }
 
 test "the verdict is the same as trying every binding" (seed: u32) {
   var rng = random.new(seed)

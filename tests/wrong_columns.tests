@@ -2,35 +2,29 @@
 
 import random { Rng }
 import unknownkeys { Value }
-import /matching/samples { stored, wanted }
 import ./plans { Entry, Plan, planned_world }
 import ./support/outcomes { blamed, difference_count }
-import ./worlds { World }
+import ./worlds { Both, World, label, plain }
+
+fn thing(kind: Str, i: Int) -> Both { label("{kind}{i}", i + 1) }
 
 // Twenty of everything, and a sale for each product, store and day.
 fn sales(stored_customer: Value) -> World {
-  var world = World { expected: [], actual: [] }
+  var world = World {}
   for kind in ["customer", "product", "store", "day"] {
-    head = "{kind}s id name:"
-    world.expected.push(wanted(head + List.filled_by(20, i => "@{kind}{i} {kind}-{i}").join(",")))
-    world.actual.push(stored(head + List.filled_by(20, i => "{i + 1} {kind}-{i}").join(",")))
+    world.add_table("{kind}s id name", List.filled_by(20, i => [
+      thing(kind, i),
+      plain(:text("{kind}-{i}")),
+    ]))
   }
 
-  head = "sales customer product store day:"
-  var expected = wanted(head), actual = stored(head)
-  for n in 0..8000 {
+  world.add_table("sales customer product store day", List.filled_by(8000, n => {
     (p, s, d) = (n / 400, n / 20 % 20, n % 20)
-    expected.rows.push([
-      :label("customer{(p + s) % 20}"),
-      :label("product{p}"),
-      :label("store{s}"),
-      :label("day{d}"),
-    ])
+    [thing("customer", (p + s) % 20), thing("product", p), thing("store", s), thing("day", d)]
+  }))
 
-    actual.rows.push([stored_customer, :int(p + 1), :int(s + 1), :int(d + 1)])
-  }
-
-  World { expected: world.expected + [expected], actual: world.actual + [actual] }
+  for edit row in world.actual[4].rows { row[0] = stored_customer }
+  world
 }
 
 test "if every sale has no customer, or the first one, only the customers are blamed" {
