@@ -2,6 +2,7 @@
 
 import random { Rng }
 import unknownkeys { ActualTable, Cell, ExpectedTable, Value }
+import ./support/lists { indexes }
 import ./worlds { World }
 
 pub fn disguised(edit rng: Rng, take world: World) -> World {
@@ -82,7 +83,7 @@ fn shuffle_columns<T: Copy + Owned>(
   edit names: List<Text>,
   edit rows: List<List<T>>,
 ) {
-  var order = List.filled_by(names.size, c => c)
+  var order = indexes(names.size)
   rng.shuffle(edit order)
   names = order.map(c => names[c])
   for edit row in rows { row = order.map(c => row[c]) }

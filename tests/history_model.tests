@@ -2,6 +2,7 @@
 
 import unknownkeys { ActualTable, Bindings, Cell, ExpectedTable, Pick, Snapshot, Value }
 import ./model { Stored, fill_in, key_at }
+import ./support/lists { indexes }
 import ./worlds { World }
 
 pub data History { world: World, snapshot: Snapshot }
@@ -17,7 +18,7 @@ fn History.table_of(self, pick: Pick) -> Int? {
 
 fn History.rows_that_fit(self, pick: Pick, keys: Bindings) -> List<Int> {
   before = @snapshot.tables.first_where(each => each.name == pick.table_name) else return []
-  List.filled_by(before.rows.size, r => r).filter(r => pick.values.all(((column, cell)) => {
+  indexes(before.rows.size).filter(r => pick.values.all(((column, cell)) => {
     before.columns.find(column) is some(c) and fill_in(cell, keys) == before.rows[r][c]
   }))
 }
@@ -60,7 +61,7 @@ pub fn History.known_key(self, t: Int, r: Int) -> Value? {
 }
 
 pub fn History.known_keys(self, t: Int) -> List<Value> {
-  List.filled_by(@world.expected[t].rows.size, r => r).filter_map(r => @known_key(t, r))
+  indexes(@world.expected[t].rows.size).filter_map(r => @known_key(t, r))
 }
 
 pub fn History.is_gone(self, t: Int, r: Int) -> Bool {
@@ -72,7 +73,7 @@ pub fn History.is_gone(self, t: Int, r: Int) -> Bool {
 fn History.gone_keys(self, t: Int) -> List<Value> {
   if @world.expected[t].key is none { return [] }
   rows = @old_rows()[t]
-  gone = List.filled_by(rows.size, r => r).filter(r => @is_gone(t, r))
+  gone = indexes(rows.size).filter(r => @is_gone(t, r))
   gone.map(r => copy rows[r][key_at(@world.expected[t])])
 }
 
@@ -92,7 +93,7 @@ pub fn History.keeper_of(self, t: Int, key: Value) -> Text? {
 
 pub fn History.are_picks_refused(self) -> Bool {
   keys = @read_picks() else return true
-  List.filled_by(@world.expected.size, t => t).any(t => {
+  indexes(@world.expected.size).any(t => {
     labeled = @labels_of(t).filter_map(label => fill_in(:label(label), keys))
     known = @known_keys(t)
     Set.of(labeled).size < labeled.size
@@ -105,7 +106,7 @@ pub fn History.are_picks_refused(self) -> Bool {
 pub fn History.staying(self, t: Int) -> List<Int> {
   wanted = @world.expected[t]
   rows = @old_rows()[t]
-  List.filled_by(rows.size, r => r).filter(r => {
+  indexes(rows.size).filter(r => {
     not @is_gone(t, r) and (wanted.key is none or not @known_keys(t).has(rows[r][key_at(wanted)]))
   })
 }
@@ -151,7 +152,7 @@ pub fn as_cell(value: Value) -> Cell {
 // It doesn't look at the tables that reuse keys.
 pub fn History.stores_a_gone_key(self) -> Bool {
   stored = model.stored_rows(@world)
-  List.filled_by(stored.size, t => t).any(t => {
+  indexes(stored.size).any(t => {
     not @reuses_keys(t)
       and @gone_keys(t).any(key => stored[t].any(row => row[key_at(@world.expected[t])] == key))
   })

@@ -4,6 +4,7 @@ import ./histories { outcome, random_history, reordered }
 import ./history_model { History }
 import ./model { Rows, key_at }
 import ./reports { model_report }
+import ./support/lists { indexes }
 import ./support/outcomes { summary }
 
 // Returns the actual row that has a key.
@@ -37,8 +38,6 @@ fn successors(history: History, t: Int, lost: [LostRow] = []) -> List<(Int, Int?
 
   found.sorted_by(each => each.0)
 }
-
-fn indexes(size: Size) -> List<Int> { List.filled_by(size, at => at) }
 
 // Returns the ways to pair a table's rows that the rules allow.
 fn allowed_pairings(history: History, t: Int) -> List<List<Int?>> {

@@ -1,13 +1,9 @@
 // Wrong values that look like another row's, in more rows than the budget could search.
 
 import random { Rng }
-import ./plans { Entry, Plan, planned_world }
+import ./plans { planned_world, rows_of }
 import ./support/outcomes { blamed }
 import ./worlds { World }
-
-fn rows_of(t: Int, size: Size, entries: fn(Int) -> List<Entry>) -> Plan {
-  List.filled_by(size, row => [Entry.key_of(t, row)] + entries(row))
-}
 
 // Each customer has a name, and an order with a status. Each order has three lines with a sku.
 fn checkouts(edit rng: Rng, size: Size) -> World {

@@ -1,6 +1,7 @@
 // A slow and plain reading of the spec, which calls none of the package's code.
 
 import unknownkeys { Bindings, Cell, ExpectedTable, Value }
+import ./support/lists { indexes }
 import ./worlds { World }
 
 // For each expected table, its actual rows, with just the expected columns and in their order.
@@ -135,8 +136,7 @@ pub fn mistakes(expected: [ExpectedTable], stored: Stored, rows: Rows) -> Int {
 
   for (t, r, c) in wrong_cells(expected, stored, rows) {
     cell = expected[t].rows[r][c]
-    fellows =
-      List.filled_by(rows[t].size, each => each).filter(each => expected[t].rows[each][c] == cell)
+    fellows = indexes(rows[t].size).filter(each => expected[t].rows[each][c] == cell)
     held = fellows.filter_map(each => rows[t][each].map(partner => copy stored[t][partner][c]))
     are_one = cell is :label(_) and held.size == fellows.size and Set.of(held).size == 1
     if not are_one or r == fellows[0] { count += 1 }

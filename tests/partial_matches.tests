@@ -3,6 +3,7 @@ import unknownkeys { PartialMatch }
 import ./model
 import ./random_worlds { damage, damaged_world, matching_world }
 import ./reports { model_report }
+import ./support/lists { indexes }
 import ./support/outcomes { difference_count }
 import ./worlds { World }
 
@@ -36,7 +37,7 @@ fn expect_accurate(world: World, partial: PartialMatch) {
   for t, stored in model.stored_rows(world) {
     unexpected = partial.unexpected_rows.filter(row => row.table_name == world.expected[t].name)
     used = partial.rows[t].filter_map(partner => partner) + unexpected.map(row => row.actual_row)
-    expect used.sorted() == List.filled_by(stored.size, r => r)
+    expect used.sorted() == indexes(stored.size)
   }
 }
 

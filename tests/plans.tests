@@ -2,6 +2,7 @@
 
 import random { Rng }
 import unknownkeys { ActualTable, Cell, ExpectedTable, Value }
+import ./support/lists { indexes }
 import ./worlds { World }
 
 // `key_of` has a table and a row.
@@ -10,9 +11,14 @@ pub type Entry = key_of(Int, Int) | number(Int) | null
 // A table's rows. Each begins with its key.
 pub type Plan = List<List<Entry>>
 
+// Plans table `t`. `entries` gives what a row has after its key.
+pub fn rows_of(t: Int, size: Size, entries: fn(Int) -> List<Entry>) -> Plan {
+  List.filled_by(size, row => [Entry.key_of(t, row)] + entries(row))
+}
+
 // Both sides keep the plans' order. Each table's keys count from 0, and are dealt out at random.
 pub fn planned_world(edit rng: Rng, plans: [Plan]) -> World {
-  keys = plans.map(plan => rng.sample(List.filled_by(plan.size, key => key), plan.size))
+  keys = plans.map(plan => rng.sample(indexes(plan.size), plan.size))
   var world = World {}
   for t, plan in plans {
     columns = List.filled_by(plan[0].size, c => "c{c}")

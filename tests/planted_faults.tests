@@ -1,7 +1,7 @@
 // With no budget to improve it, the first partial match should already be a useful one.
 
 import random { Rng }
-import ./plans { Entry, Plan, planned_world }
+import ./plans { Entry, planned_world, rows_of }
 import ./shops { Fault, plant, shop }
 import ./support/outcomes { difference_count }
 import ./worlds { World }
@@ -25,10 +25,7 @@ test "a column that's wrong in every row doesn't hide that the references are ri
 // Rows that only their values together tell apart, as in a survey whose questions have three
 // answers each. Some columns are then made wrong in every row.
 fn spoiled_survey(edit rng: Rng, size: Size, question_count: Size, wrong_count: Size) -> World {
-  plan: Plan = List.filled_by(size, row => {
-    [Entry.key_of(0, row)] + List.filled_by(question_count, _ => Entry.number(rng.below(3)))
-  })
-
+  plan = rows_of(0, size, _ => List.filled_by(question_count, _ => Entry.number(rng.below(3))))
   var world = planned_world(edit rng, [plan])
   for column in rng.sample(List.filled_by(question_count, c => c + 1), wrong_count) {
     for edit row in world.actual[0].rows { row[column] = :null }
@@ -62,10 +59,7 @@ test "a wide table's differences are reported before a test runs out of time" {
 test "columns that came from the next row are blamed, and not the larger part that's right" {
   var rng = random.new(1)
   (size, width, shifted_count) = (30, 40, each(1..20))
-  plan: Plan = List.filled_by(size, row => {
-    [Entry.key_of(0, row)] + List.filled(width, Entry.number(row))
-  })
-
+  plan = rows_of(0, size, row => List.filled(width, Entry.number(row)))
   var world = planned_world(edit rng, [plan])
   first = each(1, 1 + width - shifted_count)
   for row in 0..size {

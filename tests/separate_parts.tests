@@ -4,16 +4,16 @@
 import random { Rng }
 import unknownkeys { ActualTable, Cell, ExpectedTable, Value, default_budget }
 import ./model
-import ./plans { Entry, Plan, planned_world }
+import ./plans { planned_world, rows_of }
 import ./random_worlds { damage, matching_world }
 import ./worlds { World }
 
 // Three tables of distinct rows, each referring to the one before, with two values swapped.
 fn with_swapped_values(edit rng: Rng) -> World {
   size = rng.between(2, 3)
-  plans: List<Plan> = List.filled_by(3, t => List.filled_by(size, row => {
-    [Entry.key_of(t, row), :number(row), if t == 0 { :null } else { :key_of(t - 1, row) }]
-  }))
+  plans = List.filled_by(3, t => {
+    rows_of(t, size, row => [:number(row), if t == 0 { :null } else { :key_of(t - 1, row) }])
+  })
 
   var world = planned_world(edit rng, plans)
   world.actual[rng.below(3)].rows.edit_two(0, 1, (a, b) => swap(edit a[1], edit b[1]))

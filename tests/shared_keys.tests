@@ -1,7 +1,7 @@
 // Tables that take their keys from another, as staff do from people.
 
 import random { Rng }
-import ./plans { Entry, Plan, planned_world }
+import ./plans { Entry, Plan, planned_world, rows_of }
 import ./support/outcomes { difference_count }
 import ./worlds { World }
 
@@ -9,7 +9,7 @@ import ./worlds { World }
 fn staff_and_couples() -> World {
   var rng = random.new(1)
   staff: Plan = List.filled_by(50, row => [Entry.key_of(1, row)])
-  people: Plan = List.filled_by(100, row => [Entry.key_of(1, row), :key_of(1, row ^ 1)])
+  people = rows_of(1, 100, row => [:key_of(1, row ^ 1)])
   planned_world(edit rng, [staff, people])
 }
 

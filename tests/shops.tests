@@ -3,6 +3,7 @@
 import random { Rng }
 import unknownkeys { ActualTable, Cell, ExpectedTable, Value }
 import ./random_worlds { shuffled }
+import ./support/lists { indexes }
 import ./worlds { World }
 
 // Customers have orders, and orders have lines. Each table's rows have `variety` different values,
@@ -15,7 +16,7 @@ pub fn shop(edit rng: Rng, order_count: Int, variety: [Int; 3]) -> World {
     columns: List<Text> = ["id", "parent", "kind", "state"]
     var wanted = ExpectedTable { name, key: "id", columns, rows: [] }
     var stored = ActualTable { name, columns, rows: [] }
-    var keys = List.filled_by(sizes[t], key => key)
+    var keys = indexes(sizes[t])
     rng.shuffle(edit keys)
     for row, key in keys {
       kind = rng.below(variety[t])

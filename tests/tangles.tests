@@ -3,7 +3,8 @@
 
 import random { Rng }
 import unknownkeys { Value, default_budget }
-import ./plans { Entry, Plan, planned_world }
+import ./plans { Entry, Plan, planned_world, rows_of }
+import ./support/lists { indexes }
 import ./support/outcomes { shown_count }
 
 // In the last four, so many rows have the same surroundings that it takes a search.
@@ -19,32 +20,36 @@ table Shape     | budget: Size {
   two_way_ring  | default_budget
 }
 
+// The one value that every row has.
+const alike = Entry.number(0)
+
 // The last table has a key and a value, and ends in a reference.
 fn plans(edit rng: Rng, shape: Shape, size: Size) -> List<Plan> {
   ends = size / 4
   match shape {
     :memberships => [
-      look_alikes(0, ends, _ => []),
-      look_alikes(1, ends, _ => []),
-      look_alikes(2, size, _ => [:key_of(0, rng.below(ends)), :key_of(1, rng.below(ends))]),
+      rows_of(0, ends, _ => [alike]),
+      rows_of(1, ends, _ => [alike]),
+      rows_of(2, size, _ => [alike, :key_of(0, rng.below(ends)), :key_of(1, rng.below(ends))]),
     ]
     :friendships => [
-      look_alikes(0, ends, _ => []),
-      look_alikes(1, size, _ => [:key_of(0, rng.below(ends)), :key_of(0, rng.below(ends))]),
+      rows_of(0, ends, _ => [alike]),
+      rows_of(1, size, _ => [alike, :key_of(0, rng.below(ends)), :key_of(0, rng.below(ends))]),
     ]
     :tree => [
-      look_alikes(0, size, row => [if row == 0 { :null } else { :key_of(0, rng.below(row)) }]),
+      rows_of(0, size, row => [alike, if row == 0 { :null } else { :key_of(0, rng.below(row)) }]),
     ]
-    :chain => [look_alikes(0, size, row => [if row == 0 { :null } else { :key_of(0, row - 1) }])]
-    :ring => [look_alikes(0, size, row => [:key_of(0, (row + 1) % size)])]
+    :chain => [rows_of(0, size, row => [alike, if row == 0 { :null } else { :key_of(0, row - 1) }])]
+    :ring => [rows_of(0, size, row => [alike, :key_of(0, (row + 1) % size)])]
     :three_courses =>
       enrollments(List.filled_by(ends, _ => rng.sample(indexes(ends / 3), 3)).flatten())
     :even_join => enrollments(rng.sample(indexes(ends / 3 * 9), ends / 3 * 9).map(seat => seat / 9))
     :balanced_tree => [
-      look_alikes(0, size, row => [if row == 0 { :null } else { :key_of(0, (row - 1) / 2) }]),
+      rows_of(0, size, row => [alike, if row == 0 { :null } else { :key_of(0, (row - 1) / 2) }]),
     ]
     :two_way_ring => [
-      look_alikes(0, size, row => [
+      rows_of(0, size, row => [
+        alike,
         :key_of(0, (row + 1) % size),
         :key_of(0, (row + size - 1) % size),
       ]),
@@ -52,19 +57,13 @@ fn plans(edit rng: Rng, shape: Shape, size: Size) -> List<Plan> {
   }
 }
 
-fn indexes(size: Size) -> List<Int> { List.filled_by(size, at => at) }
-
 // Each student takes the next three of `courses`, and there's a course for every three students.
 fn enrollments(courses: [Int]) -> List<Plan> {
   [
-    look_alikes(0, courses.size / 3, _ => []),
-    look_alikes(1, courses.size / 9, _ => []),
-    look_alikes(2, courses.size, row => [:key_of(0, row / 3), :key_of(1, courses[row])]),
+    rows_of(0, courses.size / 3, _ => [alike]),
+    rows_of(1, courses.size / 9, _ => [alike]),
+    rows_of(2, courses.size, row => [alike, :key_of(0, row / 3), :key_of(1, courses[row])]),
   ]
-}
-
-fn look_alikes(t: Int, size: Size, references: fn(Int) -> List<Entry>) -> Plan {
-  List.filled_by(size, row => [Entry.key_of(t, row), :number(0)] + references(row))
 }
 
 type Fault = wrong_value | lost_reference | moved_reference

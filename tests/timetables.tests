@@ -4,6 +4,7 @@
 
 import random { Rng }
 import unknownkeys { ActualTable, Cell, ExpectedTable, Outcome, Value, compare }
+import ./support/lists { indexes }
 
 // The teacher for each hour and room of one school.
 type Square = List<List<Int>>
@@ -13,7 +14,7 @@ const parts: List<Text> = ["hours", "rooms", "teachers"]
 // Returns each lesson's hour, room and teacher. Each school has its own, and all are numbered at
 // random.
 fn lessons(edit rng: Rng, schools: [Square]) -> List<List<Int>> {
-  all = List.filled_by(schools.sum(square => square.size), id => id)
+  all = indexes(schools.sum(square => square.size))
   ids = parts.map(_ => rng.sample(all, all.size))
   var rows = List<List<Int>>(), first = 0
   for square in schools {

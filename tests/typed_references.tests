@@ -2,7 +2,7 @@
 
 import random { Rng }
 import unknownkeys { Bindings, expect_match }
-import ./plans { Entry, Plan, planned_world }
+import ./plans { Entry, Plan, planned_world, rows_of }
 import ./worlds { Both, World, label, plain }
 
 // There are `count` posts and as many photos, and number i of each has the key i + 1.
@@ -50,9 +50,9 @@ test "so do likes of 3,000 posts and 3,000 photos with titles of their own" {
 // and key, and may take its type from a row of the table before it, and not from table 0.
 fn typed_world(edit rng: Rng) -> World {
   (kind_count, size, variety) = (rng.between(2, 3), rng.between(1, 40), rng.between(1, 40))
-  var plans: List<Plan> = [List.filled_by(kind_count, row => [Entry.key_of(0, row), :number(row)])]
+  var plans: List<Plan> = [rows_of(0, kind_count, row => [:number(row)])]
   for t in 1..=kind_count {
-    plans.push(List.filled_by(size, row => [Entry.key_of(t, row), :number(row % variety)]))
+    plans.push(rows_of(t, size, row => [:number(row % variety)]))
   }
 
   var types = List.filled_by(kind_count, kind => Entry.key_of(0, kind))

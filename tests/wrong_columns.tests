@@ -2,7 +2,8 @@
 
 import random { Rng }
 import unknownkeys { Value }
-import ./plans { Entry, Plan, planned_world }
+import ./plans { Plan, planned_world, rows_of }
+import ./support/lists { indexes }
 import ./support/outcomes { blamed, difference_count }
 import ./worlds { Both, World, label, plain }
 
@@ -41,11 +42,11 @@ const side = 12
 // tables 1 to 3 all differ, and no two rows of table 4 refer to the same three unless
 // `has_repeats`.
 fn facts(edit rng: Rng, has_look_alikes: Bool, has_repeats: Bool) -> World {
-  var plans: List<Plan> = List.filled_by(4, t => List.filled_by(side, row => {
-    [Entry.key_of(t, row), :number(if t == 0 and has_look_alikes { 0 } else { row })]
-  }))
+  var plans: List<Plan> = List.filled_by(4, t => {
+    rows_of(t, side, row => [:number(if t == 0 and has_look_alikes { 0 } else { row })])
+  })
 
-  all = List.filled_by(side.pow(3), n => n)
+  all = indexes(side.pow(3))
   size = rng.between(600, 1200)
   drawn = if has_repeats {
     List.filled_by(size, _ => rng.below(all.size))
@@ -53,10 +54,9 @@ fn facts(edit rng: Rng, has_look_alikes: Bool, has_repeats: Bool) -> World {
     rng.sample(all, size)
   }
 
-  plans.push(List.filled_by(size, row => {
+  plans.push(rows_of(4, size, row => {
     n = drawn[row]
     [
-      Entry.key_of(4, row),
       :key_of(1, n % side),
       :key_of(2, n / side % side),
       :key_of(0, rng.below(side)),
