@@ -52,3 +52,13 @@ however alike they look, or one slip would change both.
 - comparable.stet says which tables have to be accepted.
 - rules.stet checks a match, and change_rules.stet one with a snapshot.
 - pick_rules.stet checks the labels of picks, and partial_rules.stet a partial match's bindings.
+
+## The tests
+A module's own tests are beside it. The rest go through `compare`:
+- ../unknownkeys.tests has small examples, and ../tests/ has a file for each kind of case.
+- ../tests/models/ has slow, plain readings of the rules. They call none of the package's code, and
+  have to stay that way.
+- ../tests/support/ has the helpers. cases.tests and worlds.tests are for tables that are written by
+  hand, with a snapshot and without, and plans.tests for those of a given shape. outcomes.tests reads
+  an answer. The others make random tables.
+- ../test/ has the scripts that time large tables in an optimized build.

@@ -1,11 +1,13 @@
+// Compares the partial matches of random tables with the slow models.
+
 import random
 import unknownkeys { PartialMatch }
-import ./model
-import ./random_worlds { damage, damaged_world, matching_world }
-import ./reports { model_report }
+import ./models/model
+import ./models/report_model { model_report }
 import ./support/lists { indexes }
 import ./support/outcomes { difference_count }
-import ./worlds { World }
+import ./support/random_worlds { damage, damaged_world, matching_world }
+import ./support/worlds { World }
 
 fn expect_accurate(world: World, partial: PartialMatch) {
   right = model_report(world, partial.rows, partial.is_best)

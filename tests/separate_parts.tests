@@ -3,10 +3,10 @@
 
 import random { Rng }
 import unknownkeys { ActualTable, Cell, ExpectedTable, Value, default_budget }
-import ./model
-import ./plans { planned_world, rows_of }
-import ./random_worlds { damage, matching_world }
-import ./worlds { World }
+import ./models/model
+import ./support/plans { planned_world, rows_of }
+import ./support/random_worlds { damage, matching_world }
+import ./support/worlds { World }
 
 // Three tables of distinct rows, each referring to the one before, with two values swapped.
 fn with_swapped_values(edit rng: Rng) -> World {

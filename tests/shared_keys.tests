@@ -1,9 +1,9 @@
 // Tables that take their keys from another, as staff do from people.
 
 import random { Rng }
-import ./plans { Entry, Plan, planned_world, rows_of }
 import ./support/outcomes { difference_count }
-import ./worlds { World }
+import ./support/plans { Entry, Plan, planned_world, rows_of }
+import ./support/worlds { World }
 
 // Fifty couples. Half of them are staff, and that table is listed first.
 fn staff_and_couples() -> World {

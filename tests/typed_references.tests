@@ -2,8 +2,8 @@
 
 import random { Rng }
 import unknownkeys { Bindings, expect_match }
-import ./plans { Entry, Plan, planned_world, rows_of }
-import ./worlds { Both, World, label, plain }
+import ./support/plans { Entry, Plan, planned_world, rows_of }
+import ./support/worlds { Both, World, label, plain }
 
 // There are `count` posts and as many photos, and number i of each has the key i + 1.
 fn liked(count: Size, has_titles: Bool, like_count: fn(Int) -> Size) -> World {

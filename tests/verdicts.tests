@@ -1,9 +1,11 @@
+// Compares the verdicts of random tables with the slow model, and across row orders and budgets.
+
 import random
 import unknownkeys { expect_match }
-import ./disguises { disguised }
-import ./model
-import ./random_worlds { damaged_world, matching_world, shuffled }
+import ./models/model
+import ./support/disguises { disguised }
 import ./support/outcomes { summary }
+import ./support/random_worlds { damaged_world, matching_world, shuffled }
 
 test "the verdict is the same as trying every binding" (seed: u32) {
   var rng = random.new(seed)

@@ -2,10 +2,10 @@
 
 import random { Rng }
 import unknownkeys { Value }
-import ./plans { Plan, planned_world, rows_of }
 import ./support/lists { indexes }
 import ./support/outcomes { blamed, difference_count }
-import ./worlds { Both, World, label, plain }
+import ./support/plans { Plan, planned_world, rows_of }
+import ./support/worlds { Both, World, label, plain }
 
 fn thing(kind: Str, i: Int) -> Both { label("{kind}{i}", i + 1) }
 

@@ -1,9 +1,9 @@
 // A slow and plain reading of the rules for snapshots, which calls none of the package's code.
 
 import unknownkeys { ActualTable, Bindings, Cell, ExpectedTable, Pick, Snapshot, Value }
+import ../support/lists { indexes }
+import ../support/worlds { World }
 import ./model { Stored, fill_in, key_at }
-import ./support/lists { indexes }
-import ./worlds { World }
 
 pub data History { world: World, snapshot: Snapshot }
 

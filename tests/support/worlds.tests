@@ -4,7 +4,7 @@ import unknownkeys {
   ActualTable, Cell, ExpectedTable, Outcome, PartialMatch, Value, compare, default_budget,
 }
 import /matching/samples { wanted }
-import ./support/outcomes { mismatch }
+import ./outcomes { mismatch }
 
 pub data World { expected: List<ExpectedTable> = [], actual: List<ActualTable> = [] }
 

@@ -2,7 +2,7 @@
 
 import random { Rng }
 import unknownkeys { ActualTable, Cell, ExpectedTable, Value }
-import ./support/lists { indexes }
+import ./lists { indexes }
 import ./worlds { World }
 
 // `key_of` has a table and a row.

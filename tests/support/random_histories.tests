@@ -4,8 +4,8 @@ import random { Rng }
 import unknownkeys {
   ActualTable, Cell, Outcome, Pick, PickKind, Snapshot, Value, compare, default_budget,
 }
+import ../models/history_model { History }
 import ./disguises { disguised }
-import ./history_model { History }
 import ./random_worlds { damage, matching_world, shuffled }
 
 pub fn outcome(history: History, budget: Size = default_budget) -> Outcome {

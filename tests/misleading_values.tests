@@ -1,9 +1,9 @@
 // Wrong values that look like another row's, in more rows than the budget could search.
 
 import random { Rng }
-import ./plans { planned_world, rows_of }
 import ./support/outcomes { blamed }
-import ./worlds { World }
+import ./support/plans { planned_world, rows_of }
+import ./support/worlds { World }
 
 // Each customer has a name, and an order with a status. Each order has three lines with a sku.
 fn checkouts(edit rng: Rng, size: Size) -> World {

@@ -3,9 +3,9 @@
 
 import random { Rng }
 import unknownkeys { Value, default_budget }
-import ./plans { Entry, Plan, planned_world, rows_of }
 import ./support/lists { indexes }
 import ./support/outcomes { shown_count }
+import ./support/plans { Entry, Plan, planned_world, rows_of }
 
 // In the last four, so many rows have the same surroundings that it takes a search.
 table Shape     | budget: Size {

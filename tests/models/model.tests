@@ -1,8 +1,8 @@
 // A slow and plain reading of the spec, which calls none of the package's code.
 
 import unknownkeys { Bindings, Cell, ExpectedTable, Value }
-import ./support/lists { indexes }
-import ./worlds { World }
+import ../support/lists { indexes }
+import ../support/worlds { World }
 
 // For each expected table, its actual rows, with just the expected columns and in their order.
 pub type Stored = List<List<List<Value>>>

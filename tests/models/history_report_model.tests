@@ -1,11 +1,10 @@
-import random
-import unknownkeys { Bindings, ChangedCell, LostRow, PartialMatch, Value, default_budget }
-import ./histories { outcome, random_history, reordered }
+// Which pairings a snapshot allows, and what a partial match should then say.
+
+import unknownkeys { Bindings, ChangedCell, LostRow, PartialMatch, Value }
+import ../support/lists { indexes }
 import ./history_model { History }
 import ./model { Rows, key_at }
-import ./reports { model_report }
-import ./support/lists { indexes }
-import ./support/outcomes { summary }
+import ./report_model { model_report }
 
 // Returns the actual row that has a key.
 fn row_with_key(history: History, t: Int, key: Value) -> Int? {
@@ -40,7 +39,7 @@ fn successors(history: History, t: Int, lost: [LostRow] = []) -> List<(Int, Int?
 }
 
 // Returns the ways to pair a table's rows that the rules allow.
-fn allowed_pairings(history: History, t: Int) -> List<List<Int?>> {
+pub fn allowed_pairings(history: History, t: Int) -> List<List<Int?>> {
   wanted = history.world.expected[t]
   var old_keys = List<Value>(), taken = successors(history, t).map(each => each.1)
   if wanted.key is not none {
@@ -67,7 +66,7 @@ fn allowed_pairings(history: History, t: Int) -> List<List<Int?>> {
 }
 
 // Adds the rows of the tables that `with_picked_tables` puts first.
-fn with_picked_rows(history: History, rows: Rows) -> Rows {
+pub fn with_picked_rows(history: History, rows: Rows) -> Rows {
   List.filled(history.picked_keys().size, [some(0)].list()) + rows
 }
 
@@ -90,7 +89,12 @@ fn rival(history: History, rows: Rows, keys: Bindings, label: Text, found: Value
 }
 
 // What a partial match should say, worked out from its `rows` and the caller's tables alone.
-fn history_report(history: History, rows: Rows, lost: [LostRow], is_best: Bool) -> PartialMatch {
+pub fn history_report(
+  history: History,
+  rows: Rows,
+  lost: [LostRow],
+  is_best: Bool,
+) -> PartialMatch {
   world = history.with_picked_tables()
   all_rows = with_picked_rows(history, rows)
   keys = model.paired_keys(world.expected, model.stored_rows(world), all_rows)
@@ -140,84 +144,4 @@ fn history_report(history: History, rows: Rows, lost: [LostRow], is_best: Bool) 
 
   for label, key in picked { report.bindings[label] = key }
   report
-}
-
-fn expect_accurate(history: History, partial: PartialMatch) {
-  right = history_report(history, partial.rows, partial.lost_rows, partial.is_best)
-  expect partial.bindings == right.bindings
-  expect partial.miswired == right.miswired
-  expect partial.wrong_values == right.wrong_values
-  expect partial.missing_rows == right.missing_rows
-  expect partial.unexpected_rows == right.unexpected_rows
-  expect partial.changed_cells == right.changed_cells
-  expect partial.lost_rows == right.lost_rows
-  for t, partners in partial.rows { expect allowed_pairings(history, t).has(partners) }
-}
-
-test "with a snapshot, the differences are exactly those of an allowed pairing" (
-  seed: u32,
-  budget: u8,
-) {
-  may_reuse = each(false, true)
-  var rng = random.new(seed)
-  for fault_count in 1..=5 {
-    history = random_history(edit rng, 5, fault_count, may_reuse)
-    if outcome(history, Int(budget) * 10) is :mismatched(partial) {
-      expect_accurate(history, partial)
-    }
-  }
-}
-
-// Returns the closeness of each allowed pairing that keeps the pairs in `shown`. Pairing one more
-// row never makes it less close, so this only tries those with no room for one.
-fn closenesses(history: History, shown: Rows) -> List<model.Closeness> {
-  var pairings: List<Rows> = [[]]
-  for t, partners in shown {
-    var options = allowed_pairings(history, t)
-    fewest = options.map(option => option.count(at => at is none)).min()
-    options.retain(option => {
-      option.count(at => at is none) == fewest
-        and indexes(option.size).all(r => partners[r] is none or partners[r] == option[r])
-    })
-
-    pairings = pairings.flat_map(rows => options.map(option => rows + [option]))
-  }
-
-  world = history.with_picked_tables()
-  stored = model.stored_rows(world)
-  pairings.map(rows => model.closeness(world.expected, stored, with_picked_rows(history, rows)))
-}
-
-test "a pairing that's called the best beats every other that's allowed" (seed: u32) {
-  may_reuse = each(false, true)
-  var rng = random.new(seed)
-  for fault_count in [1, 2, 4, 8] {
-    history = random_history(edit rng, 3, fault_count, may_reuse)
-    best =
-      closenesses(history, history.world.expected.map(wanted => wanted.rows.map(_ => none))).max()
-    world = history.with_picked_tables()
-    for budget in [0, 10, 100, default_budget] {
-      :mismatched(partial) = outcome(history, budget) else continue
-      expect partial.is_best or budget < default_budget
-      if not partial.is_best { continue }
-
-      // A report leaves out the pairs that have nothing in common.
-      agreed = model.agreement(
-        world.expected,
-        model.stored_rows(world),
-        with_picked_rows(history, partial.rows),
-      )
-      expect closenesses(history, partial.rows).filter(each => each.1 == agreed).max() == best
-    }
-  }
-}
-
-test "row order, in the snapshot too, changes only the positions" (seed: u32, budget: u8) {
-  may_reuse = each(false, true)
-  var rng = random.new(seed)
-  for fault_count in 0..5 {
-    history = random_history(edit rng, 8, fault_count, may_reuse)
-    expect summary(outcome(history, budget))
-      == summary(outcome(reordered(edit rng, history), budget))
-  }
 }

@@ -1,7 +1,7 @@
 // Look-alikes that all have much the same links, so that their surroundings don't tell them apart.
 
 import ./support/outcomes { blamed, shown_count }
-import ./worlds { Both, World, label, plain }
+import ./support/worlds { Both, World, label, plain }
 
 // Returns how many differences are shown if one cell of the last table holds another key.
 fn shown(take world: World, row: Int, column: Int, key: Int) -> Int {

@@ -2,7 +2,7 @@
 
 import random { Rng }
 import unknownkeys { ActualTable, Cell, ExpectedTable, Value }
-import ./support/lists { indexes }
+import ./lists { indexes }
 import ./worlds { World }
 
 pub fn disguised(edit rng: Rng, take world: World) -> World {

@@ -2,8 +2,8 @@
 
 import random { Rng }
 import unknownkeys { ActualTable, Cell, ExpectedTable, Value }
+import ./lists { indexes }
 import ./random_worlds { shuffled }
-import ./support/lists { indexes }
 import ./worlds { World }
 
 // Customers have orders, and orders have lines. Each table's rows have `variety` different values,

@@ -1,8 +1,10 @@
+// Compares the verdicts and refusals of random tables that have a snapshot with the slow model.
+
 import random { Rng }
 import unknownkeys { Cell, Invalid, Pick, PickKind }
-import ./histories { outcome, random_history }
-import ./history_model { History }
-import ./model
+import ./models/history_model { History }
+import ./models/model
+import ./support/random_histories { outcome, random_history }
 
 test "with a snapshot, the verdict is the same as trying every binding" (seed: u32) {
   may_reuse = each(false, true)

@@ -1,10 +1,10 @@
 // With no budget to improve it, the first partial match should already be a useful one.
 
 import random { Rng }
-import ./plans { Entry, planned_world, rows_of }
-import ./shops { Fault, plant, shop }
 import ./support/outcomes { difference_count }
-import ./worlds { World }
+import ./support/plans { Entry, planned_world, rows_of }
+import ./support/shops { Fault, plant, shop }
+import ./support/worlds { World }
 
 test "one fault among hundreds of look-alikes is shown as one difference" {
   var rng = random.new(1)

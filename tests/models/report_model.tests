@@ -3,8 +3,8 @@
 import unknownkeys {
   Bindings, MissingRow, Miswired, PartialMatch, Place, UnexpectedRow, Value, WrongValue,
 }
+import ../support/worlds { World }
 import ./model { Rows, Stored }
-import ./worlds { World }
 
 pub fn model_report(world: World, rows: Rows, is_best: Bool) -> PartialMatch {
   stored = model.stored_rows(world)
