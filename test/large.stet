@@ -3,7 +3,8 @@
 // took.
 
 import random
-import unknownkeys { ActualTable, Cell, ExpectedTable, Outcome, Value, compare }
+import unknownkeys { ActualTable, Cell, ExpectedTable, Value }
+import ./support/timing { timed }
 
 const size = 100_000
 
@@ -46,20 +47,13 @@ fn tables(shape: Shape) -> (ExpectedTable, ActualTable) {
   (expected, actual)
 }
 
-fn timed(name: Str, expected: ExpectedTable, actual: ActualTable) -> Outcome {
-  start = Clock.monotonic()
-  outcome = compare([expected], [actual])
-  Console.print("{name}: {(Clock.monotonic() - start).ms()} ms")
-  outcome
-}
-
 fn try_shape(shape: Shape) {
   (expected, actual) = tables(shape)
-  if timed(shape.name, expected, actual) is not :matched(_) { panic("it should match") }
+  timed(shape.name, [expected], [actual]).check_matched()
 
   var miswired = copy actual
   miswired.rows[size / 2][2] = miswired.rows[size / 3][0]
-  :mismatched(partial) = timed("  miswired", expected, miswired) else panic("it shouldn't match")
+  partial = timed("  miswired", [expected], [miswired]).partial()
   if not (1 <= partial.miswired.size <= shape.most_shown) { panic("it blames too many references") }
 }
 
@@ -71,7 +65,7 @@ fn try_scrambled(shape: Shape) {
     row[2] = :int(rng.below(size))
   }
 
-  :mismatched(partial) = timed("scrambled", expected, scrambled) else panic("it shouldn't match")
+  partial = timed("scrambled", [expected], [scrambled]).partial()
   if partial.wrong_values.size + partial.missing_rows.size != size { panic("every row is wrong") }
 }
 
@@ -84,7 +78,7 @@ fn try_raised_quantities() {
   var raised = copy actual
   for row in half..size { raised.rows[row][1] = :int(row % 3 + 1) }
 
-  :mismatched(partial) = timed("raised", expected, raised) else panic("it shouldn't match")
+  partial = timed("raised", [expected], [raised]).partial()
   if partial.wrong_values.size != half or not partial.miswired.is_empty() {
     panic("just the quantities are wrong")
   }

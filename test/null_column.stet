@@ -2,19 +2,12 @@
 // null. The report shouldn't take many times as long as the match.
 
 import random
-import unknownkeys { ActualTable, Cell, ExpectedTable, Outcome, Value, compare }
+import unknownkeys { ActualTable, Cell, ExpectedTable, Value }
+import ./support/timing { timed }
 
 const size = 100_000
 const width = 20
 const thing_count = 20
-
-fn timed(name: Str, expected: [ExpectedTable], actual: [ActualTable]) -> (Outcome, Duration) {
-  start = Clock.monotonic()
-  outcome = compare(expected, actual)
-  time = Clock.monotonic() - start
-  Console.print("{name}: {time.ms()} ms")
-  (outcome, time)
-}
 
 fn main() {
   var rng = random.new(1)
@@ -47,13 +40,13 @@ fn main() {
     },
   ]
 
-  (matched, time_to_match) = timed("as they should be", expected, actual)
-  if matched is not :matched(_) { panic("it should match") }
+  right = timed("as they should be", expected, actual)
+  right.check_matched()
 
   for edit row in actual[1].rows { row[0] = :null }
-  (outcome, time) = timed("  one null column", expected, actual)
-  if time > time_to_match * 6 { panic("the report is much slower") }
-  :mismatched(partial) = outcome else panic("it shouldn't match")
+  wrong = timed("  one null column", expected, actual)
+  if wrong.time > right.time * 6 { panic("the report is much slower") }
+  partial = wrong.partial()
   if partial.miswired.size != size
       or partial.miswired.any(each => each.place.column != "c0")
       or partial.wrong_values.size + partial.missing_rows.size + partial.unexpected_rows.size > 0 {

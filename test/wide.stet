@@ -2,7 +2,8 @@
 // nor the work that the budget pays for should take much longer for the wide one.
 
 import random
-import unknownkeys { ActualTable, Cell, ExpectedTable, Value, compare, default_budget }
+import unknownkeys { ActualTable, Cell, ExpectedTable, Value, default_budget }
+import ./support/timing { timed }
 
 const cell_count = 400_000
 const wrong_column_count = 2
@@ -19,12 +20,12 @@ fn time_to_report(width: Size, budget: Size) -> Duration {
 
   expected = [ExpectedTable { name: "rows", columns, rows: cells }]
   actual = [ActualTable { name: "rows", columns, rows: values }]
-  start = Clock.monotonic()
-  :mismatched(partial) = compare(expected, actual, budget) else panic("it shouldn't match")
-  time = Clock.monotonic() - start
-  Console.print("{width} columns, budget {budget}: {time.ms()} ms")
-  if partial.wrong_values.size < rows.size * wrong_column_count { panic("it misses a wrong value") }
-  time
+  run = timed("{width} columns, budget {budget}", expected, actual, budget)
+  if run.partial().wrong_values.size < rows.size * wrong_column_count {
+    panic("it misses a wrong value")
+  }
+
+  run.time
 }
 
 fn main() {
