@@ -8,13 +8,13 @@ None.
    the stored rows, one for one. With a snapshot, the stored rows are exactly the old ones with the
    deletions, changes and new rows that I wrote.
 2. An old row that should stay never passes for a new one, in any table. Nor does an actual row with
-   a gone row's key, unless that key is given up. Only a gone row with no label gives up its key, and
-   only in a table that I name as reusing keys.
+   a gone row's key, unless that key is given up. Only a gone row with no label gives up its key,
+   and only in a table that I name as reusing keys.
 3. Two different labels never bind to the same key in one table.
 4. A label means the same key everywhere.
 5. If I'm told that my tables don't match, no binding would make them match.
-6. Row order, in the snapshot too, changes only the positions in an answer. So it never turns a match
-   into a mismatch.
+6. Row order, in the snapshot too, changes only the positions in an answer. So it never turns a
+   match into a mismatch.
 7. If the budget stops the search before it has found a match or ruled one out, I'm told that it's
    undecided. A changed cell, a lost row, or a gone row's key that's still stored and isn't given
    up, rules one out whatever the budget. Untouched old rows use no budget.
@@ -27,7 +27,6 @@ None.
     mistakes are counted.
 
 ## Other rules
-- Rows and picks are counted from 0, in the order that the caller gave them.
 - Where look-alikes allow several bindings, one is returned, and it's the same one on every call.
 - Work is charged after each guess, so a search can overrun its budget by one guess, and a verdict
   from that guess stands.

@@ -1,7 +1,7 @@
 # A map of the code
 
-`compare`, in ../unknownkeys.stet, takes a call through these folders. tables.stet has the types that
-a caller passes in, and samples.tests has a short way to write them in tests.
+`compare`, in ../unknownkeys.stet, takes a call through these folders. tables.stet has the types
+that a caller passes in, and samples.tests has a short way to write them in tests.
 
 | Folder | Its job | What a slip there could do |
 |-|-|-|
@@ -23,7 +23,8 @@ a caller passes in, and samples.tests has a short way to write them in tests.
 
 ## search/
 - links.stet makes a graph of each side.
-- narrowing.stet rules out candidates without guessing, and partition.stet keeps those that are left.
+- narrowing.stet rules out candidates without guessing, and partition.stet keeps those that are
+  left.
 - search.stet backtracks among them.
 - budget.stet counts the work, both here and after a mismatch.
 
@@ -59,6 +60,7 @@ A module's own tests are beside it. The rest go through `compare`:
 - ../tests/models/ has slow, plain readings of the rules. They call none of the package's code, and
   have to stay that way.
 - ../tests/support/ has the helpers. cases.tests and worlds.tests are for tables that are written by
-  hand, with a snapshot and without, and plans.tests for those of a given shape. outcomes.tests reads
-  an answer. The others make random tables.
-- ../test/ has the scripts that time large tables in an optimized build.
+  hand, with a snapshot and without, and plans.tests for those of a given shape. outcomes.tests
+  reads an answer. The others make random tables.
+- ../test/ has the scripts that time large tables in an optimized build, and one that runs the
+  examples of ../README.md.
