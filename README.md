@@ -317,7 +317,8 @@ reused keys.
   - a tree that's drawn at random, or a balanced binary one
   - a chain, and a ring with `next` alone or with `next` and `prev`
 - Two swapped statuses among 1,000 orders are shown as just those wrong values, provided that
-  another checked column tells the two orders apart. So are 3,000 quantities that are each one too high.
+  another checked column tells the two orders apart. So are 3,000 quantities that are each one too
+  high.
 - If one column of references is wrong in many rows or all, the others aren't blamed, provided that
   they tell the rows apart and refer to rows that all differ. "Limits" has the exceptions.
 - Row order doesn't change a partial match, apart from the positions of its rows.
